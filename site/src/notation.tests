@@ -1,0 +1,40 @@
+// Tests write an outline as "A(BC)D|EF", and several fragments as "ABC".
+import ./fragment { Id, letter }
+import ./outline { GroupId, Mark, Outline }
+
+pub fn ids(text: Str) -> List<Id> { text.bytes.filter_map(byte => Id.of(Int(byte) - 65)) }
+
+pub fn mark(text: Str) -> Mark { :fragment(ids(text)[0]) }
+
+// Subassemblies are numbered from 1, in the order that they open.
+pub fn read_outline(text: Str) -> Outline {
+  var built = Outline(), open = List<GroupId>()
+  built.set_fragments(ids(text))
+  for byte in text.cut('|').0.bytes {
+    bottom = if open.last() is some(group) { Mark.end(group) } else { Mark.tray }
+    match byte {
+      '(' => {
+        group = built.add_group("Group")
+        built.move(built.span(group), bottom)
+        open.push(group)
+      }
+      ')' => _ = open.pop()
+      else => built.move([:fragment(Int(byte) - 65)], bottom)
+    }
+  }
+
+  built
+}
+
+pub fn written(marks: [Mark]) -> Text { marks.map(symbol).join("") }
+
+fn symbol(of: Mark) -> Text {
+  match of {
+    :fragment(id) => letter(id)
+    :start(_) => "("
+    :end(_) => ")"
+    :tray => "|"
+  }
+}
+
+pub fn spelled(fragments: [Id]) -> Text { fragments.map(letter).join("") }

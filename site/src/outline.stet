@@ -1,0 +1,118 @@
+// Where each fragment is: in nested subassemblies, or on the loose tray.
+//
+// An outline is one flat list that reads like "A (B C) D | E F". A subassembly is a pair of
+// brackets, and all that follows the bar is on the tray. So a move only reorders a list, and can't
+// lose or repeat anything.
+import json { Json }
+import ./fragment { Id }
+
+pub type GroupId = Int where 0 <= it <= 1 << 40
+pub type Mark = fragment(Id) | start(GroupId) | end(GroupId) | tray
+pub Mark is Json
+
+type Marks = List<Mark> where is_well_nested(it), "must be nested subassemblies, and then one tray"
+
+pub type Outline { pub readonly marks: Marks, names: Map<GroupId, Text> }
+pub Outline is Json
+
+fn is_well_nested(marks: [Mark]) -> Bool {
+  tray = marks.find(:tray) else return false
+  var open = List<GroupId>()
+  for mark in marks[..tray] {
+    if mark is :start(group) { open.push(group) }
+    if mark is :end(group) and open.pop() != group { return false }
+  }
+
+  open.is_empty()
+    and marks[tray + 1..].all(mark => mark is :fragment(_))
+    and Set.of(marks).size == marks.size
+}
+
+pub spec fn Outline.times_listed(self, id: Id) -> Int { @marks.count_of(Mark.fragment(id)) }
+
+pub spec fn Outline.has_same_fragments(self, other: Outline) -> Bool {
+  every id: Id { @times_listed(id) == other.times_listed(id) }
+}
+
+pub fn Outline.new() -> Outline { Outline { marks: [:tray], names: Map() } }
+
+pub fn fragments_in(marks: [Mark]) -> List<Id> {
+  marks.filter_map(mark => if mark is :fragment(id) { some(id) } else { none })
+}
+
+pub fn Outline.fragments(self) -> List<Id> { fragments_in(@marks) }
+
+pub fn Outline.loose_fragments(self) -> List<Id> {
+  tray = @marks.find(:tray) else panic("an outline has a tray")
+  fragments_in(@marks[tray..])
+}
+
+// Lists each subassembly before those that are inside it.
+pub fn Outline.groups(self) -> List<GroupId> {
+  @marks.filter_map(mark => if mark is :start(group) { some(group) } else { none })
+}
+
+// Returns a subassembly's brackets and all that's between them, or nothing if it has gone.
+pub fn Outline.span(self, group: GroupId) -> List<Mark> {
+  start = @marks.find(:start(group)) else return []
+  end = @marks.find(:end(group)) else panic("brackets come in pairs")
+  @marks[start..=end]
+}
+
+pub fn Outline.contents(self, group: GroupId) -> List<Id> { fragments_in(@span(group)) }
+
+pub fn Outline.name_of(self, group: GroupId) -> Text {
+  if @names.get(group) is some(name) { name } else { "Subassembly {group}" }
+}
+
+pub fn Outline.rename(edit self, group: GroupId, name: Str) { @names[group] = name }
+
+// Puts the `carried` marks just before `before`, or else at the end of the tray. The tray holds
+// only loose fragments, so a subassembly that lands there is broken up.
+pub fn Outline.move(edit self, carried: [Mark], before: Mark?) {
+  claim @has_same_fragments(old self)
+
+  if before is some(target) and carried.has(target) { return }
+  staying = @marks.filter(mark => not carried.has(mark))
+  at = staying.find_where(mark => mark == before) else staying.size
+  is_loose = staying[..at].has(:tray)
+  moving = @marks.filter(mark => carried.has(mark) and (mark is :fragment(_) or not is_loose))
+
+  // allow(slow-guard): An outline has only a few dozen marks.
+  @marks = staying[..at] + moving + staying[at..]
+}
+
+// Adds an empty subassembly at the bottom of the outline.
+pub fn Outline.add_group(edit self, name: Str) -> GroupId {
+  claim @has_same_fragments(old self)
+
+  group: GroupId = (@groups().max() else 0) + 1
+  tray = @marks.find(:tray) else panic("an outline has a tray")
+
+  // allow(slow-guard): An outline has only a few dozen marks.
+  @marks = @marks[..tray] + [Mark.start(group), Mark.end(group)] + @marks[tray..]
+  @names[group] = name
+  group
+}
+
+// Removes a subassembly, and leaves what it held in its place.
+pub fn Outline.ungroup(edit self, group: GroupId) {
+  claim @has_same_fragments(old self)
+
+  // allow(slow-guard): An outline has only a few dozen marks.
+  @marks = @marks.filter(mark => mark != :start(group) and mark != :end(group))
+  _ = @names.swap_remove(group)
+}
+
+// Drops the fragments that aren't among `ids`, and puts any that are new on the tray.
+pub fn Outline.set_fragments(edit self, ids: [Id]) {
+  proved require every id: Id { @times_listed(id) <= 1 }
+  claim every id: Id { @times_listed(id) == Int(ids.has(id)) }
+
+  var marks = @marks.filter(mark => if mark is :fragment(id) { ids.has(id) } else { true })
+  for id in ids {
+    if not marks.has(:fragment(id)) { marks.push(:fragment(id)) }
+  }
+
+  @marks = marks
+}
