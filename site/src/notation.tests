@@ -1,6 +1,8 @@
 // Tests write an outline as "A(BC)D|EF", and several fragments as "ABC".
 import ./fragment { Id, letter }
+import ./glue { Bond, Glue, Join }
 import ./outline { GroupId, Mark, Outline }
+import ./plan { Plan }
 
 pub fn ids(text: Str) -> List<Id> { text.bytes.filter_map(byte => Id.of(Int(byte) - 65)) }
 
@@ -38,3 +40,12 @@ fn symbol(of: Mark) -> Text {
 }
 
 pub fn spelled(fragments: [Id]) -> Text { fragments.map(letter).join("") }
+
+// Each join is written as its bonds, so "AC BC" glues C to both A and B.
+pub fn read_join(text: Str) -> Join {
+  Join { bonds: ids(text).chunks(2).map(pair => Bond { base: pair[0], added: pair[1] }) }
+}
+
+pub fn read_plan(text: Str, joins: [Str] = []) -> Plan {
+  Plan { outline: read_outline(text), glue: Glue { joins: joins.map(join => read_join(join)) } }
+}

@@ -55,8 +55,8 @@ pub fn Outline.groups(self) -> List<GroupId> {
 // Returns a subassembly's brackets and all that's between them, or nothing if it has gone.
 pub fn Outline.span(self, group: GroupId) -> List<Mark> {
   start = @marks.find(:start(group)) else return []
-  end = @marks.find(:end(group)) else panic("brackets come in pairs")
-  @marks[start..=end]
+  length = @marks[start..].find(:end(group)) else return []
+  @marks[start..=start + length]
 }
 
 pub fn Outline.contents(self, group: GroupId) -> List<Id> { fragments_in(@span(group)) }

@@ -1,0 +1,54 @@
+// The joins that have really been glued. They're kept apart from the outline, so nothing that
+// rearranges it can make or break one.
+import json { Json }
+import ./fragment { Id, max_fragments }
+
+// A glued break, between a fragment that was already in place and one that was added to it.
+pub data Bond { base: Id, added: Id }
+pub Bond is Json
+
+// The breaks that were glued in one step.
+pub data Join { bonds: List<Bond> } where bonds.size > 0
+pub Join is Json
+
+// The oldest join comes first.
+pub data Glue { joins: List<Join> = [] }
+pub Glue is Json
+
+// Gives each fragment a number, which it shares with just those that it's glued to, directly or
+// through others.
+pub fn Glue.piece_numbers(self) -> List<Int> {
+  claim result.size == max_fragments
+  claim every join in @joins {
+    every bond in join.bonds { result[bond.base] == result[bond.added] }
+  }
+
+  claim if @joins.is_empty() {
+    every id: Id { result[id] == id }
+  }
+
+  var numbers: List<Int> = List.filled_by(max_fragments, id => id)
+  for join in @joins {
+    for bond in join.bonds {
+      (kept, dropped) = (numbers[bond.base], numbers[bond.added])
+      numbers = numbers.map(number => if number == dropped { kept } else { number })
+    }
+  }
+
+  numbers
+}
+
+// Returns those of `candidates` that are one piece with this fragment.
+pub fn Glue.stuck_to(self, id: Id, candidates: [Id]) -> List<Id> {
+  numbers = @piece_numbers()
+  candidates.filter(other => numbers[other] == numbers[id])
+}
+
+pub fn Glue.is_one_piece(self, fragments: [Id]) -> Bool {
+  first = fragments.first() else return false
+  @stuck_to(first, fragments).size == fragments.size
+}
+
+pub fn Glue.is_on(self, id: Id) -> Bool {
+  @joins.any(join => join.bonds.any(bond => bond.base == id or bond.added == id))
+}

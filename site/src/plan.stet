@@ -1,0 +1,121 @@
+// An outline together with the glue that has been used so far.
+//
+// A piece is whatever can be picked up in one hand: a fragment, or several that are glued. It has
+// one row, where its first fragment is. Gluing never edits the outline, so a join that's dissolved
+// at once leaves everything as it was.
+import json { Json }
+import ./fragment { Id }
+import ./glue { Glue }
+import ./outline { GroupId, Mark, Outline }
+
+pub data Plan { outline: Outline, glue: Glue = Glue {} }
+pub Plan is Json
+
+pub fn Plan.piece(self, id: Id) -> List<Id> { @glue.stuck_to(id, @outline.fragments()) }
+
+// A subassembly is used up once it has been glued into something larger.
+fn Plan.is_used_up(self, group: GroupId) -> Bool {
+  contents = @outline.contents(group)
+  @glue.is_one_piece(contents) and @piece(contents[0]).size > contents.size
+}
+
+fn Plan.is_shown(self, mark: Mark) -> Bool {
+  match mark {
+    :fragment(id) => @piece(id).first() == id
+    :start(group) | :end(group) => not @is_used_up(group)
+    :tray => true
+  }
+}
+
+// The outline as it's seen, where a fragment's mark stands for its whole piece.
+pub fn Plan.rows(self) -> List<Mark> { @outline.marks.filter(mark => @is_shown(mark)) }
+
+spec fn Plan.row_has(self, row: Mark, id: Id) -> Bool {
+  row is :fragment(first) and @piece(first).has(id)
+}
+
+proof fn members_agree(plan: Plan, id: Id, member: Id) {
+  claim if plan.piece(id).has(member) { plan.piece(member) == plan.piece(id) }
+
+  numbers = plan.glue.piece_numbers()
+  if plan.piece(id).has(member) {
+    filter_same(
+      plan.outline.fragments(),
+      other => numbers[other] == numbers[member],
+      other => numbers[other] == numbers[id],
+    )
+  }
+}
+
+pub proof fn each_fragment_has_one_row(plan: Plan, id: Id) {
+  require every other: Id { plan.outline.times_listed(other) <= 1 }
+  require plan.outline.times_listed(id) == 1
+  claim plan.rows().count(row => plan.row_has(row, id)) == 1
+
+  // The one row is that of the piece's first fragment.
+  prove plan.piece(id).has(id)
+
+  first = plan.piece(id)[0]
+  prove plan.piece(id).has(first)
+  members_agree(plan, id, first)
+  prove every row in plan.rows() { plan.row_has(row, id) == (row == Mark.fragment(first)) } by {
+    if row is :fragment(other) { members_agree(plan, other, id) }
+  }
+
+  prove plan.outline.times_listed(first) == 1
+  prove plan.rows().count_of(Mark.fragment(first)) == 1
+}
+
+// This holds for any outline, and so after any move or undo.
+pub proof fn glued_fragments_share_a_row(plan: Plan, row: Mark) {
+  claim every join in plan.glue.joins {
+    every bond in join.bonds {
+      if plan.outline.times_listed(bond.base) > 0 and plan.outline.times_listed(bond.added) > 0 {
+        plan.row_has(row, bond.base) == plan.row_has(row, bond.added)
+      }
+    }
+  }
+}
+
+fn Plan.carried_with(self, row: Mark) -> List<Mark> {
+  match row {
+    :fragment(id) => @piece(id).map(member => Mark.fragment(member))
+    :start(group) | :end(group) => @outline.span(group)
+    :tray => []
+  }
+}
+
+// Makes the outline match what's seen, so that a move leaves no hidden fragment behind.
+fn Plan.gather(edit self) {
+  claim @outline.has_same_fragments(old @outline) and identical(@glue, old @glue)
+
+  for group in @outline.groups() {
+    if @is_used_up(group) { @outline.ungroup(group) }
+  }
+
+  rows = @rows()
+  for at, row in rows {
+    if row is :fragment(id) and @glue.is_on(id) {
+      @outline.move(@carried_with(row), rows.get(at + 1))
+    }
+  }
+}
+
+// Moves a piece or a subassembly to just before another row, or else to the end of the tray.
+pub fn Plan.move(edit self, row: Mark, before: Mark?) {
+  claim @outline.has_same_fragments(old @outline) and identical(@glue, old @glue)
+
+  @gather()
+  @outline.move(@carried_with(row), before)
+}
+
+// Puts a row inside a new subassembly, which takes its place. For a loose piece, that goes at the
+// bottom of the outline.
+pub fn Plan.wrap(edit self, row: Mark, name: Str) {
+  claim @outline.has_same_fragments(old @outline) and identical(@glue, old @glue)
+
+  group = @outline.add_group(name)
+  is_loose = row is :fragment(id) and @outline.loose_fragments().has(id)
+  if not is_loose { @move(:start(group), row) }
+  @move(row, :end(group))
+}
