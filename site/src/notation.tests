@@ -1,6 +1,7 @@
 // Tests write an outline as "A(BC)D|EF", and several fragments as "ABC".
 import ./fragment { Id, letter }
 import ./glue { Bond, Glue, Join }
+import ./manual { Step }
 import ./outline { GroupId, Mark, Outline }
 import ./plan { Plan }
 
@@ -48,4 +49,14 @@ pub fn read_join(text: Str) -> Join {
 
 pub fn read_plan(text: Str, joins: [Str] = []) -> Plan {
   Plan { outline: read_outline(text), glue: Glue { joins: joins.map(join => read_join(join)) } }
+}
+
+// Writes steps as in "A=B AB+C", where "=" is a join that has been glued.
+pub fn written_steps(steps: [Step]) -> Text {
+  steps
+    .map(step => {
+      sign = if step.join is none { "+" } else { "=" }
+      "{spelled(step.base)}{sign}{spelled(step.added)}"
+    })
+    .join(" ")
 }
