@@ -2,6 +2,7 @@
 import ./fragment { Id, letter }
 import ./glue { Bond, Glue, Join }
 import ./manual { Step }
+import ./notes { Contact, Notes, Trap }
 import ./outline { GroupId, Mark, Outline }
 import ./plan { Plan }
 
@@ -59,4 +60,14 @@ pub fn written_steps(steps: [Step]) -> Text {
       "{spelled(step.base)}{sign}{spelled(step.added)}"
     })
     .join(" ")
+}
+
+// Contacts are pairs, as in "AB BC". In a trap such as "BAC", the trapped piece comes first.
+pub fn read_notes(contacts: Str, traps: Str = "") -> Notes {
+  Notes {
+    contacts: ids(contacts).chunks(2).map(pair => Contact { first: pair[0], second: pair[1] }),
+    traps: ids(traps)
+      .chunks(3)
+      .map(trio => Trap { piece: trio[0], first: trio[1], second: trio[2] }),
+  }
 }

@@ -1,0 +1,34 @@
+import ./fragment { letter }
+import ./manual { steps_of }
+import ./notation { read_notes, read_plan }
+
+// B is a wedge between A and C, and D lies along all three. E touches only D.
+fn warned(text: Str, joins: [Str] = []) -> List<Text> {
+  fitted = read_notes("AB BC AC AD BD CD DE", traps: "BAC")
+  warnings_for(steps_of(read_plan(text, joins: joins)), fitted)
+    .map(warning => match warning.problem {
+      :lockout(trap) => "{warning.step + 1} shuts out {letter(trap.piece)}"
+      :no_shared_break => "{warning.step + 1} has no break"
+    })
+}
+
+test "a wedge that goes in before its second neighbor is safe" {
+  expect warned(each("ABCDE|", "A(BC)DE|", "BCADE|", "AB|CDE", "|ABCDE")).is_empty()
+}
+
+test "only the step that closes the gap is blamed" {
+  expect warned("ACDEB|") == ["1 shuts out B"]
+  expect warned("B(CA)DE|") == ["1 shuts out B"]
+  expect warned("(DE)ACB|") == ["3 shuts out B"]
+}
+
+test "a wedge on the tray can be shut out" { expect warned("AC|BDE") == ["1 shuts out B"] }
+
+test "a join that's already glued is blamed too, even on the tray" {
+  expect warned("DE|ACB", joins: ["AC"]) == ["2 shuts out B"]
+}
+
+test "a step needs a break between any fragment of one side and any of the other" {
+  expect warned("DAE|BC").is_empty()
+  expect warned("AEDCB|") == ["1 has no break", "3 shuts out B"]
+}
