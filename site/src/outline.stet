@@ -28,7 +28,9 @@ fn is_well_nested(marks: [Mark]) -> Bool {
     and Set.of(marks).size == marks.size
 }
 
-pub spec fn Outline.times_listed(self, id: Id) -> Int { @marks.count_of(Mark.fragment(id)) }
+pub spec fn Outline.times_listed(self, id: Id) -> Int {
+  @marks.count(mark => mark == :fragment(id))
+}
 
 pub spec fn Outline.has_same_fragments(self, other: Outline) -> Bool {
   every id: Id { @times_listed(id) == other.times_listed(id) }
@@ -110,7 +112,12 @@ pub fn Outline.set_fragments(edit self, ids: [Id]) {
   claim every id: Id { @times_listed(id) == Int(ids.has(id)) }
 
   var marks = @marks.filter(mark => if mark is :fragment(id) { ids.has(id) } else { true })
-  for id in ids {
+  for at, id in ids {
+    invariant every other: Id {
+      marks.count(mark => mark == :fragment(other))
+        == Int(ids[..at].has(other) or ids.has(other) and @times_listed(other) == 1)
+    }
+
     if not marks.has(:fragment(id)) { marks.push(:fragment(id)) }
   }
 

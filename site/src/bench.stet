@@ -1,0 +1,124 @@
+// All that's known about one specimen, and every way in which it can change.
+import json { Json }
+import ./fragment { Fragment, Id, are_the_same, max_fragments }
+import ./glue { Join }
+import ./manual { Step, steps_of }
+import ./notes { Notes }
+import ./outline { GroupId, Mark, Outline }
+import ./plan { Plan }
+
+pub type Bench {
+  pub title: Text,
+  pub notes: Notes,
+  pub readonly fragments: Map<Id, Fragment>,
+  pub readonly plan: Plan,
+}
+  // Every fragment is in the outline or on the tray exactly once, and nothing else is.
+  claim every id in 0..max_fragments { @plan.outline.times_listed(id) == Int(@fragments.has(id)) }
+
+pub Bench is Json
+
+pub type Rearrangement =
+  | move(row: Mark, before: Mark?)
+  | wrap(row: Mark, name: Text)
+  | add_group(name: Text)
+  | rename(group: GroupId, name: Text)
+  | ungroup(GroupId)
+
+// An earlier order can't come back, since it has no place for this step, which is now glued.
+pub data GluedSince { step: Size }
+
+pub fn Bench.new(title: Str) -> Bench {
+  Bench { title, notes: Notes {}, fragments: Map(), plan: Plan { outline: Outline() } }
+}
+
+pub fn Bench.ids(self) -> List<Id> { @fragments.keys().sorted() }
+
+pub fn Bench.free_id(self) -> Id? {
+  for id in 0..max_fragments {
+    if not @fragments.has(id) { return id }
+  }
+
+  none
+}
+
+// A fragment that's new goes on the tray.
+pub fn Bench.set_fragment(edit self, id: Id, fragment: Fragment) {
+  @fragments[id] = fragment
+  @plan.outline.set_fragments(@fragments.keys())
+}
+
+// A fragment that's glued stays.
+pub fn Bench.remove_fragment(edit self, id: Id) {
+  claim @fragments.has(id) == (old @fragments.has(id) and @plan.glue.is_on(id))
+
+  if @plan.glue.is_on(id) { return }
+  @fragments.retain((other, _) => other != id)
+  @notes.forget(id)
+  @plan.outline.set_fragments(@fragments.keys())
+}
+
+pub fn Bench.rearrange(edit self, change: Rearrangement) {
+  claim identical(@plan.glue, old @plan.glue)
+  claim identical(@notes, old @notes) and identical(@fragments, old @fragments)
+
+  match change {
+    :move(row, before) => @plan.move(row, before)
+    :wrap(row, name) => @plan.wrap(row, name)
+    :add_group(name) => _ = @plan.outline.add_group(name)
+    :rename(group, name) => @plan.outline.rename(group, name)
+    :ungroup(group) => @plan.outline.ungroup(group)
+  }
+}
+
+// Does nothing unless the step is in the manual, is ready and has a break to put glue on.
+pub fn Bench.mark_glued(edit self, step: Step) {
+  claim every join in old @plan.glue.joins { @plan.glue.joins.has(join) }
+
+  bonds = step.breaks(@notes)
+  if steps_of(@plan).has(step) and step.is_ready(@plan.glue) and not bonds.is_empty() {
+    @plan.glue.joins.push(Join { bonds })
+  }
+}
+
+pub fn Bench.dissolve(edit self, join: Join) {
+  claim every other: Join {
+    @plan.glue.joins.has(other) == (other != join and (old @plan.glue.joins).has(other))
+  }
+
+  @plan.glue.joins.retain(other => other != join)
+}
+
+// Undo and redo both come here. They bring back an outline, and leave the notes and glue alone.
+pub fn Bench.restore_order(edit self, earlier: Bench) {
+  claim identical(@plan.glue, old @plan.glue)
+  claim identical(@notes, old @notes) and identical(@fragments, old @fragments)
+  claim if fails { identical(self, old self) }
+  claim if succeeds and @fragments.keys() == earlier.fragments.keys() {
+    identical(@plan.outline, earlier.plan.outline)
+  }
+
+  claim if @plan.glue == earlier.plan.glue { succeeds }
+
+  var restored = copy earlier.plan
+  if @fragments.keys() != earlier.fragments.keys() {
+    restored.outline.set_fragments(@fragments.keys())
+  }
+
+  if @plan.glue != restored.glue and glued_outside_of(restored, @plan) is some(step) {
+    fail GluedSince { step }
+  }
+
+  @plan.outline = restored.outline
+}
+
+// Finds a step of `now` that was glued after `earlier`, and wasn't one of its steps.
+fn glued_outside_of(earlier: Plan, now: Plan) -> Size? {
+  planned = steps_of(earlier)
+  steps_of(now).find_where(step => {
+    join = step.join else return false
+    not earlier.glue.joins.has(join) and not planned.any(other => {
+      are_the_same(other.base, step.base) and are_the_same(other.added, step.added)
+    })
+  })
+}

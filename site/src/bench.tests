@@ -1,0 +1,53 @@
+import ./fragment { Spot }
+import ./notation { mark, written, written_steps }
+import ./sample { femur }
+import ./warnings { warnings_for }
+
+fn Bench.glue_step(edit self, number: Int) { @mark_glued(steps_of(@plan)[number - 1]) }
+
+test "the sample starts with one lockout, which one move solves" {
+  var sample = femur()
+  expect written(sample.plan.rows()) == "(ABC)(DEFH)(IJK)|G"
+  expect warnings_for(steps_of(sample.plan), sample.notes).map(found => found.step + 1) == [3]
+  sample.rearrange(:move(mark("F"), mark("E")))
+  expect warnings_for(steps_of(sample.plan), sample.notes).is_empty()
+}
+
+test "a step isn't glued early, twice or without a shared break" {
+  var sample = femur()
+  first = steps_of(sample.plan)[0]
+  sample.glue_step(2)
+  sample.mark_glued(first)
+  sample.mark_glued(first)
+  sample.notes.set_touching(3, 4, false)
+  sample.glue_step(3)
+  expect written_steps(steps_of(sample.plan)[..3]) == "A=B AB+C D+E"
+}
+
+test "dissolving one join leaves the others holding" {
+  var sample = femur()
+  sample.rearrange(:move(mark("F"), none))
+  sample.glue_step(3)
+  sample.glue_step(4)
+  sample.dissolve(sample.plan.glue.joins[0])
+  expect written_steps(steps_of(sample.plan)[2..4]) == "E=H D+EH"
+}
+
+test "an order can't come back while a join that it lacks is glued" {
+  var sample = femur()
+  sample.rearrange(:move(mark("F"), mark("E")))
+  sample.glue_step(1)
+  sample.glue_step(3)
+  expect sample.restore_order(femur()) fails GluedSince { step: 2 }
+  sample.dissolve(sample.plan.glue.joins[1])
+  sample.restore_order(femur())
+  expect written(sample.plan.rows()) == "(AC)(DEFH)(IJK)|G"
+}
+
+test "an order comes back without the fragments that have gone, and with those that are new" {
+  var sample = femur()
+  sample.remove_fragment(0)
+  sample.set_fragment(11, Fragment { name: "Chip", spot: Spot { x: 300, y: 150 } })
+  sample.restore_order(femur())
+  expect written(sample.plan.rows()) == "(BC)(DEFH)(IJK)|GL"
+}

@@ -1,0 +1,50 @@
+// The made-up specimen that the page opens with. Its wedge is glued one step too late.
+import ./bench { Bench }
+import ./fragment { Fragment, Id, Spot }
+import ./notes { Trap }
+
+// Each row has the fragment's place on the drawing, and the later letters that it touches.
+table Shard | title: Str           | x: Int | y: Int | touches: Str {
+  a         | "Femoral head"       | 95     | 75     | "BC"
+  b         | "Greater trochanter" | 110    | 195    | "C"
+  c         | "Neck"               | 215    | 150    | "D"
+  d         | "Upper shaft"        | 375    | 150    | "EFG"
+  e         | "Mid shaft"          | 545    | 128    | "FGH"
+  f         | "Butterfly wedge"    | 470    | 182    | ""
+  g         | "Outer flake"        | 600    | 178    | "H"
+  h         | "Lower shaft"        | 690    | 140    | "I"
+  i         | "Knee flare"         | 790    | 152    | "JK"
+  j         | "Inner condyle"      | 895    | 98     | "K"
+  k         | "Outer condyle"      | 900    | 205    | ""
+}
+
+const subassemblies: List<(Text, Text)> = [
+  ("Hip end", "ABC"), ("Shaft", "DEFH"), ("Knee end", "IJK"),
+]
+
+fn id_of(letter: u8) -> Id { Int(letter - 'A') }
+
+fn trap(letters: Str, remark: Str) -> Trap {
+  Trap { piece: id_of(letters[0]), first: id_of(letters[1]), second: id_of(letters[2]), remark }
+}
+
+pub fn femur() -> Bench {
+  var femur = Bench("Left femur of Cunctosaurus, CQ-114")
+  for id, shard in Shard.all {
+    femur.set_fragment(id, Fragment { name: shard.title, spot: Spot { x: shard.x, y: shard.y } })
+    for other in shard.touches.bytes { femur.notes.set_touching(id, id_of(other), true) }
+  }
+
+  femur.notes.add_trap(trap("FDE", "It widens toward the marrow, so it won't go in from outside."))
+  femur.notes.add_trap(trap("BAC", "A spur hooks under the neck."))
+  femur.notes.add_trap(trap("IJK", "Its tongue is gripped between the condyles."))
+
+  for at, (name, letters) in subassemblies {
+    femur.rearrange(:add_group(name))
+    for letter in letters.bytes {
+      femur.rearrange(:move(:fragment(id_of(letter)), :end(at + 1)))
+    }
+  }
+
+  femur
+}
