@@ -8,11 +8,11 @@ table Shard | title: Str           | x: Int | y: Int | touches: Str {
   a         | "Femoral head"       | 95     | 75     | "BC"
   b         | "Greater trochanter" | 110    | 195    | "C"
   c         | "Neck"               | 215    | 150    | "D"
-  d         | "Upper shaft"        | 375    | 150    | "EFG"
-  e         | "Mid shaft"          | 545    | 128    | "FGH"
-  f         | "Butterfly wedge"    | 470    | 182    | ""
-  g         | "Outer flake"        | 600    | 178    | "H"
-  h         | "Lower shaft"        | 690    | 140    | "I"
+  d         | "Upper shaft"        | 400    | 135    | "EF"
+  e         | "Mid shaft"          | 530    | 130    | "FGH"
+  f         | "Butterfly wedge"    | 467    | 188    | "G"
+  g         | "Outer flake"        | 592    | 184    | "H"
+  h         | "Lower shaft"        | 680    | 145    | "I"
   i         | "Knee flare"         | 790    | 152    | "JK"
   j         | "Inner condyle"      | 895    | 98     | "K"
   k         | "Outer condyle"      | 900    | 205    | ""
