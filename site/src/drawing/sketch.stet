@@ -1,6 +1,6 @@
 // Breaks a drawing of a femur into fragments. Each one gets the part of the bone that's nearest to
 // its spot. This is only a picture, and no warning depends on it.
-import ./fragment { Fragment, Id, Spot }
+import ../rules/fragment { Fragment, Id, Spot }
 import ./geometry { Point, edges_of, path_through, point, rounded }
 
 const femur_corners = [

@@ -1,4 +1,4 @@
-import ./sample { femur }
+import ../rules/sample { femur }
 
 fn area(polygon: [Point]) -> F64 {
   edges_of(polygon).sum(((from, to)) => from.x * to.y - to.x * from.y) / 2.0
