@@ -34,6 +34,12 @@ pub fn Sketch.middle(self, ids: [Id]) -> Point {
   geometry.middle_of(ids.map(id => @shapes[id].center))
 }
 
+// The line between two fragments, which is empty if they don't meet in the drawing.
+pub fn Sketch.crack(self, id: Id, neighbor: Id) -> List<Point> {
+  found = @shapes[id].cracks.first_where(crack => crack.neighbor == neighbor) else return []
+  found.points
+}
+
 fn shape_of(id: Id, centers: Map<Id, Point>) -> Shape {
   var corners = silhouette.map(at => Corner { at })
   for other, center in centers {

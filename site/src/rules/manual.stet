@@ -11,8 +11,9 @@ pub fn Step.fragments(self) -> List<Id> { @base + @added }
 
 pub fn Step.has(self, id: Id) -> Bool { @base.has(id) or @added.has(id) }
 
-// The shared breaks that this step closes.
+// The shared breaks that this step closes, or closed when it was glued.
 pub fn Step.breaks(self, notes: Notes) -> List<Bond> {
+  if @join is some(glued) { return glued.bonds }
   @base.flat_map(base => {
     @added.filter(added => notes.touches(base, added)).map(added => Bond { base, added })
   })

@@ -11,8 +11,8 @@ table Shard | title: Str           | x: Int | y: Int | touches: Str {
   d         | "Upper shaft"        | 400    | 135    | "EF"
   e         | "Mid shaft"          | 530    | 130    | "FGH"
   f         | "Butterfly wedge"    | 467    | 188    | "G"
-  g         | "Outer flake"        | 592    | 184    | "H"
-  h         | "Lower shaft"        | 680    | 145    | "I"
+  g         | "Outer flake"        | 596    | 190    | "H"
+  h         | "Lower shaft"        | 672    | 134    | "I"
   i         | "Knee flare"         | 790    | 152    | "JK"
   j         | "Inner condyle"      | 895    | 98     | "K"
   k         | "Outer condyle"      | 900    | 205    | ""

@@ -1,0 +1,53 @@
+// The sentences of the manual.
+import ./bench { Bench }
+import ./fragment { Id, are_the_same, letter, letters }
+import ./manual { Step }
+import ./warnings { Problem }
+
+pub fn fragment_name(work: Bench, id: Id) -> Text { "{work.fragments[id].name} ({letter(id)})" }
+
+// Joined fragments go by the name of their subassembly, if they make up a whole one.
+pub fn piece_name(work: Bench, ids: [Id]) -> Text {
+  if ids is [only] { return fragment_name(work, only) }
+  outline = work.plan.outline
+  whole = outline.groups().first_where(group => are_the_same(outline.contents(group), ids))
+  if whole is some(group) { "{outline.name_of(group)} ({letters(ids)})" } else { letters(ids) }
+}
+
+// Names the innermost subassembly that a step belongs to.
+pub fn section(work: Bench, step: Step) -> Text {
+  outline = work.plan.outline
+  home = outline.groups()
+    .last_where(group => step.fragments().all(id => outline.contents(group).has(id)))
+  if home is some(group) { return outline.name_of(group) }
+  is_loose = step.fragments().all(id => outline.loose_fragments().has(id))
+  if is_loose { "Loose tray" } else { "Whole bone" }
+}
+
+pub fn instruction(work: Bench, step: Step) -> Text {
+  "Glue {piece_name(work, step.added)} to {piece_name(work, step.base)}."
+}
+
+pub fn break_names(work: Bench, step: Step) -> Text {
+  step.breaks(work.notes).map(bond => "{letter(bond.base)}–{letter(bond.added)}").join(", ")
+}
+
+// Finishes a sentence that begins with a step, as in "Step 3 shuts out…".
+pub fn complaint(work: Bench, step: Step, problem: Problem) -> Text {
+  match problem {
+    :lockout(trap) if step.join is none => "shuts out {fragment_name(work, trap.piece)}"
+    :lockout(trap) => "has shut out {fragment_name(work, trap.piece)}"
+    :no_shared_break => "joins pieces with no shared break"
+  }
+}
+
+pub fn explanation(step: Step, problem: Problem) -> Text {
+  match problem {
+    :lockout(trap) => {
+      pair = "{letter(trap.first)} and {letter(trap.second)}"
+      "{letter(trap.piece)} can't go in once {pair} are joined. {trap.remark}".trim()
+    }
+    :no_shared_break =>
+      "No fitting note says that {letters(step.added)} touches {letters(step.base)}."
+  }
+}

@@ -1,0 +1,49 @@
+// The workshop manual, with a card for each step.
+import icons { Icon }
+import ../rules/manual { Step }
+import ../rules/wording
+import ../workshop
+import ./step_diagram { StepDiagram }
+
+pub view ManualPages() {
+  if workshop.steps.is_empty() {
+    <p class="empty">
+      "Drag two pieces from the tray into the outline, and the first step appears here."
+    </p>
+  }
+  <ol class="steps">
+    for at, step in workshop.steps key at { <StepCard at={at} step={step}/> }
+  </ol>
+}
+
+view StepCard(at: Size, step: Step) {
+  live problems =
+    workshop.alerts.filter(warning => warning.step == at).map(warning => warning.problem)
+  live shut_out = workshop.work.ids().filter(id => {
+    @problems.any(problem => problem is :lockout(trap) and trap.piece == id)
+  })
+
+  <li id="step-{at + 1}" class="step" class.warned={not @problems.is_empty()} tabindex="-1">
+    <header>
+      <h3><span class="sr-only">"Step "</span>"{at + 1}"</h3>
+      <span class="section">{wording.section(workshop.work, step)}</span>
+    </header>
+    <StepDiagram step={step} shut_out={@shut_out}/>
+    <p class="instruction">{wording.instruction(workshop.work, step)}</p>
+    for number, problem in @problems key number {
+      <p class="problem">
+        <Icon name={icons.triangle_alert}/>
+        <span>
+          <strong>"This step {wording.complaint(workshop.work, step, problem)}. "</strong>
+          {wording.explanation(step, problem)}
+        </span>
+      </p>
+    }
+    <footer>
+      breaks = wording.break_names(workshop.work, step)
+      <small class="breaks">
+        if not breaks.is_empty() { "Along {breaks}" }
+      </small>
+    </footer>
+  </li>
+}

@@ -1,0 +1,40 @@
+import test_tabs { css, open_tab }
+
+with test_tabs
+
+test "the manual has the sample's steps, each with its subassembly and its breaks" {
+  tab = open_tab("/")
+  expect tab.texts(css(".instruction")) == [
+    "Glue Greater trochanter (B) to Femoral head (A).",
+    "Glue Neck (C) to A+B.",
+    "Glue Mid shaft (E) to Upper shaft (D).",
+    "Glue Butterfly wedge (F) to D+E.",
+    "Glue Lower shaft (H) to D+E+F.",
+    "Glue Shaft (D+E+F+H) to Hip end (A+B+C).",
+    "Glue Inner condyle (J) to Knee flare (I).",
+    "Glue Outer condyle (K) to I+J.",
+    "Glue Knee end (I+J+K) to A+B+C+D+E+F+H.",
+  ]
+  expect tab.texts(css(".step .section")).join(", ")
+    == "Hip end, Hip end, Shaft, Shaft, Shaft, Whole bone, Knee end, Knee end, Whole bone"
+  expect tab.texts(css("#step-4 .breaks")) == ["Along D–F, E–F"]
+  expect tab.texts(css("#step-6 .breaks")) == ["Along C–D"]
+}
+
+test "only step 3 has a warning, and its diagram shows the wedge that it shuts out" {
+  tab = open_tab("/")
+  expect tab.texts(css(".warned h3")) == ["Step 3"]
+  expect tab.texts(css(".problem strong")) == ["This step shuts out Butterfly wedge (F)."]
+  expect tab.texts(css("#step-3 .base text")) == ["D"]
+  expect tab.texts(css("#step-3 .added text")) == ["E"]
+  expect tab.texts(css(".step .shut-out text")) == ["F"]
+}
+
+test "a diagram pulls the added piece away from its base, and keeps it in the frame" {
+  tab = open_tab("/")
+  frame = tab.bounding_box(css("#step-3 .diagram"))
+  base = tab.bounding_box(css("#step-3 .base"))
+  added = tab.bounding_box(css("#step-3 .added"))
+  expect frame.x < base.x and base.x + base.width + 10.0 < added.x
+  expect added.x + added.width < frame.x + frame.width
+}
