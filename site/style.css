@@ -35,6 +35,13 @@ h2, h3 { font-family: var(--font-heading); }
 .masthead h1 { margin: 0; font-size: 1.7rem; }
 .masthead hgroup p { margin: 0; color: var(--muted-foreground); overflow-wrap: anywhere; }
 
+.workbench { display: grid; grid-template-columns: minmax(0, 1fr); align-items: start; gap: 1.25rem; }
+.hint { color: var(--muted-foreground); font-size: 0.85rem; }
+
+@media screen and (min-width: 56rem) {
+  .workbench { grid-template-columns: 25rem minmax(0, 1fr); }
+}
+
 /* Every picture of the bone shares these. */
 
 .shard > path, .glue-line, .diagram .arrow {
@@ -52,3 +59,6 @@ h2, h3 { font-family: var(--font-heading); }
 .diagram .added { --bone: #a9d0d1; }
 .diagram .arrow { fill: none; stroke: var(--ink); stroke-width: 2.25; }
 .diagram .shut-out path { fill: var(--alarm-wash); stroke: var(--alarm); stroke-dasharray: 4 3; }
+
+.thumbnail { flex: none; width: 2.4rem; height: 1.6rem; }
+.thumbnail > path { stroke-width: 0.8; }

@@ -1,14 +1,38 @@
+import widgets/shortcuts
+import widgets/toasts
 import ./views/manual_pages { ManualPages }
+import ./views/outline_panel { OutlinePanel }
 import ./workshop
 
+type Shortcut = undo | redo
+
+const commands = [
+  shortcuts.Command { id: Shortcut.undo, label: "Undo a move", keys: "mod+z" },
+  shortcuts.Command { id: Shortcut.redo, label: "Redo a move", keys: "mod+shift+z" },
+]
+
 view Page() {
-  <div class="page">
+  var listener = shortcuts.Listener()
+
+  fn press(key: KeyEvent) {
+    shortcut = @listener.press(key, commands) else return
+    match shortcut {
+      :undo => workshop.undo()
+      :redo => workshop.redo()
+    }
+  }
+
+  <div class="page" on.keydown={press(event)}>
     <header class="masthead">
       <hgroup>
         <h1>"Fossil Gluing Order"</h1>
         <p>{workshop.work.title}</p>
       </hgroup>
     </header>
-    <main><ManualPages/></main>
+    <main class="workbench">
+      <OutlinePanel/>
+      <div><ManualPages/></div>
+    </main>
+    <toasts.ToastList/>
   </div>
 }

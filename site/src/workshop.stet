@@ -1,13 +1,49 @@
 // The page's state: the bench that's saved in this browser, and what follows from it.
 import storage
+import extra/undo { History }
+import widgets/toasts
 import ./drawing/sketch { Sketch }
+import ./rules/bench { Bench, Rearrangement }
 import ./rules/manual { steps_of }
 import ./rules/sample { femur }
 import ./rules/warnings { warnings_for }
 
-live saved = storage.slot("bench", femur(), area: :unsent)
+// These are whole benches, but only their outlines are ever brought back.
+var history = History<Bench>.new(max_steps: 200)
+
+live saved = storage.slot("bench", femur(), area: :unsent, on.outside_change: @history.clear())
 
 pub live work = @saved.value
 pub live steps = steps_of(@work.plan)
 pub live alerts = warnings_for(@steps, @work.notes)
 pub live drawing = Sketch(@work.fragments)
+pub live can_undo = @history.can_undo()
+pub live can_redo = @history.can_redo()
+
+pub fn rearrange(change: Rearrangement) {
+  var changed = copy @work
+  changed.rearrange(change)
+  if changed.plan == @work.plan { return }
+  @history.record(@work)
+  @saved.set(changed)
+}
+
+pub fn undo() { travel((steps, earlier) => steps.undo(edit earlier)) }
+
+pub fn redo() { travel((steps, later) => steps.redo(edit later)) }
+
+// The history moves only if the order does, so a refused undo can be tried again.
+fn travel(take_step: fn(edit History<Bench>, edit Bench) -> Bool) {
+  var moved = copy @history, wanted = copy @work
+  if not take_step(edit moved, edit wanted) { return }
+  @saved.change(it => it.restore_order(wanted)) catch glued {
+    toasts.show(
+      "Step {glued.step + 1} is glued, and that order has no such step. Dissolve the join first.",
+      kind: :warning,
+      duration: 8s,
+    )
+    return
+  }
+
+  @history = moved
+}

@@ -1,0 +1,36 @@
+// What the page tests do and read again and again.
+import test_tabs { BrowserTab, css }
+
+// Reads each row of the outline as its letters or its first word, as in "Whole Hip A+B C Loose".
+pub fn rows(tab: BrowserTab) -> Text {
+  tab.texts(css(".row-text .name")).map(name => short_name(name)).join(" ")
+}
+
+fn short_name(name: Str) -> Text {
+  if name.ends_with(")") { name[name.size - 2..name.size - 1] } else { name.cut(',').0.cut(' ').0 }
+}
+
+pub fn row(id: Str) -> Text { css("[data-row={id}]") }
+
+// `height` is how far down the target row the pointer ends up, in pixels.
+pub fn hold_over(tab: BrowserTab, id: Str, target: Str, height: F64) {
+  tab.point_at(row(id), 60.0, 16.0)
+  tab.pointer_down()
+  tab.point_at(row(id), 70.0, 16.0)
+  tab.point_at(row(target), 60.0, height)
+}
+
+pub fn drag_above(tab: BrowserTab, id: Str, target: Str) {
+  hold_over(tab, id, target, 1.0)
+  tab.pointer_up()
+}
+
+pub fn drag_into(tab: BrowserTab, id: Str, target: Str) {
+  hold_over(tab, id, target, 16.0)
+  tab.pointer_up()
+}
+
+pub fn move_up(tab: BrowserTab, id: Str) {
+  tab.click(row(id))
+  tab.press("alt+shift+up")
+}

@@ -1,0 +1,26 @@
+.outline {
+  display: flex;
+  flex-direction: column;
+  gap: 0.5rem;
+  padding: 1rem 0.75rem 0.75rem;
+  border: 1px solid var(--border);
+  border-radius: var(--radius);
+  background: var(--sheet);
+}
+
+header { display: flex; align-items: center; }
+h2 { margin: 0 auto 0 0.35rem; font-size: 1.3rem; }
+.hint { margin: 0 0.35rem; }
+
+.rows { min-height: 0; }
+.outline :global([role=treeitem]) { height: 2.25rem; border-radius: 6px; }
+.outline :global([role=treeitem]:not([aria-level="1"])) { cursor: grab; }
+.outline :global([role=treeitem][aria-level="1"]) { background-color: var(--paper); }
+.row-text { display: flex; align-items: center; gap: 0.5rem; min-width: 0; height: 2rem; }
+.row-text.top { font-family: var(--font-heading); font-size: 1.05rem; }
+.name { overflow: hidden; text-overflow: ellipsis; white-space: nowrap; }
+.badge { flex: none; }
+
+@media (min-width: 56rem) {
+  .outline { position: sticky; top: 1rem; max-height: calc(100dvh - 5.5rem); }
+}

@@ -1,0 +1,70 @@
+// The outline and the loose tray, as one tree whose rows can be dragged.
+import icons { Icon }
+import extra/tree_view
+import extra/tree_view/movable { Movable, Move }
+import ../rules/fragment { Id }
+import ../workshop
+import ./outline_tree { find_row, rearrangement_for, tree_of }
+import ./shard { Thumbnail }
+
+live rows = workshop.work.plan.rows()
+live content = tree_of(workshop.work)
+
+fn apply(move: Move) {
+  if rearrangement_for(@rows, move) is some(change) { workshop.rearrange(change) }
+}
+
+pub view OutlinePanel() {
+  live tree = tree_view.tree(@content)
+
+  <section class="outline" aria-label="Gluing order">
+    <header>
+      <h2>"Gluing order"</h2>
+      <button class="ghost small" disabled={not workshop.can_undo} on.click={workshop.undo()}>
+        <Icon name={icons.undo_2}/>"Undo"
+      </button>
+      <button class="ghost small" disabled={not workshop.can_redo} on.click={workshop.redo()}>
+        <Icon name={icons.redo_2}/>"Redo"
+      </button>
+    </header>
+    <p class="hint">
+      "Drag the rows. Each subassembly is glued from top to bottom, and then joins its parent."
+    </p>
+    <Movable tree={@tree} label="Outline and loose tray" class="rows" on.move={apply(value)}>
+      view text(row) { <RowText row={row}/> }
+    </Movable>
+  </section>
+}
+
+view RowText(row: tree_view.Row) {
+  live mark = find_row(@rows, row.id)
+
+  <span class="row-text" data-row={row.id} class.top={row.depth == 0}>
+    if @mark is some(:fragment(id)) {
+      <PieceText id={id} label={row.label}/>
+    } else {
+      icon = if @mark is none {
+        icons.bone
+      } else if @mark == :tray {
+        icons.inbox
+      } else {
+        icons.layers
+      }
+      <Icon name={icon}/>
+      <strong class="name">{row.label}</strong>
+    }
+  </span>
+}
+
+view PieceText(id: Id, label: Str) {
+  live piece = workshop.work.plan.piece(id)
+  live lockout = workshop.alerts.first_where(warning => {
+    warning.problem is :lockout(trap) and @piece.has(trap.piece)
+  })
+
+  <Thumbnail ids={@piece}/>
+  <span class="name">{label}</span>
+  if @lockout is some(warning) {
+    <span class="badge danger">"Shut out by step {warning.step + 1}"</span>
+  }
+}
