@@ -34,3 +34,9 @@ pub fn move_up(tab: BrowserTab, id: Str) {
   tab.click(row(id))
   tab.press("alt+shift+up")
 }
+
+pub fn choose(tab: BrowserTab, id: Str, item: Str) {
+  tab.hover(row(id))
+  tab.click(css("[role=treeitem]:has([data-row={id}]) button[aria-haspopup]"))
+  tab.click(item)
+}

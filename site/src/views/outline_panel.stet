@@ -2,9 +2,11 @@
 import icons { Icon }
 import extra/tree_view
 import extra/tree_view/movable { Movable, Move }
+import widgets/floating { Anchor }
 import ../rules/fragment { Id }
 import ../workshop
 import ./outline_tree { find_row, rearrangement_for, tree_of }
+import ./row_menu { RowMenu, SubassemblyNamer, start_subassembly }
 import ./shard { Thumbnail }
 
 live rows = workshop.work.plan.rows()
@@ -15,7 +17,13 @@ fn apply(move: Move) {
 }
 
 pub view OutlinePanel() {
+  var menu: (tree_view.Row, Anchor)? = none
   live tree = tree_view.tree(@content)
+
+  // The menu opens at the button's bottom left corner.
+  fn open_menu(row: tree_view.Row, click: PointerEvent) {
+    @menu = (row, :point(click.client_x - click.x, click.client_y - click.y + click.height))
+  }
 
   <section class="outline" aria-label="Gluing order">
     <header>
@@ -32,7 +40,30 @@ pub view OutlinePanel() {
     </p>
     <Movable tree={@tree} label="Outline and loose tray" class="rows" on.move={apply(value)}>
       view text(row) { <RowText row={row}/> }
+      view buttons(row) {
+        if row.depth > 0 {
+          <button
+            class="ghost icon small"
+            aria-label="Arrange {row.label}"
+            aria-haspopup="menu"
+            on.click={open_menu(row, event)}
+          >
+            <Icon name={icons.ellipsis}/>
+          </button>
+        }
+      }
     </Movable>
+    <button on.click={start_subassembly()}><Icon name={icons.plus}/>"New subassembly"</button>
+    if @menu is some((row, anchor)) and find_row(@rows, row.id) is some(mark) {
+      <RowMenu
+        content={@content}
+        row={mark}
+        depth={row.depth}
+        anchor={anchor}
+        on.close={@menu = none}
+      />
+    }
+    <SubassemblyNamer/>
   </section>
 }
 

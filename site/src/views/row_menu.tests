@@ -1,0 +1,44 @@
+import test_tabs { css, open_tab }
+import ./hands { choose, rows }
+
+with test_tabs
+
+test "the menu moves a row without any dragging" {
+  tab = open_tab("/")
+  choose(tab, "G", "Add to the outline")
+  choose(tab, "G", "Move up")
+  choose(tab, "G", "Move into the subassembly above")
+  expect tab.texts(css("#step-6 .instruction")) == ["Glue Outer flake (G) to D+E+F+H."]
+  choose(tab, "E", "Move down")
+  choose(tab, "A", "Move out of its subassembly")
+  choose(tab, "J", "Put on the tray")
+  expect rows(tab) == "Whole Hip B C A Shaft D F E H G Knee I K Loose J"
+}
+
+test "a subassembly is made around a row, renamed and ungrouped" {
+  tab = open_tab("/")
+  choose(tab, "E", "Put in a new subassembly…")
+  tab.type("Name", "Splint")
+  tab.click("Add")
+  choose(tab, "F", "Move into the subassembly above")
+  choose(tab, "group-4", "Rename…")
+  tab.type("Name", " Core ")
+  tab.press("enter")
+  expect tab.texts(css("#step-4 .instruction")) == ["Glue Core (E+F) to Upper shaft (D)."]
+  expect tab.count(css(".warned")) == 0
+  choose(tab, "group-4", "Ungroup")
+  expect tab.texts(css(".warned h3")) == ["Step 3"]
+}
+
+test "a subassembly needs a name, and one that's abandoned leaves nothing behind" {
+  tab = open_tab("/")
+  tab.click("New subassembly")
+  tab.type("Name", "Half")
+  tab.press("escape")
+  expect tab.is_disabled("Undo")
+  tab.click("New subassembly")
+  expect tab.is_disabled("Add")
+  tab.type("Name", "Chips")
+  tab.click("Add")
+  expect rows(tab).ends_with("K Chips Loose G")
+}
