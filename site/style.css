@@ -15,6 +15,7 @@
   --bone: #ead9b5;
   --bone-edge: #4a3822;
   --glue: #e8960c;
+  --glue-text: light-dark(#875200, #f5bd5e);
 }
 
 body { background: var(--paper); }

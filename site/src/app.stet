@@ -1,3 +1,4 @@
+import widgets/dialog
 import widgets/shortcuts
 import widgets/toasts
 import ./views/manual_pages { ManualPages }
@@ -33,6 +34,7 @@ view Page() {
       <OutlinePanel/>
       <div><ManualPages/></div>
     </main>
+    <dialog.ConfirmDialog/>
     <toasts.ToastList/>
   </div>
 }

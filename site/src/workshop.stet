@@ -4,7 +4,8 @@ import extra/undo { History }
 import widgets/toasts
 import ./drawing/sketch { Sketch }
 import ./rules/bench { Bench, Rearrangement }
-import ./rules/manual { steps_of }
+import ./rules/glue { Join }
+import ./rules/manual { Step, steps_of }
 import ./rules/sample { femur }
 import ./rules/warnings { warnings_for }
 
@@ -27,6 +28,10 @@ pub fn rearrange(change: Rearrangement) {
   @history.record(@work)
   @saved.set(changed)
 }
+
+pub fn mark_glued(step: Step) { @saved.change(it => it.mark_glued(step)) }
+
+pub fn dissolve(join: Join) { @saved.change(it => it.dissolve(join)) }
 
 pub fn undo() { travel((steps, earlier) => steps.undo(edit earlier)) }
 

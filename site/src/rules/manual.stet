@@ -1,5 +1,5 @@
 // Turns a plan into the steps of a workshop manual.
-import ./fragment { Id }
+import ./fragment { Id, are_the_same }
 import ./glue { Bond, Glue, Join }
 import ./notes { Notes }
 import ./plan { Plan }
@@ -22,6 +22,13 @@ pub fn Step.breaks(self, notes: Notes) -> List<Bond> {
 // A step can be glued once each of its sides is a single piece.
 pub fn Step.is_ready(self, glue: Glue) -> Bool {
   @join is none and glue.is_one_piece(@base) and glue.is_one_piece(@added)
+}
+
+// Finds the steps that make this one's two sides, if they're still to be glued.
+pub fn prerequisites(steps: [Step], step: Step) -> List<Size> {
+  [step.base, step.added].filter_map(side => {
+    steps.find_where(earlier => earlier.join is none and are_the_same(earlier.fragments(), side))
+  })
 }
 
 // Each subassembly is glued from top to bottom, and then joins its parent. The joins of any glued

@@ -7,7 +7,7 @@ pub fn rows(tab: BrowserTab) -> Text {
 }
 
 fn short_name(name: Str) -> Text {
-  if name.ends_with(")") { name[name.size - 2..name.size - 1] } else { name.cut(',').0.cut(' ').0 }
+  if name.ends_with(")") { name[name.size - 2..name.size - 1] } else { name.cut(' ').0 }
 }
 
 pub fn row(id: Str) -> Text { css("[data-row={id}]") }

@@ -47,3 +47,23 @@ p { margin: 0; }
 
 .problem :global(svg) { margin-top: 0.2em; }
 .breaks { color: var(--muted-foreground); }
+footer > :global(:is(button, .waiting)) { flex: none; }
+
+.step.glued { background: color-mix(in oklab, var(--glue) 11%, var(--sheet)); }
+
+.stamp {
+  display: flex;
+  flex: none;
+  align-items: center;
+  gap: 0.2rem;
+  margin-right: auto;
+  padding: 0 0.45rem;
+  border: 2px solid;
+  border-radius: 4px;
+  color: var(--glue-text);
+  font-size: 0.75rem;
+  font-weight: 700;
+  letter-spacing: 0.08em;
+  text-transform: uppercase;
+  rotate: -5deg;
+}

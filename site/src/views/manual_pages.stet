@@ -3,6 +3,7 @@ import icons { Icon }
 import ../rules/manual { Step }
 import ../rules/wording
 import ../workshop
+import ./glue_controls { GlueControls }
 import ./step_diagram { StepDiagram }
 
 pub view ManualPages() {
@@ -23,9 +24,18 @@ view StepCard(at: Size, step: Step) {
     @problems.any(problem => problem is :lockout(trap) and trap.piece == id)
   })
 
-  <li id="step-{at + 1}" class="step" class.warned={not @problems.is_empty()} tabindex="-1">
+  <li
+    id="step-{at + 1}"
+    class="step"
+    class.warned={not @problems.is_empty()}
+    class.glued={step.join is not none}
+    tabindex="-1"
+  >
     <header>
       <h3><span class="sr-only">"Step "</span>"{at + 1}"</h3>
+      if step.join is not none {
+        <span class="stamp"><Icon name={icons.check}/>"Glued"</span>
+      }
       <span class="section">{wording.section(workshop.work, step)}</span>
     </header>
     <StepDiagram step={step} shut_out={@shut_out}/>
@@ -44,6 +54,7 @@ view StepCard(at: Size, step: Step) {
       <small class="breaks">
         if not breaks.is_empty() { "Along {breaks}" }
       </small>
+      <GlueControls at={at} step={step} shut_out={@shut_out}/>
     </footer>
   </li>
 }

@@ -95,6 +95,9 @@ view PieceText(id: Id, label: Str) {
 
   <Thumbnail ids={@piece}/>
   <span class="name">{label}</span>
+  if @piece.size > 1 {
+    <span class="badge warning"><Icon name={icons.droplet}/>"Glued"</span>
+  }
   if @lockout is some(warning) {
     <span class="badge danger">"Shut out by step {warning.step + 1}"</span>
   }

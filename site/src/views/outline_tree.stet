@@ -21,7 +21,7 @@ pub fn find_row(rows: [Mark], id: Str) -> Mark? { rows.first_where(row => row_id
 
 fn label(work: Bench, row: Mark) -> Text {
   match row {
-    :fragment(id) if work.plan.glue.is_on(id) => "{letters(work.plan.piece(id))}, glued"
+    :fragment(id) if work.plan.glue.is_on(id) => letters(work.plan.piece(id))
     :fragment(id) => fragment_name(work, id)
     :start(group) | :end(group) => work.plan.outline.name_of(group)
     :tray => "Loose tray"
