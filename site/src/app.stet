@@ -3,6 +3,7 @@ import widgets/shortcuts
 import widgets/toasts
 import ./views/manual_pages { ManualPages }
 import ./views/outline_panel { OutlinePanel }
+import ./views/verdict { Verdict }
 import ./workshop
 
 type Shortcut = undo | redo
@@ -32,7 +33,10 @@ view Page() {
     </header>
     <main class="workbench">
       <OutlinePanel/>
-      <div><ManualPages/></div>
+      <div class="stack">
+        <Verdict on.show={Window.focus("step-{value + 1}")}/>
+        <ManualPages/>
+      </div>
     </main>
     <dialog.ConfirmDialog/>
     <toasts.ToastList/>

@@ -1,7 +1,9 @@
 // The sentences of the manual.
+import ./advice { Advice }
 import ./bench { Bench }
 import ./fragment { Id, are_the_same, letter, letters }
 import ./manual { Step }
+import ./outline { Mark }
 import ./warnings { Problem }
 
 pub fn fragment_name(work: Bench, id: Id) -> Text { "{work.fragments[id].name} ({letter(id)})" }
@@ -50,4 +52,23 @@ pub fn explanation(step: Step, problem: Problem) -> Text {
     :no_shared_break =>
       "No fitting note says that {letters(step.added)} touches {letters(step.base)}."
   }
+}
+
+pub fn row_name(work: Bench, row: Mark) -> Text {
+  match row {
+    :fragment(id) if work.plan.glue.is_on(id) => letters(work.plan.piece(id))
+    :fragment(id) => fragment_name(work, id)
+    :start(group) | :end(group) => work.plan.outline.name_of(group)
+    :tray => "Loose tray"
+  }
+}
+
+pub fn suggestion(work: Bench, move: Advice) -> Text {
+  place = match move.before {
+    :fragment(_) | :start(_) => "just above {row_name(work, move.before)}"
+    :end(_) => "to the bottom of {row_name(work, move.before)}"
+    :tray => "to the bottom of the outline"
+  }
+
+  "Move {row_name(work, move.row)} {place}."
 }

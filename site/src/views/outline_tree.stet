@@ -2,9 +2,9 @@
 import extra/tree_view/movable { Move }
 import extra/viewers/trees
 import ../rules/bench { Bench, Rearrangement }
-import ../rules/fragment { letter, letters }
+import ../rules/fragment { letter }
 import ../rules/outline { Mark }
-import ../rules/wording { fragment_name }
+import ../rules/wording { row_name }
 
 // The outline hangs from a row of its own, so there's somewhere to drop a piece when it's empty.
 pub const whole_bone = "bone"
@@ -19,15 +19,6 @@ pub fn row_id(row: Mark) -> Text {
 
 pub fn find_row(rows: [Mark], id: Str) -> Mark? { rows.first_where(row => row_id(row) == id) }
 
-fn label(work: Bench, row: Mark) -> Text {
-  match row {
-    :fragment(id) if work.plan.glue.is_on(id) => letters(work.plan.piece(id))
-    :fragment(id) => fragment_name(work, id)
-    :start(group) | :end(group) => work.plan.outline.name_of(group)
-    :tray => "Loose tray"
-  }
-}
-
 pub fn tree_of(work: Bench) -> trees.Tree {
   root = trees.Item { id: whole_bone, label: "Whole bone", is_branch: true, starts_open: true }
   var records: List<(trees.Item, Text?)> = [(root, none)]
@@ -36,7 +27,7 @@ pub fn tree_of(work: Bench) -> trees.Tree {
     if row is :end(_) | :tray { _ = parents.pop() }
     if row is :end(_) { continue }
     is_branch = row is not :fragment(_)
-    item = trees.Item { id: row_id(row), label: label(work, row), is_branch, starts_open: true }
+    item = trees.Item { id: row_id(row), label: row_name(work, row), is_branch, starts_open: true }
     records.push((item, parents.last()))
     if is_branch { parents.push(row_id(row)) }
   }

@@ -1,0 +1,58 @@
+// Looks for one move that makes a plan better.
+import ./fragment { Id }
+import ./manual { steps_of }
+import ./notes { Notes }
+import ./outline { Mark }
+import ./plan { Plan }
+import ./warnings { warnings_for }
+
+pub data Advice { row: Mark, before: Mark }
+
+// A plan is better if it has fewer warnings, or else fewer fragments on the tray.
+fn trouble(current: Plan, fitted: Notes) -> (Int, Int) {
+  (warnings_for(steps_of(current), fitted).size, current.outline.loose_fragments().size)
+}
+
+// The fragments that the first warning is about, with the likeliest to be misplaced first. If no
+// move can lift a warning, they're the loose ones.
+fn suspects(current: Plan, fitted: Notes) -> List<Id> {
+  steps = steps_of(current)
+  open = warnings_for(steps, fitted).first_where(warning => steps[warning.step].join is none)
+  first = open else return current.outline.loose_fragments()
+  match first.problem {
+    :lockout(trap) => trap.fragments()[..]
+    :no_shared_break => steps[first.step].added + steps[first.step].base
+  }
+}
+
+fn holds(current: Plan, row: Mark, member: Id) -> Bool {
+  match row {
+    :fragment(id) => current.piece(id).has(member)
+    :start(group) => current.outline.contents(group).has(member)
+    :end(_) | :tray => false
+  }
+}
+
+// Of the moves that help most, this picks the shortest one of the likeliest suspect. It never sends
+// a piece to the tray.
+pub fn advise(current: Plan, fitted: Notes) -> Advice? {
+  (rows, wanted) = (current.rows(), suspects(current, fitted))
+  var best: Advice? = none
+  var to_beat = (trouble(current, fitted), 0, 0)
+  for from, row in rows {
+    rank = wanted.find_where(id => holds(current, row, id)) else continue
+    for to, before in rows {
+      var tried = copy current
+      tried.move(row, before)
+      score = (trouble(tried, fitted), Int(rank), (from - to).abs())
+      if score < to_beat {
+        best = Advice { row, before }
+        to_beat = score
+      }
+
+      if before == :tray { break }
+    }
+  }
+
+  best
+}

@@ -1,0 +1,22 @@
+import ./notation { read_notes, read_plan, written }
+
+// B is a wedge between A and C, and D touches only C.
+fn advised(text: Str, joins: [Str] = []) -> Text? {
+  var current = read_plan(text, joins: joins)
+  found = try advise(current, read_notes("AB BC AC CD", traps: "BAC"))
+  current.move(found.row, found.before)
+  written(current.outline.marks)
+}
+
+test "advice frees a wedge, closes a gap, and then empties the tray" {
+  expect advised("ACBD|") == "ABCD|"
+  expect advised("AC|BD") == "ABC|D"
+  expect advised("ADBC|") == "ABCD|"
+  expect advised("ABC|D") == "ABCD|"
+}
+
+test "there's no advice for a sound plan, or where no move helps" {
+  expect advised("ABCD|") is none
+  expect advised("ABCD|E") is none
+  expect advised("ACBD|", joins: ["AC"]) is none
+}

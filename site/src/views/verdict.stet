@@ -1,0 +1,78 @@
+// Sums up the plan in a line or two, and offers a hint.
+import icons { Icon }
+import ../rules/advice { advise }
+import ../rules/plan { Plan }
+import ../rules/warnings { Warning }
+import ../rules/wording
+import ../workshop
+
+live loose_count = workshop.work.plan.outline.loose_fragments().size
+live glued_count = workshop.steps.count(step => step.join is not none)
+
+// `on.show` is given the index of a step that the person wants to see.
+pub view Verdict(on.show: Size) {
+  // A hint is put away as soon as the plan changes.
+  var hint_for: Plan? = none
+  live is_sound = workshop.alerts.is_empty()
+
+  <section class="verdict" class.sound={@is_sound} aria-label="Verdict" tabindex="-1">
+    <Icon name={if @is_sound { icons.circle_check } else { icons.triangle_alert }}/>
+    <div class="findings" role="status">
+      for at, warning in workshop.alerts key at {
+        <Finding warning={warning} on.show={on.show(warning.step)}/>
+      }
+      if @is_sound { <p>{all_clear()}</p> }
+    </div>
+    if @hint_for == workshop.work.plan {
+      <Hint on.taken={@hint_for = none}/>
+    } else if not @is_sound or @loose_count > 0 {
+      <button class="small" on.click={@hint_for = workshop.work.plan}>
+        <Icon name={icons.lightbulb}/>"Hint"
+      </button>
+    }
+  </section>
+}
+
+fn all_clear() -> Text {
+  total = workshop.steps.size
+  if total == 0 { return "There are no steps to check yet." }
+  if @loose_count > 0 {
+    return "The order works so far, with {@loose_count.with_noun("fragment", "fragments")} still on the tray."
+  }
+
+  if @glued_count == total { return "Every join is glued. The bone is whole again." }
+  "The order works. You've glued {@glued_count} of {total.with_noun("join", "joins")}."
+}
+
+view Finding(warning: Warning, on.show) {
+  step = workshop.steps.get(warning.step) else return
+
+  <p>
+    <button class="link" on.click={on.show()}>"Step {warning.step + 1}"</button>
+    " {wording.complaint(workshop.work, step, warning.problem)}."
+    if step.join is not none { " Dissolve the join, or correct the fitting notes." }
+  </p>
+}
+
+view Hint(on.taken) {
+  live found = advise(workshop.work.plan, workshop.work.notes)
+
+  fn follow() {
+    move = @found else return
+    on.taken()
+    workshop.rearrange(:move(move.row, move.before))
+  }
+
+  <div class="suggestion">
+    if @found is some(move) {
+      <p id="suggestion">{wording.suggestion(workshop.work, move)}</p>
+      <button class="small primary" autofocus aria-describedby="suggestion" on.click={follow()}>
+        "Make this move"
+      </button>
+    } else {
+      <p role="status">
+        "There's no single move to suggest. It may take several, or a fitting note may be missing."
+      </p>
+    }
+  </div>
+}

@@ -1,0 +1,41 @@
+import test_tabs { css, open_tab }
+import ./hands { choose, rows }
+
+with test_tabs
+
+test "the verdict lists each warning, and leads to its step" {
+  tab = open_tab("/")
+  choose(tab, "H", "Put on the tray")
+  expect tab.texts(css(".findings p"))
+    == ["Step 3 shuts out Butterfly wedge (F).", "Step 8 joins pieces with no shared break."]
+  tab.click("Step 8")
+  expect tab.is_focused(css("#step-8"))
+}
+
+test "two hints solve the sample, which is then glued to the end" {
+  tab = open_tab("/")
+  tab.click("Hint")
+  expect tab.is_visible("Move Butterfly wedge (F) just above Mid shaft (E).")
+  tab.click("Make this move")
+  expect tab.is_visible("The order works so far, with 1 fragment still on the tray.")
+  tab.click("Hint")
+  expect tab.is_visible("Move Outer flake (G) to the bottom of the outline.")
+  tab.click("Make this move")
+  for number in 1..=10 {
+    expect tab.is_visible("The order works. You've glued {number - 1} of 10 joins.")
+    tab.click("Mark glued: step {number}")
+  }
+
+  expect tab.is_visible("Every join is glued. The bone is whole again.")
+  expect rows(tab) == "Whole A+B+C+D+E+F+G+H+I+J+K Loose"
+}
+
+test "a lockout that's glued calls for dissolving, and not for a move" {
+  tab = open_tab("/")
+  choose(tab, "G", "Add to the outline")
+  tab.click("Mark glued: step 3")
+  tab.click("It's glued anyway")
+  tab.click("Hint")
+  expect tab.has_text(css(".findings"), "Dissolve the join")
+  expect tab.has_text(css(".suggestion"), "There's no single move")
+}
