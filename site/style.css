@@ -63,3 +63,27 @@ h2, h3 { font-family: var(--font-heading); }
 
 .thumbnail { flex: none; width: 2.4rem; height: 1.6rem; }
 .thumbnail > path { stroke-width: 0.8; }
+
+.mat {
+  margin: 0;
+  border-radius: var(--radius);
+  background: radial-gradient(ellipse at 50% 35%, #ffffff1c, transparent 70%) var(--felt);
+  color: #f1ebdd;
+}
+
+.mat > svg { display: block; width: 100%; filter: drop-shadow(0 5px 4px #0007); }
+.mat figcaption button { flex: none; background: #f1ebdd; color: #213a3d; }
+
+.mat figcaption {
+  display: flex;
+  flex-wrap: wrap;
+  align-items: center;
+  gap: 0.5rem 1rem;
+  margin: 0;
+  padding: 0.6rem 1rem;
+  border-top: 1px solid #ffffff1f;
+  color: inherit;
+  font-size: 0.9rem;
+}
+
+.mat .caption { flex: 1 1 16rem; overflow-wrap: anywhere; }

@@ -1,6 +1,7 @@
 import widgets/dialog
 import widgets/shortcuts
 import widgets/toasts
+import ./views/dry_run { DryRun }
 import ./views/manual_pages { ManualPages }
 import ./views/outline_panel { OutlinePanel }
 import ./views/verdict { Verdict }
@@ -35,6 +36,7 @@ view Page() {
       <OutlinePanel/>
       <div class="stack">
         <Verdict on.show={Window.focus("step-{value + 1}")}/>
+        <DryRun/>
         <ManualPages/>
       </div>
     </main>
