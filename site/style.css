@@ -18,7 +18,7 @@
   --glue-text: light-dark(#875200, #f5bd5e);
 }
 
-body { background: var(--paper); }
+html, body { background: var(--paper); }
 h2, h3 { font-family: var(--font-heading); }
 
 .page { max-width: 96rem; margin: 0 auto; padding: 0 1.5rem 3rem; }

@@ -1,7 +1,9 @@
 import widgets/dialog
 import widgets/shortcuts
+import widgets/tabs
 import widgets/toasts
 import ./views/dry_run { DryRun }
+import ./views/fitting_notes { FittingNotes }
 import ./views/manual_pages { ManualPages }
 import ./views/outline_panel { OutlinePanel }
 import ./views/verdict { Verdict }
@@ -13,6 +15,18 @@ const commands = [
   shortcuts.Command { id: Shortcut.undo, label: "Undo a move", keys: "mod+z" },
   shortcuts.Command { id: Shortcut.redo, label: "Redo a move", keys: "mod+shift+z" },
 ]
+
+table Tab | title: Str {
+  manual  | "Workshop manual"
+  notes   | "Fitting notes"
+}
+
+var current_tab = Tab.manual
+
+fn show_step(at: Size) {
+  @current_tab = :manual
+  Window.focus("step-{at + 1}")
+}
 
 view Page() {
   var listener = shortcuts.Listener()
@@ -35,12 +49,32 @@ view Page() {
     <main class="workbench">
       <OutlinePanel/>
       <div class="stack">
-        <Verdict on.show={Window.focus("step-{value + 1}")}/>
-        <DryRun/>
-        <ManualPages/>
+        <Verdict on.show={show_step(value)}/>
+        <Desk/>
       </div>
     </main>
     <dialog.ConfirmDialog/>
     <toasts.ToastList/>
   </div>
+}
+
+view Desk() {
+  <tabs.Tabs
+    id="desk"
+    aria-label="Desk"
+    items={Tab.all}
+    selected={@current_tab}
+    on.select={@current_tab = value}
+  >
+    view label(tab) { {tab.title} }
+  </tabs.Tabs>
+  <tabs.Panel id="desk" class="stack">
+    match @current_tab {
+      :manual => {
+        <DryRun/>
+        <ManualPages/>
+      }
+      :notes => <FittingNotes/>
+    }
+  </tabs.Panel>
 }

@@ -6,6 +6,8 @@ import ./drawing/sketch { Sketch }
 import ./rules/bench { Bench, Rearrangement }
 import ./rules/glue { Join }
 import ./rules/manual { Step, steps_of }
+import ./rules/fragment { Id }
+import ./rules/notes { Trap }
 import ./rules/sample { femur }
 import ./rules/warnings { warnings_for }
 
@@ -32,6 +34,16 @@ pub fn rearrange(change: Rearrangement) {
 pub fn mark_glued(step: Step) { @saved.change(it => it.mark_glued(step)) }
 
 pub fn dissolve(join: Join) { @saved.change(it => it.dissolve(join)) }
+
+pub fn set_neighbors(id: Id, neighbors: List<Id>) {
+  @saved.change(it => {
+    for other in it.ids() { it.notes.set_touching(id, other, neighbors.has(other)) }
+  })
+}
+
+pub fn add_trap(trap: Trap) { @saved.change(it => it.notes.add_trap(trap)) }
+
+pub fn remove_trap(trap: Trap) { @saved.change(it => it.notes.remove_trap(trap)) }
 
 pub fn undo() { travel((steps, earlier) => steps.undo(edit earlier)) }
 

@@ -3,6 +3,7 @@ import ./advice { Advice }
 import ./bench { Bench }
 import ./fragment { Id, are_the_same, letter, letters }
 import ./manual { Step }
+import ./notes { Trap }
 import ./outline { Mark }
 import ./warnings { Problem }
 
@@ -43,12 +44,14 @@ pub fn complaint(work: Bench, step: Step, problem: Problem) -> Text {
   }
 }
 
+pub fn trap_rule(trap: Trap) -> Text {
+  pair = "{letter(trap.first)} and {letter(trap.second)}"
+  "{letter(trap.piece)} can't go in once {pair} are joined."
+}
+
 pub fn explanation(step: Step, problem: Problem) -> Text {
   match problem {
-    :lockout(trap) => {
-      pair = "{letter(trap.first)} and {letter(trap.second)}"
-      "{letter(trap.piece)} can't go in once {pair} are joined. {trap.remark}".trim()
-    }
+    :lockout(trap) => "{trap_rule(trap)} {trap.remark}".trim()
     :no_shared_break =>
       "No fitting note says that {letters(step.added)} touches {letters(step.base)}."
   }

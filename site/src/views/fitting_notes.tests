@@ -1,0 +1,67 @@
+import test_tabs { BrowserTab, css, open_tab, role }
+import ./hands { move_up }
+
+with test_tabs
+
+fn open_notes() -> BrowserTab {
+  tab = open_tab("/")
+  tab.resize(1400, 1600)
+  tab.click("Fitting notes")
+  tab
+}
+
+fn note_trap(tab: BrowserTab, piece: Str, one: Str, other: Str) {
+  tab.type("This fragment", piece)
+  tab.type("is trapped once", one)
+  tab.type("is joined to", other)
+  tab.click("Add the note")
+}
+
+fn chips(letter: Str) -> Text { ".multi-select:has([aria-label='{letter} touches']) .chip" }
+
+fn neighbors(tab: BrowserTab, letter: Str) -> Text {
+  tab.texts(css(chips(letter))).map(chip => chip.first_bytes(1)).join("")
+}
+
+test "a contact is removed and added for both fragments, and the warnings follow" {
+  tab = open_notes()
+  expect neighbors(tab, "E") == "DFGH"
+  tab.click(css("{chips("H")} [aria-label*='Knee flare']"))
+  expect neighbors(tab, "I") == "JK"
+  expect tab.has_text(css(".findings"), "Step 9 joins pieces with no shared break.")
+  tab.type("I touches", "h")
+  tab.press("enter")
+  expect neighbors(tab, "H") == "EGI"
+  expect tab.count(css(".findings p")) == 1
+}
+
+test "Undo brings back the order and its warning, and keeps the notes that were made since" {
+  tab = open_notes()
+  move_up(tab, "F")
+  note_trap(tab, "Outer flake (G)", "Lower shaft (H)", "Mid shaft (E)")
+  tab.type("A touches", "upper")
+  tab.press("enter")
+  tab.click("Undo")
+  expect tab.texts(css(".findings p"))
+    == ["Step 3 shuts out Butterfly wedge (F).", "Step 5 shuts out Outer flake (G)."]
+  expect tab.texts(css(".traps .rule")).last() == "G can't go in once E and H are joined."
+  expect neighbors(tab, "A") == "BCD"
+}
+
+test "a trap that's unfinished, impossible or already noted is refused" {
+  tab = open_notes()
+  tab.click("Add the note")
+  expect tab.is_visible("Choose all three fragments.")
+  note_trap(tab, "Neck (C)", "Neck (C)", "Mid shaft (E)")
+  expect tab.is_visible("Choose three different fragments.")
+  note_trap(tab, "Butterfly wedge (F)", "Mid shaft (E)", "Upper shaft (D)")
+  expect tab.is_visible("You've already noted that.")
+  expect tab.count(css(".traps li")) == 3
+}
+
+test "removing a trap lifts its warning" {
+  tab = open_notes()
+  tab.click("Remove: F can't go in once D and E are joined.")
+  tab.click("Remove")
+  expect tab.count(css(".traps li")) == 2 and tab.is_visible(css(".verdict.sound"))
+}
