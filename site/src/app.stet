@@ -2,6 +2,7 @@ import widgets/dialog
 import widgets/shortcuts
 import widgets/tabs
 import widgets/toasts
+import widgets/tooltips
 import ./views/dry_run { DryRun }
 import ./views/fitting_notes { FittingNotes }
 import ./views/manual_pages { ManualPages }
@@ -55,6 +56,7 @@ view Page() {
     </main>
     <dialog.ConfirmDialog/>
     <toasts.ToastList/>
+    <tooltips.Tooltips/>
   </div>
 }
 

@@ -6,7 +6,8 @@ import ./drawing/sketch { Sketch }
 import ./rules/bench { Bench, Rearrangement }
 import ./rules/glue { Join }
 import ./rules/manual { Step, steps_of }
-import ./rules/fragment { Id }
+import ./rules/fragment { Fragment, Id, Spot }
+import ./drawing/spots { roomiest_spot }
 import ./rules/notes { Trap }
 import ./rules/sample { femur }
 import ./rules/warnings { warnings_for }
@@ -44,6 +45,27 @@ pub fn set_neighbors(id: Id, neighbors: List<Id>) {
 pub fn add_trap(trap: Trap) { @saved.change(it => it.notes.add_trap(trap)) }
 
 pub fn remove_trap(trap: Trap) { @saved.change(it => it.notes.remove_trap(trap)) }
+
+pub fn add_fragment(name: Text) {
+  @saved.change(it => {
+    id = it.free_id() else return
+    it.set_fragment(id, Fragment { name, spot: roomiest_spot(id, it.fragments) })
+  })
+}
+
+pub fn rename_fragment(id: Id, name: Text) {
+  known = @work.fragments.get(id) else return
+  set_fragment(id, Fragment { name, spot: known.spot })
+}
+
+pub fn place_fragment(id: Id, spot: Spot) {
+  known = @work.fragments.get(id) else return
+  set_fragment(id, Fragment { name: known.name, spot })
+}
+
+fn set_fragment(id: Id, changed: Fragment) { @saved.change(it => it.set_fragment(id, changed)) }
+
+pub fn remove_fragment(id: Id) { @saved.change(it => it.remove_fragment(id)) }
 
 pub fn undo() { travel((steps, earlier) => steps.undo(edit earlier)) }
 

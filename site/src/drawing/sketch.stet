@@ -23,7 +23,7 @@ pub data Sketch { shapes: Map<Id, Shape> }
 // The edge that starts at this corner is shared with `neighbor`, or else is the bone's surface.
 data Corner { at: Point, neighbor: Id? = none }
 
-fn center_of(spot: Spot) -> Point { point(spot.x, spot.y) }
+pub fn center_of(spot: Spot) -> Point { point(spot.x, spot.y) }
 
 pub fn Sketch.new(fragments: Map<Id, Fragment>) -> Sketch {
   centers = Map.of(fragments.keys(), id => (id, center_of(fragments[id].spot)))

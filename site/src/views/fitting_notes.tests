@@ -1,5 +1,5 @@
-import test_tabs { BrowserTab, css, open_tab, role }
-import ./hands { move_up }
+import test_tabs { BrowserTab, css, open_tab }
+import ./hands { move_up, rows }
 
 with test_tabs
 
@@ -64,4 +64,51 @@ test "removing a trap lifts its warning" {
   tab.click("Remove: F can't go in once D and E are joined.")
   tab.click("Remove")
   expect tab.count(css(".traps li")) == 2 and tab.is_visible(css(".verdict.sound"))
+}
+
+test "a new fragment goes on the tray, and a removed one takes its notes with it" {
+  tab = open_notes()
+  tab.click("New fragment")
+  tab.type("Name", "Chip")
+  tab.click("Add")
+  tab.click("Rename Chip (L)")
+  tab.type("Name", "Splinter")
+  tab.press("enter")
+  expect tab.texts(css("[data-row=L]")) == ["Splinter (L)"]
+  tab.type("This fragment", "Butterfly wedge (F)")
+  tab.click("Remove Butterfly wedge (F)")
+  tab.click(css("dialog .danger"))
+  expect rows(tab) == "Whole Hip A B C Shaft D E H Knee I J K Loose G L"
+  expect neighbors(tab, "E") == "DGH" and tab.count(css(".traps li")) == 2
+  expect tab.value("This fragment") == ""
+}
+
+test "a fragment that's glued can't be removed" {
+  tab = open_tab("/")
+  tab.click("Mark glued: step 1")
+  tab.click("Fitting notes")
+  tab.click("Remove Femoral head (A)")
+  expect tab.has_text(css(".toast"), "Femoral head (A) is glued.")
+}
+
+test "a letter follows a drag or the keys, stays on the bone, and goes back at Escape" {
+  tab = open_notes()
+  (map, link) = (css(".fitting-map svg"), css(".fitting-map line:nth-of-type(2)"))
+  expect tab.count(css(".fitting-map line")) == 15 and tab.attribute(link, "x2") == "215"
+  tab.point_at(map, 215.0, 150.0)
+  tab.pointer_down()
+  tab.point_at(map, 300.0, 150.0)
+  tab.press("escape")
+  tab.pointer_up()
+  expect tab.attribute(link, "x2") == "215"
+
+  tab.point_at(map, 215.0, 150.0)
+  tab.pointer_down()
+  tab.point_at(map, 300.0, 150.0)
+  tab.point_at(map, 500.0, 10.0)
+  tab.pointer_up()
+  tab.press("right")
+  tab.reload()
+  tab.click("Fitting notes")
+  expect tab.attribute(link, "x2") == "308"
 }

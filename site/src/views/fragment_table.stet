@@ -1,31 +1,97 @@
 // A row for each fragment, where the person records which others it touches.
 import fields
+import icons { Icon }
 import extra/data_table { column }
 import widgets/combobox { MultiSelect, Option }
+import widgets/dialog
+import widgets/toasts
 import ../rules/fragment { Id, letter }
 import ../rules/wording { fragment_name }
 import ../workshop
+import ./name_dialog { NameDialog }
 import ./shard { Thumbnail }
 
 data Entry { id: Int, name: Text }
 pub Entry is fields.Fields
 
+fn remove(id: Id) {
+  name = fragment_name(workshop.work, id)
+  if workshop.work.plan.glue.is_on(id) {
+    toasts.show("{name} is glued. Dissolve its joins first.", kind: :warning)
+    return
+  }
+
+  detail = "Its fitting notes go with it, and Undo won't bring them back."
+  if await dialog.confirm(
+    "Remove {name}?",
+    detail: detail,
+    accept: "Remove",
+    is_destructive: true,
+  ) {
+    workshop.remove_fragment(id)
+  }
+}
+
 pub view FragmentTable() {
+  var is_adding = false
+  var renaming: Id? = none
   live entries = workshop.work.ids().map(id => Entry { id, name: fragment_name(workshop.work, id) })
   live columns = [
-    column("name", "Fragment", sortable: false),
+    column("name", "Fragment", sortable: false, width: 210),
     column("touches", "Shares a break with", sortable: false, has_data: false),
+    data_table.actions_column("Actions", width: 76),
   ]
   live table = data_table.table(@entries, entry => letter(entry.id), @columns, is_paged: false)
 
-  <data_table.Table table={@table} label="Fragments">
+  <data_table.Table table={@table} label="Fragments" empty="Add each fragment that you have.">
     view cell(entry, field) {
       match field {
         "name" => <span class="fragment"><Thumbnail ids={[entry.id]}/>{entry.name}</span>
-        else => <Neighbors id={entry.id}/>
+        "touches" => <Neighbors id={entry.id}/>
+        else => {
+          <button
+            class="ghost icon small"
+            aria-label="Rename {entry.name}"
+            data-tip="Rename"
+            on.click={@renaming = entry.id}
+          >
+            <Icon name={icons.pencil}/>
+          </button>
+          <button
+            class="ghost icon small"
+            aria-label="Remove {entry.name}"
+            data-tip="Remove"
+            on.click={await remove(entry.id)}
+          >
+            <Icon name={icons.trash_2}/>
+          </button>
+        }
       }
     }
   </data_table.Table>
+  if workshop.work.free_id() is none {
+    <p class="hint">"Every letter from A to Z is in use."</p>
+  } else {
+    <button on.click={@is_adding = true}><Icon name={icons.plus}/>"New fragment"</button>
+  }
+  if @is_adding {
+    <NameDialog
+      title="Name the fragment"
+      current=""
+      accept="Add"
+      on.name={workshop.add_fragment(value)}
+      on.close={@is_adding = false}
+    />
+  }
+  if @renaming is some(id) and workshop.work.fragments.get(id) is some(known) {
+    <NameDialog
+      title="Rename fragment {letter(id)}"
+      current={known.name}
+      accept="Rename"
+      on.name={workshop.rename_fragment(id, value)}
+      on.close={@renaming = none}
+    />
+  }
 }
 
 fn option(id: Id) -> Option {

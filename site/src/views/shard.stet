@@ -12,7 +12,7 @@ pub view Shard(id: Id, scale: F64 = 1.0, ...g) {
 }
 
 // Preparators ink a fragment's letter on a dab of white paint.
-view InkedLetter(id: Id, at: Point, scale: F64) {
+pub view InkedLetter(id: Id, at: Point, scale: F64) {
   <g class="inked" transform="translate({at.x} {at.y}) scale({scale})">
     <circle r="9"/>
     <text y="4">{letter(id)}</text>
