@@ -87,3 +87,10 @@ h2, h3 { font-family: var(--font-heading); }
 }
 
 .mat .caption { flex: 1 1 16rem; overflow-wrap: anywhere; }
+
+/* On paper, the page is just the manual. */
+@media print {
+  html, body { background: none; }
+  .page { padding: 0; }
+  .page :is(.outline, .mat, [role=tablist], button:not(.link)) { display: none; }
+}

@@ -6,6 +6,7 @@ import widgets/tooltips
 import ./views/dry_run { DryRun }
 import ./views/fitting_notes { FittingNotes }
 import ./views/manual_pages { ManualPages }
+import ./views/masthead { Masthead }
 import ./views/outline_panel { OutlinePanel }
 import ./views/verdict { Verdict }
 import ./workshop
@@ -29,6 +30,18 @@ fn show_step(at: Size) {
   Window.focus("step-{at + 1}")
 }
 
+fn show_first_job() {
+  @current_tab = if workshop.work.fragments.is_empty() { :notes } else { :manual }
+}
+
+action print_manual() {
+  skip if running
+
+  @current_tab = :manual
+  await next_draw()
+  Window.print()
+}
+
 view Page() {
   var listener = shortcuts.Listener()
 
@@ -41,12 +54,7 @@ view Page() {
   }
 
   <div class="page" on.keydown={press(event)}>
-    <header class="masthead">
-      <hgroup>
-        <h1>"Fossil Gluing Order"</h1>
-        <p>{workshop.work.title}</p>
-      </hgroup>
-    </header>
+    <Masthead on.opened={show_first_job()} on.print={print_manual()}/>
     <main class="workbench">
       <OutlinePanel/>
       <div class="stack">

@@ -2,6 +2,7 @@
 import storage
 import extra/undo { History }
 import widgets/toasts
+import ./bench_file { read_bench }
 import ./drawing/sketch { Sketch }
 import ./rules/bench { Bench, Rearrangement }
 import ./rules/glue { Join }
@@ -15,14 +16,28 @@ import ./rules/warnings { warnings_for }
 // These are whole benches, but only their outlines are ever brought back.
 var history = History<Bench>.new(max_steps: 200)
 
-live saved = storage.slot("bench", femur(), area: :unsent, on.outside_change: @history.clear())
+live saved = storage.slot(
+  "bench",
+  femur(),
+  from_text: read_bench,
+  area: :unsent,
+  on.outside_change: @history.clear(),
+)
 
 pub live work = @saved.value
+pub live is_unreadable = @saved.is_unreadable
 pub live steps = steps_of(@work.plan)
 pub live alerts = warnings_for(@steps, @work.notes)
 pub live drawing = Sketch(@work.fragments)
 pub live can_undo = @history.can_undo()
 pub live can_redo = @history.can_redo()
+
+pub fn start_on(other: Bench) {
+  @history.clear()
+  @saved.set(other)
+}
+
+pub fn set_title(title: Text) { @saved.change(it => it.title = copy title) }
 
 pub fn rearrange(change: Rearrangement) {
   var changed = copy @work

@@ -1,4 +1,6 @@
 // Works on the sample at random, and checks the manual after every action.
+import json
+import ../bench_file { read_bench }
 import ./bench { Bench }
 import ./fragment { Id, are_the_same, letters }
 import ./manual { steps_of }
@@ -60,4 +62,6 @@ test "the manual always builds the outline into one piece" (actions: [Action; 30
     act(edit work, edit history, chosen)
     follow_manual(work)
   }
+
+  expect read_bench(json.encode(work)) == work
 }

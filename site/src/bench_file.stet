@@ -1,0 +1,40 @@
+// Reads a bench from a file or from the browser's storage, where anything may have been written.
+import json
+import ./drawing/sketch { center_of, silhouette }
+import ./rules/bench { Bench }
+import ./rules/fragment { Id }
+import ./rules/glue { Glue }
+
+// Decoding already checks that the outline is well nested, and has each fragment once.
+pub fn read_bench(text: Str) -> Bench? {
+  work = try json.try_decode<Bench>(text)
+  knows_all = mentioned(work).all(id => work.fragments.has(id))
+  if knows_all and joins_separate_pieces(work.plan.glue) and can_be_drawn(work) {
+    work
+  } else {
+    none
+  }
+}
+
+fn mentioned(work: Bench) -> List<Id> {
+  bonds = work.plan.glue.joins.flat_map(join => join.bonds)
+  work.notes.contacts.flat_map(contact => [contact.first, contact.second])
+    + work.notes.traps.flat_map(trap => trap.fragments())
+    + bonds.flat_map(bond => [bond.base, bond.added])
+}
+
+fn joins_separate_pieces(used: Glue) -> Bool {
+  for at, join in used.joins {
+    numbers = Glue { joins: copy used.joins[..at] }.piece_numbers()
+    if join.bonds.any(one => join.bonds.any(other => numbers[one.base] == numbers[other.added])) {
+      return false
+    }
+  }
+
+  true
+}
+
+fn can_be_drawn(work: Bench) -> Bool {
+  spots = work.fragments.values().map(known => known.spot)
+  Set.of(spots).size == spots.size and spots.all(spot => center_of(spot).is_inside(silhouette))
+}
