@@ -8,7 +8,7 @@
 
   --paper: light-dark(#f4efe4, #191715);
   --sheet: light-dark(#fffdf8, #24211e);
-  --felt: light-dark(#213a3d, #16282a);
+  --felt: #1b3134;
   --ink: light-dark(#2e241a, #efe7d8);
   --alarm: light-dark(#b3301a, #ff9480);
   --alarm-wash: light-dark(#fbe4dc, #40211b);
@@ -21,7 +21,7 @@
 html, body { background: var(--paper); }
 h2, h3 { font-family: var(--font-heading); }
 
-.page { max-width: 96rem; margin: 0 auto; padding: 0 1.5rem 3rem; }
+.page { max-width: 96rem; margin: 0 auto; padding: 0 clamp(0.6rem, 2vw, 1.5rem) 3rem; }
 
 .masthead {
   display: flex;
@@ -36,11 +36,13 @@ h2, h3 { font-family: var(--font-heading); }
 .masthead h1 { margin: 0; font-size: 1.7rem; }
 .masthead hgroup p { margin: 0; color: var(--muted-foreground); overflow-wrap: anywhere; }
 
-.workbench { display: grid; grid-template-columns: minmax(0, 1fr); align-items: start; gap: 1.25rem; }
+.workbench { display: grid; grid-template-columns: minmax(0, 1fr); align-items: start; gap: 1rem; }
+.desk { --gap: 1rem; }
 .hint { color: var(--muted-foreground); font-size: 0.85rem; }
 
 @media screen and (min-width: 56rem) {
-  .workbench { grid-template-columns: 25rem minmax(0, 1fr); }
+  .workbench { grid-template: auto 1fr / 25rem minmax(0, 1fr); row-gap: 0.5rem; }
+  .outline { grid-area: 1 / 1 / 3; }
 }
 
 /* Every picture of the bone shares these. */
@@ -87,6 +89,10 @@ h2, h3 { font-family: var(--font-heading); }
 }
 
 .mat .caption { flex: 1 1 16rem; overflow-wrap: anywhere; }
+
+@media (max-width: 36rem) {
+  .mat .inked > * { scale: 1.7; }
+}
 
 /* On paper, the page is just the manual. */
 @media print {

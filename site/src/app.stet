@@ -56,11 +56,9 @@ view Page() {
   <div class="page" on.keydown={press(event)}>
     <Masthead on.opened={show_first_job()} on.print={print_manual()}/>
     <main class="workbench">
+      <Verdict on.show={show_step(value)}/>
       <OutlinePanel/>
-      <div class="stack">
-        <Verdict on.show={show_step(value)}/>
-        <Desk/>
-      </div>
+      <div class="stack desk"><Desk/></div>
     </main>
     <dialog.ConfirmDialog/>
     <toasts.ToastList/>

@@ -38,7 +38,11 @@ fn go_to(wanted: Int) {
 
 fn caption() -> Text {
   if @end == 0 { return "A dry run needs at least one step." }
-  if @stage == 0 { return "Try the order before you open the glue." }
+  if @stage == 0 and @done.size == workshop.steps.size { return "Amber lines are glued joins." }
+  if @stage == 0 {
+    return "Try it without glue. Red is shut out, and dashed is on the tray."
+  }
+
   step = workshop.steps[@stage - 1]
   if workshop.alerts.first_where(found => found.step == @stage - 1) is some(warning) {
     return "Stop! Step {@stage} {wording.complaint(workshop.work, step, warning.problem)}."

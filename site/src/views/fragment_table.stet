@@ -48,24 +48,7 @@ pub view FragmentTable() {
       match field {
         "name" => <span class="fragment"><Thumbnail ids={[entry.id]}/>{entry.name}</span>
         "touches" => <Neighbors id={entry.id}/>
-        else => {
-          <button
-            class="ghost icon small"
-            aria-label="Rename {entry.name}"
-            data-tip="Rename"
-            on.click={@renaming = entry.id}
-          >
-            <Icon name={icons.pencil}/>
-          </button>
-          <button
-            class="ghost icon small"
-            aria-label="Remove {entry.name}"
-            data-tip="Remove"
-            on.click={await remove(entry.id)}
-          >
-            <Icon name={icons.trash_2}/>
-          </button>
-        }
+        else => <RowButtons entry={entry} on.rename={@renaming = entry.id}/>
       }
     }
   </data_table.Table>
@@ -92,6 +75,27 @@ pub view FragmentTable() {
       on.close={@renaming = none}
     />
   }
+}
+
+view RowButtons(entry: Entry, on.rename) {
+  <span class="row-buttons">
+    <button
+      class="ghost icon small"
+      aria-label="Rename {entry.name}"
+      data-tip="Rename"
+      on.click={on.rename()}
+    >
+      <Icon name={icons.pencil}/>
+    </button>
+    <button
+      class="ghost icon small"
+      aria-label="Remove {entry.name}"
+      data-tip="Remove"
+      on.click={await remove(entry.id)}
+    >
+      <Icon name={icons.trash_2}/>
+    </button>
+  </span>
 }
 
 fn option(id: Id) -> Option {

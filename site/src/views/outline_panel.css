@@ -13,13 +13,18 @@ h2 { margin: 0 auto 0 0.35rem; font-size: 1.3rem; }
 .hint { margin: 0 0.35rem; }
 
 .rows { min-height: 0; }
-.outline :global([role=treeitem]) { height: 2.25rem; border-radius: 6px; }
+.outline :global([role=treeitem]) { border-radius: 6px; }
 .outline :global([role=treeitem]:not([aria-level="1"])) { cursor: grab; }
 .outline :global([role=treeitem][aria-level="1"]) { background-color: var(--paper); }
-.row-text { display: flex; align-items: center; gap: 0.5rem; min-width: 0; height: 2rem; }
+.row-text { display: flex; align-items: center; gap: 0.5rem; min-width: 0; height: 1.75rem; }
 .row-text.top { font-family: var(--font-heading); font-size: 1.05rem; }
 .name { overflow: hidden; text-overflow: ellipsis; white-space: nowrap; }
 .badge { flex: none; }
+
+/* In a short window the rows stay compact, so that the tray is in sight. */
+@media (min-height: 52rem), (max-width: 56rem) {
+  .outline :global([role=treeitem]) { height: 2.25rem; }
+}
 
 @media (min-width: 56rem) {
   .outline { position: sticky; top: 1rem; max-height: calc(100dvh - 5.5rem); }

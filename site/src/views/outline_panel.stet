@@ -99,6 +99,8 @@ view PieceText(id: Id, label: Str) {
     <span class="badge warning"><Icon name={icons.droplet}/>"Glued"</span>
   }
   if @lockout is some(warning) {
-    <span class="badge danger">"Shut out by step {warning.step + 1}"</span>
+    <span class="badge danger">
+      <span>"Shut out"<span class="wide-only">" by step {warning.step + 1}"</span></span>
+    </span>
   }
 }

@@ -16,7 +16,7 @@
 .verdict.sound { background: light-dark(#deecd9, #1e3222); color: light-dark(#25592e, #a4dcab); }
 
 p { margin: 0; }
-.findings { max-height: 6.5rem; overflow-y: auto; font-weight: 600; }
+.findings { font-weight: 600; }
 .link { color: inherit; font: inherit; text-decoration: underline; }
 
 .suggestion {
@@ -28,4 +28,11 @@ p { margin: 0; }
   gap: 0.5rem;
   color: var(--foreground);
   font-size: 0.9rem;
+}
+
+.finding { display: flex; flex-wrap: wrap; align-items: baseline; column-gap: 0.6rem; }
+.reason { font-size: 0.9rem; font-weight: 400; }
+
+@media screen {
+  .findings { max-height: 6.5rem; overflow-y: auto; }
 }

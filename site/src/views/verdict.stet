@@ -19,7 +19,7 @@ pub view Verdict(on.show: Size) {
     <Icon name={if @is_sound { icons.circle_check } else { icons.triangle_alert }}/>
     <div class="findings" role="status">
       for at, warning in workshop.alerts key at {
-        <Finding warning={warning} on.show={on.show(warning.step)}/>
+        <div class="finding"><Finding warning={warning} on.show={on.show(warning.step)}/></div>
       }
       if @is_sound { <p>{all_clear()}</p> }
     </div>
@@ -50,8 +50,14 @@ view Finding(warning: Warning, on.show) {
   <p>
     <button class="link" on.click={on.show()}>"Step {warning.step + 1}"</button>
     " {wording.complaint(workshop.work, step, warning.problem)}."
-    if step.join is not none { " Dissolve the join, or correct the fitting notes." }
   </p>
+  <span class="reason">
+    if step.join is not none {
+      "Dissolve the join, or correct the fitting notes."
+    } else if warning.problem is :lockout(trap) {
+      {wording.trap_rule(trap)}
+    }
+  </span>
 }
 
 view Hint(on.taken) {
