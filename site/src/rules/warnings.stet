@@ -80,6 +80,12 @@ pub fn warnings_for(steps: [Step], notes: Notes) -> List<Warning> {
   (lockouts(steps, notes) + missing_breaks(steps, notes)).sorted_by(warning => warning.step)
 }
 
+// Whether this is the step that brings a trapped piece to a gap that has already closed.
+pub fn comes_too_late(step: Step, trap: Trap) -> Bool {
+  gap = if step.base.has(trap.piece) { step.added } else { step.base }
+  step.has(trap.piece) and gap.has(trap.first) and gap.has(trap.second)
+}
+
 // Someone who follows the manual, and stops at its first warning, never shuts a piece out.
 pub proof fn warns_in_time(steps: [Step], notes: Notes, done: Size, trap: Trap) {
   require done < steps.size and notes.traps.has(trap)

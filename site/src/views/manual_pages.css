@@ -46,6 +46,7 @@ p { margin: 0; }
 }
 
 .problem :global(svg) { margin-top: 0.2em; }
+.too-late { color: var(--alarm); font-size: 0.85rem; }
 .breaks { color: var(--muted-foreground); }
 footer > :global(:is(button, .waiting)) { flex: none; }
 

@@ -1,6 +1,8 @@
 // The workshop manual, with a card for each step.
 import icons { Icon }
 import ../rules/manual { Step }
+import ../rules/fragment { letter }
+import ../rules/warnings { comes_too_late }
 import ../rules/wording
 import ../workshop
 import ./glue_controls { GlueControls }
@@ -49,6 +51,7 @@ view StepCard(at: Size, step: Step) {
         </span>
       </p>
     }
+    if step.join is none { <Latecomers step={step}/> }
     <footer>
       breaks = wording.break_names(workshop.work, step)
       <small class="breaks">
@@ -57,4 +60,14 @@ view StepCard(at: Size, step: Step) {
       <GlueControls at={at} step={step} shut_out={@shut_out}/>
     </footer>
   </li>
+}
+
+view Latecomers(step: Step) {
+  for at, warning in workshop.alerts key at {
+    if warning.problem is :lockout(trap) and comes_too_late(step, trap) {
+      <p class="too-late">
+        "{letter(trap.piece)} won't go in here, because of step {warning.step + 1}."
+      </p>
+    }
+  }
 }

@@ -30,6 +30,12 @@ test "only step 3 has a warning, and its diagram shows the wedge that it shuts o
   expect tab.texts(css(".step .shut-out text")) == ["F"]
 }
 
+test "the step that brings the wedge points back to the one that shut it out" {
+  tab = open_tab("/")
+  expect tab.count(css(".too-late")) == 1
+  expect tab.texts(css("#step-4 .too-late")) == ["F won't go in here, because of step 3."]
+}
+
 test "a diagram pulls the added piece away from its base, and keeps it in the frame" {
   tab = open_tab("/")
   frame = tab.bounding_box(css("#step-3 .diagram"))
