@@ -3,7 +3,7 @@ import widgets/shortcuts
 import widgets/tabs
 import widgets/toasts
 import widgets/tooltips
-import ./views/dry_run { DryRun }
+import ./views/dry_run { DryRun, rewind }
 import ./views/fitting_notes { FittingNotes }
 import ./views/manual_pages { ManualPages }
 import ./views/masthead { Masthead }
@@ -31,6 +31,7 @@ fn show_step(at: Size) {
 }
 
 fn show_first_job() {
+  rewind()
   @current_tab = if workshop.work.fragments.is_empty() { :notes } else { :manual }
 }
 

@@ -36,6 +36,8 @@ fn go_to(wanted: Int) {
   @wanted_stage = min(wanted, @end)
 }
 
+pub fn rewind() { go_to(0) }
+
 fn caption() -> Text {
   if @end == 0 { return "A dry run needs at least one step." }
   if @stage == 0 and @done.size == workshop.steps.size { return "Amber lines are glued joins." }

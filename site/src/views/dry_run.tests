@@ -48,3 +48,13 @@ test "fragments that are really glued lie together from the start" {
   expect lie_together(tab, "IJ") and not lie_together(tab, "IK")
   expect tab.count(css(".dry-run .glue-line")) == 1
 }
+
+test "starting over ends a dry run" {
+  tab = open_tab("/")
+  tab.click("Dry run")
+  tab.click("Specimen")
+  tab.click("Start over with the sample…")
+  tab.click("Clear it")
+  wait(5s)
+  expect tab.value("Steps tried") == "0"
+}
