@@ -3,7 +3,7 @@ import test_tabs { css, open_blank_tab, open_tab, wait }
 import ./drawing/spots { roomiest_spot }
 import ./rules/fragment { Fragment }
 import ./rules/sample { femur }
-import ./views/hands { row, rows }
+import ./views/hands { drag_above, row, rows }
 
 with test_tabs
 
@@ -29,7 +29,7 @@ test "a warning leads to its step from the fitting notes too" {
   expect tab.is_focused(css("#step-3"))
 }
 
-test "the largest specimen gets all of its steps, and a hint" {
+test "the largest specimen gets all of its steps and a hint, and its last rows can be dragged" {
   var shattered = femur()
   for id in 11..26 {
     shattered.set_fragment(id, Fragment {
@@ -46,6 +46,11 @@ test "the largest specimen gets all of its steps, and a hint" {
   expect tab.count(css(".step")) == 24
   tab.click("Hint")
   expect tab.is_visible("Move Butterfly wedge (F) just above Mid shaft (E).")
+  tab.resize(1400, 1000)
+  tab.click(row("A"))
+  tab.press("end")
+  drag_above(tab, "Z", "X")
+  expect tab.texts(css("#step-22 .instruction")) == ["Glue Chip (X) to Chip (Z)."]
   tab.click("Fitting notes")
   expect tab.is_visible("Every letter from A to Z is in use.")
 }

@@ -44,6 +44,8 @@ pub fn Bench.free_id(self) -> Id? {
 
 // A fragment that's new goes on the tray.
 pub fn Bench.set_fragment(edit self, id: Id, fragment: Fragment) {
+  claim @fragments.get(id) == fragment and identical(@plan.glue, old @plan.glue)
+
   @fragments[id] = fragment
   @plan.outline.set_fragments(@fragments.keys())
 }
@@ -51,6 +53,7 @@ pub fn Bench.set_fragment(edit self, id: Id, fragment: Fragment) {
 // A fragment that's glued stays.
 pub fn Bench.remove_fragment(edit self, id: Id) {
   claim @fragments.has(id) == (old @fragments.has(id) and @plan.glue.is_on(id))
+  claim identical(@plan.glue, old @plan.glue)
 
   if @plan.glue.is_on(id) { return }
   @fragments.retain((other, _) => other != id)
