@@ -57,7 +57,6 @@ pub proof fn each_fragment_has_one_row(plan: Plan, id: Id) {
 
   first = plan.piece(id)[0]
   prove plan.piece(id).has(first)
-  members_agree(plan, id, first)
   prove every row in plan.rows() { plan.row_has(row, id) == (row == Mark.fragment(first)) } by {
     if row is :fragment(other) { members_agree(plan, other, id) }
   }

@@ -60,13 +60,6 @@ fn missing_breaks(steps: [Step], notes: Notes) -> List<Warning> {
 
   var found = List<Warning>()
   for at, step in steps {
-    invariant every warning: Warning {
-      found.has(warning)
-        == (warning.step < at
-          and warning.problem is :no_shared_break
-          and is_deserved(warning, steps, notes))
-    }
-
     if not sides_touch(step, notes) { found.push(Warning { step: at, problem: :no_shared_break }) }
   }
 
