@@ -44,3 +44,13 @@ test "a diagram pulls the added piece away from its base, and keeps it in the fr
   expect frame.x < base.x and base.x + base.width + 10.0 < added.x
   expect added.x + added.width < frame.x + frame.width
 }
+
+test "a diagram marks each break on both of its sides, and its arrow points at the base" {
+  tab = open_tab("/")
+  expect tab.count(css("#step-3 .glue-line")) == 2 and tab.count(css("#step-4 .glue-line")) == 4
+
+  // The path begins "Mx yLx y", from its tail to its tip, and D lies to the left of E.
+  path = tab.attribute(css("#step-3 .arrow"), "d") else panic("there's no arrow")
+  xs = path[1..].split('L').list().map(corner => corner.cut(' ').0.to_float() else panic("no x"))
+  expect xs[1] < xs[0]
+}

@@ -30,6 +30,9 @@ test "pieces are dragged from the tray and back, and a subassembly into another"
   drag_into(tab, "group-1", "group-2")
   expect hands.rows(tab) == "Whole Shaft D E F H Hip B C Knee I J K G Loose A"
   expect tab.texts(css("#step-5 .section")) == ["Shaft"]
+  expect tab.texts(css("#step-4 .section")) == ["Hip end"]
+  drag_above(tab, "A", "bone")
+  expect hands.rows(tab).starts_with("Whole A Shaft")
 }
 
 test "a drag that's canceled, or of a top row, changes nothing" {
