@@ -4,11 +4,11 @@ import extra/undo { History }
 import widgets/toasts
 import ./bench_file { read_bench }
 import ./drawing/sketch { Sketch }
+import ./drawing/spots { roomiest_spot }
 import ./rules/bench { Bench, Rearrangement }
+import ./rules/fragment { Fragment, Id, Spot }
 import ./rules/glue { Join }
 import ./rules/manual { Step, steps_of }
-import ./rules/fragment { Fragment, Id, Spot }
-import ./drawing/spots { roomiest_spot }
 import ./rules/notes { Trap }
 import ./rules/sample { femur }
 import ./rules/warnings { warnings_for }
@@ -82,9 +82,9 @@ fn set_fragment(id: Id, changed: Fragment) { @saved.change(it => it.set_fragment
 
 pub fn remove_fragment(id: Id) { @saved.change(it => it.remove_fragment(id)) }
 
-pub fn undo() { travel((steps, earlier) => steps.undo(edit earlier)) }
+pub fn undo() { travel((moves, earlier) => moves.undo(edit earlier)) }
 
-pub fn redo() { travel((steps, later) => steps.redo(edit later)) }
+pub fn redo() { travel((moves, later) => moves.redo(edit later)) }
 
 // The history moves only if the order does, so a refused undo can be tried again.
 fn travel(take_step: fn(edit History<Bench>, edit Bench) -> Bool) {

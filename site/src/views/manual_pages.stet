@@ -1,7 +1,7 @@
 // The workshop manual, with a card for each step.
 import icons { Icon }
-import ../rules/manual { Step }
 import ../rules/fragment { letter }
+import ../rules/manual { Step }
 import ../rules/warnings { comes_too_late }
 import ../rules/wording
 import ../workshop
