@@ -1,7 +1,7 @@
 // All that's known about one specimen, and every way in which it can change.
 import json { Json }
 import ./fragment { Fragment, Id, are_the_same, max_fragments }
-import ./glue { Join }
+import ./glue { Bond, Join }
 import ./manual { Step, steps_of }
 import ./notes { Notes }
 import ./outline { GroupId, Mark, Outline }
@@ -85,11 +85,15 @@ pub fn Bench.mark_glued(edit self, step: Step) {
 }
 
 pub fn Bench.dissolve(edit self, join: Join) {
-  claim every other: Join {
-    @plan.glue.joins.has(other) == (other != join and (old @plan.glue.joins).has(other))
+  claim every bond: Bond {
+    @plan.glue.has_bond(bond) == (old @plan.glue.has_bond(bond) and not join.bonds.has(bond))
   }
 
-  @plan.glue.joins.retain(other => other != join)
+  claim every other in old @plan.glue.joins {
+    @plan.glue.joins.has(other) == not other.bonds.any(bond => join.bonds.has(bond))
+  }
+
+  @plan.glue.dissolve(join)
 }
 
 // Undo and redo both come here. They bring back an outline, and leave the notes and glue alone.
@@ -120,7 +124,7 @@ fn glued_outside_of(earlier: Plan, now: Plan) -> Size? {
   planned = steps_of(earlier)
   steps_of(now).find_where(step => {
     join = step.join else return false
-    not earlier.glue.joins.has(join) and not planned.any(other => {
+    not earlier.glue.has_join(join) and not planned.any(other => {
       are_the_same(other.base, step.base) and are_the_same(other.added, step.added)
     })
   })

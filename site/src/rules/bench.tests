@@ -1,5 +1,5 @@
 import ./fragment { Spot }
-import ./notation { mark, written, written_steps }
+import ./notation { mark, read_join, read_specimen, written, written_steps }
 import ./sample { femur }
 import ./warnings { warnings_for }
 
@@ -50,4 +50,28 @@ test "an order comes back without the fragments that have gone, and with those t
   sample.set_fragment(11, Fragment { name: "Chip", spot: Spot { x: 300, y: 150 } })
   sample.restore_order(femur())
   expect written(sample.plan.rows()) == "(BC)(DEFH)(IJK)|GL"
+}
+
+// A+B is glued to C+D along A–C and B–D, and then A–B and C–D are dissolved.
+fn come_apart() -> Bench {
+  var square = read_specimen("(AB)(CD)|", "AB CD AC BD")
+  for number in 1..=3 { square.glue_step(number) }
+  square.dissolve(read_join("AB"))
+  square.dissolve(read_join("CD"))
+  square
+}
+
+test "each part of a join that has come apart has its own step, and is dissolved by itself" {
+  var square = come_apart()
+  steps = steps_of(square.plan)
+  expect written_steps(steps) == "A=C B=D AC+BD"
+  square.dissolve(steps[0].join else panic("it's glued"))
+  expect written_steps(steps_of(square.plan)) == "B=D A+BD ABD+C"
+}
+
+test "a join that came apart before a move doesn't stop its undo" {
+  var square = come_apart()
+  square.rearrange(:add_group("Spare"))
+  square.glue_step(3)
+  expect square.restore_order(come_apart()) succeeds
 }

@@ -11,6 +11,16 @@ pub Bond is Json
 pub data Join { bonds: List<Bond> } where bonds.size > 0
 pub Join is Json
 
+// Returns the part of this join that holds these fragments, if any of it does. A join falls into
+// parts if those that held each of its sides together are dissolved.
+pub fn Join.part_on(self, fragments: [Id]) -> Join? {
+  join_of(@bonds.filter(bond => fragments.has(bond.base)))
+}
+
+fn join_of(take bonds: List<Bond>) -> Join? {
+  if bonds.is_empty() { none } else { Join { bonds } }
+}
+
 // The oldest join comes first.
 pub data Glue { joins: List<Join> = [] }
 pub Glue is Json
@@ -51,4 +61,17 @@ pub fn Glue.is_one_piece(self, fragments: [Id]) -> Bool {
 
 pub fn Glue.is_on(self, id: Id) -> Bool {
   @joins.any(join => join.bonds.any(bond => bond.base == id or bond.added == id))
+}
+
+pub fn Glue.has_bond(self, bond: Bond) -> Bool { @joins.any(join => join.bonds.has(bond)) }
+
+// A part of a join counts too.
+pub fn Glue.has_join(self, part: Join) -> Bool {
+  @joins.any(join => part.bonds.all(bond => join.bonds.has(bond)))
+}
+
+// Takes the glue off a join, or off one part of it.
+pub fn Glue.dissolve(edit self, dissolved: Join) {
+  @joins =
+    @joins.filter_map(join => join_of(join.bonds.filter(bond => not dissolved.bonds.has(bond))))
 }

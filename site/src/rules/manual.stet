@@ -63,8 +63,8 @@ fn attach(edit steps: List<Step>, edit built: List<Id>, added: [Id]) {
 // Retraces the joins among these fragments, backward from the newest. They come out in the
 // outline's order and not the order of gluing, so a step keeps its number when it's marked.
 fn glued_steps(joins: [Join], fragments: [Id]) -> List<Step> {
-  newest = joins.find_last_where(join => fragments.has(join.bonds[0].base)) else return []
-  join = joins[newest]
+  newest = joins.find_last_where(join => join.part_on(fragments) is not none) else return []
+  join = joins[newest].part_on(fragments) else panic("it was just found")
   earlier = Glue { joins: joins[..newest] }
   numbers = earlier.piece_numbers()
   base = fragments.filter(id => join.bonds.any(bond => numbers[bond.base] == numbers[id]))

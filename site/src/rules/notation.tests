@@ -1,5 +1,7 @@
 // Tests write an outline as "A(BC)D|EF", and several fragments as "ABC".
-import ./fragment { Id, letter }
+import ../drawing/spots { roomiest_spot }
+import ./bench { Bench }
+import ./fragment { Fragment, Id, letter }
 import ./glue { Bond, Glue, Join }
 import ./manual { Step }
 import ./notes { Contact, Notes, Trap }
@@ -70,4 +72,31 @@ pub fn read_notes(contacts: Str, traps: Str = "") -> Notes {
       .chunks(3)
       .map(trio => Trap { piece: trio[0], first: trio[1], second: trio[2] }),
   }
+}
+
+pub fn add_chip(edit work: Bench, id: Id) {
+  work.set_fragment(id, Fragment { name: "Chip", spot: roomiest_spot(id, work.fragments) })
+}
+
+pub fn read_specimen(text: Str, contacts: Str, traps: Str = "") -> Bench {
+  var work = Bench("Specimen"), open: List<Mark> = [:tray]
+  for id in ids(text) { add_chip(edit work, id) }
+  for row in read_outline(text).marks {
+    bottom = open[open.size - 1]
+    match row {
+      :fragment(_) => work.rearrange(:move(row, bottom))
+      :start(group) => {
+        work.rearrange(:add_group("Group"))
+        work.rearrange(:move(row, bottom))
+        open.push(:end(group))
+      }
+      :end(_) => _ = open.pop()
+      :tray => break
+    }
+  }
+
+  fitted = read_notes(contacts, traps: traps)
+  for contact in fitted.contacts { work.notes.set_touching(contact.first, contact.second, true) }
+  for trap in fitted.traps { work.notes.add_trap(trap) }
+  work
 }

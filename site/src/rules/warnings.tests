@@ -32,3 +32,8 @@ test "a step needs a break between any fragment of one side and any of the other
   expect warned("DAE|BC").is_empty()
   expect warned("AEDCB|") == ["1 has no break", "3 shuts out B"]
 }
+
+test "each part of a join that has come apart can shut a piece out" {
+  // D+A was glued to E+C, and then the joins inside both sides were dissolved.
+  expect warned("DEBAC|", joins: ["DE AC"]) == ["3 shuts out B"]
+}
