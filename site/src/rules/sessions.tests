@@ -1,67 +1,267 @@
-// Works on the sample at random, and checks the manual after every action.
+// Works at random on a bench and on a plain model of it, and compares them after every action.
 import json
 import ../bench_file { read_bench }
 import ./bench { Bench }
-import ./fragment { Id, are_the_same, letters }
-import ./manual { steps_of }
+import ./fragment { Fragment, Id, are_the_same, letters }
+import ./glue { Bond }
+import ./manual { Step, steps_of }
+import ./model { Model, reached }
+import ./notation { add_chip, read_specimen }
+import ./notes { Trap }
 import ./outline { fragments_in }
 import ./sample { femur }
+import ./warnings { Warning, warnings_for }
 
-type Action = move(u8, u8) | wrap(u8) | ungroup(u8) | glue(u8) | dissolve(u8) | undo
+type Move = move(u8, u8) | wrap(u8) | add_group | rename(u8) | ungroup(u8)
+
+type Note =
+  | add_fragment
+  | rename(u8)
+  | remove_fragment(u8)
+  | toggle_contact(u8, u8)
+  | toggle_trap(u8, u8, u8)
+
+// Gluing comes in runs, or few sessions would get as far as a large piece.
+type Action =
+  | move(u8, u8)
+  | rearrange(Move)
+  | note(Note)
+  | glue([u8; 3])
+  | glue_any(u8)
+  | dissolve(u8)
+  | undo
+  | redo
+
+data State { work: Bench, plain: Model }
+data Session { now: State, past: List<State> = [], future: List<State> = [] }
 
 fn pick<T: Copy + Owned>(choices: [T], number: u8) -> T? {
   if choices.is_empty() { none } else { choices[Int(number) % choices.size] }
 }
 
-fn sides(work: Bench) -> List<(Text, Text)> {
-  steps_of(work.plan).map(step => (letters(step.base), letters(step.added)))
+fn contacts_of(work: Bench) -> Set<(Id, Id)> {
+  Set.of(work.notes.contacts.flat_map(it => [(it.first, it.second), (it.second, it.first)]))
 }
 
-fn act(edit work: Bench, edit history: List<Bench>, chosen: Action) {
-  rows = work.plan.rows()
-  if chosen is :move(_, _) | :wrap(_) | :ungroup(_) { history.push(work) }
+fn start_on(work: Bench) -> State {
+  order = work.plan.outline
+  names = Map.of(order.groups(), group => (group, order.name_of(group)))
+  plain = Model { order: order.marks, names, contacts: contacts_of(work), traps: work.notes.traps }
+  State { work, plain }
+}
+
+fn State.rearrange(edit self, chosen: Move) {
+  (rows, groups) = (@plain.rows(), @work.plan.outline.groups())
   match chosen {
-    :move(row, before) => {
-      work.rearrange(:move(pick(rows, row) else return, rows.get(Int(before) % (rows.size + 1))))
+    :move(from, to) => {
+      (row, before) = (pick(rows, from) else return, rows.get(Int(to) % (rows.size + 1)))
+      @work.rearrange(:move(row, before))
+      @plain.move(row, before)
     }
-    :wrap(row) => work.rearrange(:wrap(pick(rows, row) else return, "New"))
-    :ungroup(group) => work.rearrange(:ungroup(pick(work.plan.outline.groups(), group) else return))
-    :glue(step) => {
-      before = sides(work)
-      ready = steps_of(work.plan).filter(other => other.is_ready(work.plan.glue))
-      work.mark_glued(pick(ready, step) else return)
-      expect sides(work) == before
+    :wrap(number) => {
+      row = pick(rows, number) else return
+      @work.rearrange(:wrap(row, "Wrapped {number}"))
+      @plain.wrap(row, "Wrapped {number}")
     }
-    :dissolve(join) => work.dissolve(pick(work.plan.glue.joins, join) else return)
-    :undo => work.restore_order(history.pop() else return) catch bench.GluedSince(_) {}
+    :add_group => {
+      @work.rearrange(:add_group("Added"))
+      _ = @plain.add_group("Added")
+    }
+    :rename(number) => {
+      group = pick(groups, number) else return
+      @work.rearrange(:rename(group, "Renamed {number}"))
+      @plain.names[group] = "Renamed {number}"
+    }
+    :ungroup(number) => {
+      group = pick(groups, number) else return
+      @work.rearrange(:ungroup(group))
+      @plain.order.retain(mark => mark != :start(group) and mark != :end(group))
+    }
   }
 }
 
-// Does the steps that are left, as a person would, with a heap of the pieces that are on the bench.
-fn follow_manual(work: Bench) {
-  rows = work.plan.rows()
-  var heap = fragments_in(rows).map(id => work.plan.piece(id))
-  expect heap.flat_map(piece => piece).sorted() == work.ids()
-
-  steps = steps_of(work.plan)
-  for join in work.plan.glue.joins { expect steps.count(step => step.join == join) == 1 }
-  for step in steps.filter(step => step.join is none) {
-    before = heap.size
-    heap.retain(piece => not are_the_same(piece, step.base) and not are_the_same(piece, step.added))
-    expect heap.size == before - 2
-    heap.push(step.fragments())
+fn State.note(edit self, chosen: Note) {
+  ids = @plain.ids()
+  match chosen {
+    :add_fragment => {
+      id = @work.free_id() else return
+      add_chip(edit @work, id)
+      @plain.order.push(:fragment(id))
+    }
+    :rename(number) => {
+      id = pick(ids, number) else return
+      @work.set_fragment(id, Fragment { name: "Renamed", spot: @work.fragments[id].spot })
+    }
+    :remove_fragment(number) => {
+      id = pick(ids, number) else return
+      @work.remove_fragment(id)
+      @plain.remove_fragment(id)
+    }
+    :toggle_contact(first, second) => {
+      (one, other) = (pick(ids, first) else return, pick(ids, second) else return)
+      @work.notes.set_touching(one, other, not @plain.contacts.has((one, other)))
+      for pair in [(one, other), (other, one)] {
+        if not @plain.contacts.swap_remove(pair) { @plain.contacts.add(pair) }
+      }
+    }
+    :toggle_trap(a, b, c) => {
+      [piece, first, second] = [a, b, c].filter_map(number => pick(ids, number)) else return
+      trap = notes.trap_between(piece, first, second) else return
+      if @plain.traps.find_where(noted => Trap { ..noted, remark: "" } == trap) is some(at) {
+        @work.notes.remove_trap(@plain.traps[at])
+        @plain.traps.remove(at)
+      } else {
+        @work.notes.add_trap(trap)
+        @plain.traps.push(trap)
+      }
+    }
   }
+}
+
+fn sides(steps: [Step]) -> List<(Text, Text)> {
+  steps.map(step => (letters(step.base), letters(step.added)))
+}
+
+fn State.mark_glued(edit self, step: Step) {
+  before = sides(steps_of(@work.plan))
+  @work.mark_glued(step)
+  @plain.mark_glued(step)
+  expect sides(steps_of(@work.plan)) == before
+}
+
+// An order can't come back while a join that has been glued since wasn't one of its steps.
+fn State.obstacle(self, wanted: State) -> Size? {
+  var then = copy wanted.work.plan
+  then.outline.set_fragments(@work.ids())
+  steps_of(@work.plan).find_where(step => {
+    part = step.join else return false
+    is_new = not wanted.plain.joins.any(join => part.bonds.all(bond => join.bonds.has(bond)))
+    is_new and not sides(steps_of(then)).has(sides([step])[0])
+  })
+}
+
+fn State.travel(edit self, edit from: List<State>, edit to: List<State>) {
+  wanted = from.pop() else return
+  if @obstacle(wanted) is some(step) {
+    expect @work.restore_order(wanted.work) fails bench.GluedSince { step }
+    from.push(wanted)
+    return
+  }
+
+  to.push(self)
+  @work.restore_order(wanted.work)
+  @plain.restore_order(wanted.plain, @work.fragments.keys())
+}
+
+fn Session.act(edit self, chosen: Action) {
+  before = copy @now
+  match chosen {
+    :move(from, to) => @now.rearrange(:move(from, to))
+    :rearrange(move) => @now.rearrange(move)
+    :note(note) => @now.note(note)
+    :glue(numbers) => for number in numbers {
+      ready = @now.plain.open_steps().filter(step => @now.plain.is_ready(step))
+      @now.mark_glued(pick(ready, number) else return)
+    }
+    :glue_any(number) => {
+      // It may be glued already, not ready, or from an order that has been left.
+      steps = ([before] + @past).flat_map(state => steps_of(state.work.plan))
+      @now.mark_glued(pick(steps, number) else return)
+    }
+    :dissolve(number) => {
+      join = pick(steps_of(@now.work.plan).filter_map(step => step.join), number) else return
+      @now.work.dissolve(join)
+      @now.plain.dissolve(join)
+    }
+    :undo => @now.travel(edit @past, edit @future)
+    :redo => @now.travel(edit @future, edit @past)
+  }
+
+  if chosen is :move(_, _) | :rearrange(_) and @now.work != before.work {
+    @past.push(before)
+    @future.clear()
+  }
+}
+
+fn State.compare(self) {
+  (order, steps) = (@work.plan.outline, steps_of(@work.plan))
+  expect order.marks == @plain.order and @work.plan.rows() == @plain.rows()
+  expect order.groups().all(group => order.name_of(group) == @plain.names[group])
+  expect @work.ids() == @plain.ids().sorted()
+  expect @work.ids().all(id => @work.plan.piece(id) == @plain.piece(id))
+  expect contacts_of(@work) == @plain.contacts and @work.notes.traps == @plain.traps
+  expect @work.plan.glue.joins == @plain.joins
+  expect steps.filter(step => step.join is none) == @plain.open_steps()
+  for step in steps {
+    if step.join is some(join) { expect step == @plain.glued_step(join) }
+  }
+
+  shown = steps.filter_map(step => step.join).flat_map(join => join.bonds)
+  expect shown.size == @plain.bonds().size and Set.of(shown) == Set.of(@plain.bonds())
+}
+
+fn shuts_out(piece: [Id], trap: Trap) -> Bool {
+  piece.has(trap.first) and piece.has(trap.second) and not piece.has(trap.piece)
+}
+
+// Goes through the manual as a person would, with a heap of the pieces that are on the bench, and
+// expects a warning wherever she'd be in trouble, and nowhere else.
+fn State.follow_manual(self) {
+  rows = @plain.rows()
+  var heap = fragments_in(rows).map(id => @plain.piece(id))
+  expect heap.flat_map(piece => piece).sorted() == @work.ids()
+
+  steps = steps_of(@work.plan)
+  var trouble = List<Warning>(), open_traps = copy @plain.traps
+  for at, step in steps {
+    if step.join is none {
+      before = heap.size
+      heap.retain(piece => not [step.base, step.added].any(side => are_the_same(piece, side)))
+      expect heap.size == before - 2
+      heap.push(step.base + step.added)
+    }
+
+    for trap in open_traps.filter(trap => shuts_out(step.base + step.added, trap)) {
+      trouble.push(Warning { step: at, problem: :lockout(trap) })
+      open_traps.retain(other => other != trap)
+    }
+
+    if @plain.breaks(step).is_empty() {
+      trouble.push(Warning { step: at, problem: :no_shared_break })
+    }
+  }
+
+  expect warnings_for(steps, @work.notes) == trouble
+  expect not open_traps.any(trap => shuts_out(@plain.piece(trap.first), trap))
 
   tray = rows.find(:tray) else panic("no tray")
   expect heap.size == min(fragments_in(rows[..tray]).size, 1) + fragments_in(rows[tray..]).size
+  loose = fragments_in(rows[tray..]).flat_map(id => @plain.piece(id))
+  expect are_the_same(@work.plan.outline.loose_fragments(), loose)
 }
 
-test "the manual always builds the outline into one piece" (actions: [Action; 30]) {
-  var work = femur(), history = List<Bench>()
+fn work_on(specimen: Bench, actions: [Action]) {
+  var session = Session { now: start_on(specimen) }
   for chosen in actions {
-    act(edit work, edit history, chosen)
-    follow_manual(work)
+    session.act(chosen)
+    session.now.compare()
+    session.now.follow_manual()
   }
 
-  expect read_bench(json.encode(work)) == work
+  expect read_bench(json.encode(session.now.work)) == session.now.work
+}
+
+test "work on the sample agrees with the model" (actions: [Action; 50]) {
+  work_on(femur(), actions)
+}
+
+// Its six fragments lie in two rows, so a join often has several breaks, and can come apart.
+test "work on a small specimen agrees with the model" (actions: [Action; 50]) {
+  ladder = read_specimen("(AB)(CD)(EF)|", "AB CD EF AC BD CE DF", traps: "ABD BAC CDF FCE")
+  work_on(ladder, actions)
+}
+
+test "work on an empty bench agrees with the model" (count: u8, actions: [Action; 20]) {
+  chips = List.filled(Int(count) % 4, Action.note(:add_fragment))
+  work_on(Bench("Empty"), chips + actions)
 }

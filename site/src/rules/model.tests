@@ -1,0 +1,166 @@
+// A slow, plain bench, written from SPEC.md and README.md. It shares only types with the real one.
+import ./fragment { Id }
+import ./glue { Bond, Join }
+import ./manual { Step }
+import ./notes { Trap }
+import ./outline { GroupId, Mark }
+
+pub data Model {
+  order: List<Mark>,
+  names: Map<GroupId, Text>,
+  // Each contact is here both ways round.
+  contacts: Set<(Id, Id)>,
+  traps: List<Trap>,
+  joins: List<Join> = [],
+}
+
+fn ids_in(marks: [Mark]) -> List<Id> {
+  marks.filter_map(mark => if mark is :fragment(id) { some(id) } else { none })
+}
+
+fn position(marks: [Mark], mark: Mark) -> Size { marks.find(mark) else panic("it's not there") }
+
+// Follows the glue outward from these fragments.
+pub fn reached(from: [Id], bonds: [Bond]) -> List<Id> {
+  var found: List<Id> = from
+  while bonds.first_where(bond => found.has(bond.base) != found.has(bond.added)) is some(bond) {
+    found.push(if found.has(bond.base) { bond.added } else { bond.base })
+  }
+
+  found
+}
+
+pub fn Model.ids(self) -> List<Id> { ids_in(@order) }
+
+pub fn Model.bonds(self) -> List<Bond> { @joins.flat_map(join => join.bonds) }
+
+fn Model.in_order(self, ids: [Id]) -> List<Id> { @ids().filter(id => ids.has(id)) }
+
+pub fn Model.piece(self, id: Id) -> List<Id> { @in_order(reached([id], @bonds())) }
+
+// A row, with all that's inside it.
+fn extent(marks: [Mark], row: Mark) -> List<Mark> {
+  match row {
+    :fragment(_) => [row]
+    :start(group) | :end(group) =>
+      marks[position(marks, :start(group))..=position(marks, :end(group))]
+    :tray => []
+  }
+}
+
+pub fn Model.rows(self) -> List<Mark> {
+  @order.filter(mark => {
+    inside = ids_in(extent(@order, mark))
+    piece = @piece(inside.first() else return true)
+    if mark is :fragment(id) { return piece[0] == id }
+    not (inside.all(id => piece.has(id)) and inside.size < piece.size)
+  })
+}
+
+fn Model.set_rows(edit self, rows: [Mark]) {
+  @order = rows.flat_map(row => {
+    if row is :fragment(id) { @piece(id).map(member => Mark.fragment(member)) } else { [row] }
+  })
+}
+
+pub fn Model.move(edit self, row: Mark, before: Mark?) {
+  var rows = @rows()
+  var held = extent(rows, row)
+  if not held.any(mark => mark == before) {
+    rows.retain(mark => not held.has(mark))
+    at = if before is some(target) { position(rows, target) } else { rows.size }
+    if at > position(rows, :tray) { held.retain(mark => mark is :fragment(_)) }
+    rows = rows[..at] + held + rows[at..]
+  }
+
+  @set_rows(rows)
+}
+
+pub fn Model.add_group(edit self, name: Str) -> GroupId {
+  group: GroupId =
+    (@order.map(mark => if mark is :start(used) { used } else { 0 }).max() else 0) + 1
+  for bracket in [Mark.start(group), :end(group)] {
+    @order.insert(position(@order, :tray), bracket)
+  }
+
+  @names[group] = name
+  group
+}
+
+pub fn Model.wrap(edit self, row: Mark, name: Str) {
+  group = @add_group(name)
+  if position(@order, row) <= position(@order, :tray) { @move(:start(group), row) }
+  @move(row, :end(group))
+}
+
+pub fn Model.remove_fragment(edit self, id: Id) {
+  if @piece(id).size > 1 { return }
+  @order.retain(mark => mark != :fragment(id))
+  @contacts.retain(((one, other)) => one != id and other != id)
+  @traps.retain(trap => trap.piece != id and trap.first != id and trap.second != id)
+}
+
+pub fn Model.breaks(self, step: Step) -> List<Bond> {
+  pairs = step.base.flat_map(base => step.added.map(added => Bond { base, added }))
+  pairs.filter(bond => @contacts.has((bond.base, bond.added)))
+}
+
+pub fn Model.is_ready(self, step: Step) -> Bool {
+  step.join is none and [step.base, step.added].all(side => @piece(side[0]).size == side.size)
+}
+
+pub fn Model.mark_glued(edit self, step: Step) {
+  bonds = @breaks(step)
+  if @open_steps().has(step) and @is_ready(step) and bonds.size > 0 { @joins.push(Join { bonds }) }
+}
+
+pub fn Model.dissolve(edit self, part: Join) {
+  at = @joins.find_where(join => join.bonds.has(part.bonds[0])) else panic("it isn't glued")
+  bonds = @joins[at].bonds.filter(bond => not part.bonds.has(bond))
+  if bonds.is_empty() { @joins.remove(at) } else { @joins[at] = Join { bonds } }
+}
+
+// Glues these rows from top to bottom, finishing each subassembly first, and returns what it built.
+fn Model.build(self, rows: [Mark], edit steps: List<Step>) -> List<Id> {
+  var base = List<Id>(), at = 0
+  while at < rows.size {
+    item = extent(rows, rows[at])
+    added = if item is [:fragment(id)] {
+      @piece(id)
+    } else {
+      @build(item[1..item.size - 1], edit steps)
+    }
+
+    if base.size > 0 and added.size > 0 { steps.push(Step { base, added }) }
+    base += added
+    at += item.size
+  }
+
+  base
+}
+
+// The steps that are still to be glued, in order.
+pub fn Model.open_steps(self) -> List<Step> {
+  rows = @rows()
+  var steps = List<Step>()
+  _ = @build(rows[..position(rows, :tray)], edit steps)
+  steps
+}
+
+// The pieces that older glue had made, and that this join brought together.
+pub fn Model.glued_step(self, join: Join) -> Step {
+  at = @joins.find_where(whole => whole.bonds.has(join.bonds[0])) else panic("it isn't glued")
+  older = @joins[..at].flat_map(other => other.bonds)
+  Step {
+    base: @in_order(reached(join.bonds.map(bond => bond.base), older)),
+    added: @in_order(reached(join.bonds.map(bond => bond.added), older)),
+    join,
+  }
+}
+
+// An earlier order loses the fragments that have gone, and has those that are new on its tray.
+pub fn Model.restore_order(edit self, earlier: Model, oldest_first: [Id]) {
+  @names = copy earlier.names
+  @order = earlier.order.filter(mark => not (mark is :fragment(id) and not oldest_first.has(id)))
+    + oldest_first.filter(id => not earlier.ids().has(id)).map(id => Mark.fragment(id))
+}
