@@ -25,12 +25,32 @@ fn join_of(take bonds: List<Bond>) -> Join? {
 pub data Glue { joins: List<Join> = [] }
 pub Glue is Json
 
+// Whether each fragment could go in the box that's given for it, without breaking any glue.
+pub spec fn Glue.can_pack(self, boxes: [Int]) -> Bool {
+  boxes.size == max_fragments and every join in @joins {
+    every bond in join.bonds { boxes[bond.base] == boxes[bond.added] }
+  }
+}
+
+spec fn keeps_together(boxes: [Int], numbers: [Int]) -> Bool {
+  boxes.size == max_fragments and numbers.size == max_fragments and every one in 0..max_fragments {
+    every other in 0..max_fragments {
+      if numbers[one] == numbers[other] { boxes[one] == boxes[other] }
+    }
+  }
+}
+
 // Gives each fragment a number, which it shares with just those that it's glued to, directly or
 // through others.
 pub fn Glue.piece_numbers(self) -> List<Int> {
   claim result.size == max_fragments
   claim every join in @joins {
     every bond in join.bonds { result[bond.base] == result[bond.added] }
+  }
+
+  // Two fragments share a number only if there's no way to put them in different boxes.
+  claim every boxes: List<Int> {
+    if @can_pack(boxes) { keeps_together(boxes, result) }
   }
 
   claim if @joins.is_empty() {
@@ -48,6 +68,10 @@ pub fn Glue.piece_numbers(self) -> List<Int> {
   numbers
 }
 
+pub spec fn Glue.holds(self, one: Id, other: Id) -> Bool {
+  @piece_numbers()[one] == @piece_numbers()[other]
+}
+
 // Returns those of `candidates` that are one piece with this fragment.
 pub fn Glue.stuck_to(self, id: Id, candidates: [Id]) -> List<Id> {
   numbers = @piece_numbers()
@@ -55,6 +79,8 @@ pub fn Glue.stuck_to(self, id: Id, candidates: [Id]) -> List<Id> {
 }
 
 pub fn Glue.is_one_piece(self, fragments: [Id]) -> Bool {
+  claim result == (fragments.size > 0 and every id in fragments { @holds(fragments[0], id) })
+
   first = fragments.first() else return false
   @stuck_to(first, fragments).size == fragments.size
 }
@@ -74,4 +100,16 @@ pub fn Glue.has_join(self, part: Join) -> Bool {
 pub fn Glue.dissolve(edit self, dissolved: Join) {
   @joins =
     @joins.filter_map(join => join_of(join.bonds.filter(bond => not dissolved.bonds.has(bond))))
+}
+
+// Fragments stay apart if they're on opposite sides of a divide that no glue crosses.
+pub proof fn apart_unless_glued(glue: Glue, side: [Id], inside: Id, outside: Id) {
+  require every bond: Bond {
+    if glue.has_bond(bond) { side.has(bond.base) == side.has(bond.added) }
+  }
+
+  require side.has(inside) and not side.has(outside)
+  claim not glue.holds(inside, outside)
+
+  prove glue.can_pack(List.filled_by(max_fragments, id => Int(side.has(id))))
 }
