@@ -52,14 +52,12 @@ pub fn mark_glued(step: Step) { @saved.change(it => it.mark_glued(step)) }
 pub fn dissolve(join: Join) { @saved.change(it => it.dissolve(join)) }
 
 pub fn set_neighbors(id: Id, neighbors: List<Id>) {
-  @saved.change(it => {
-    for other in it.ids() { it.notes.set_touching(id, other, neighbors.has(other)) }
-  })
+  @saved.change(it => it.set_neighbors(id, neighbors))
 }
 
-pub fn add_trap(trap: Trap) { @saved.change(it => it.notes.add_trap(trap)) }
+pub fn add_trap(trap: Trap) { @saved.change(it => it.add_trap(trap)) }
 
-pub fn remove_trap(trap: Trap) { @saved.change(it => it.notes.remove_trap(trap)) }
+pub fn remove_trap(trap: Trap) { @saved.change(it => it.remove_trap(trap)) }
 
 pub fn add_fragment(name: Text) {
   @saved.change(it => {

@@ -3,18 +3,34 @@ import json { Json }
 import ./fragment { Fragment, Id, are_the_same, max_fragments }
 import ./glue { Bond, Join }
 import ./manual { Step, steps_of }
-import ./notes { Notes }
+import ./notes { Contact, Notes, Trap }
 import ./outline { GroupId, Mark, Outline }
 import ./plan { Plan }
 
 pub type Bench {
   pub title: Text,
-  pub notes: Notes,
+  pub readonly notes: Notes,
   pub readonly fragments: Map<Id, Fragment>,
   pub readonly plan: Plan,
 }
   // Every fragment is in the outline or on the tray exactly once, and nothing else is.
   claim every id in 0..max_fragments { @plan.outline.times_listed(id) == Int(@fragments.has(id)) }
+  // Each part is changed only by its own methods. This covers any method that's added later.
+  claim every method except [mark_glued, dissolve] { identical(@plan.glue, old @plan.glue) }
+  claim every method except [set_neighbors, add_trap, remove_trap, remove_fragment] {
+    identical(@notes, old @notes)
+  }
+  claim every method except [set_fragment, remove_fragment] {
+    identical(@fragments, old @fragments)
+  }
+  claim every method except [rearrange, restore_order, set_fragment, remove_fragment] {
+    identical(@plan.outline, old @plan.outline)
+  }
+  // No change leaves a note about a fragment that's gone, which would make the saved bench
+  // unreadable.
+  claim every method {
+    if old are_all_known(@notes, @fragments) { are_all_known(@notes, @fragments) }
+  }
 
 pub Bench is Json
 
@@ -34,6 +50,23 @@ pub fn Bench.new(title: Str) -> Bench {
 
 pub fn Bench.ids(self) -> List<Id> { @fragments.keys().sorted() }
 
+spec fn are_all_known(fitted: Notes, fragments: Map<Id, Fragment>) -> Bool {
+  fitted.contacts.all(contact => fragments.has(contact.first) and fragments.has(contact.second))
+    and fitted.traps.all(trap => is_known(trap, fragments))
+}
+
+fn is_known(trap: Trap, fragments: Map<Id, Fragment>) -> Bool {
+  fragments.has(trap.piece) and fragments.has(trap.first) and fragments.has(trap.second)
+}
+
+proof fn lists_only_fragments(work: Bench) {
+  claim every mark in work.plan.outline.marks {
+    if mark is :fragment(id) { work.fragments.has(id) }
+  } by {
+    if mark is :fragment(id) { prove work.plan.outline.times_listed(id) > 0 }
+  }
+}
+
 pub fn Bench.free_id(self) -> Id? {
   for id in 0..max_fragments {
     if not @fragments.has(id) { return id }
@@ -45,8 +78,16 @@ pub fn Bench.free_id(self) -> Id? {
 // A fragment that's new goes on the tray.
 pub fn Bench.set_fragment(edit self, id: Id, fragment: Fragment) {
   claim @fragments.get(id) == fragment and identical(@plan.glue, old @plan.glue)
+  claim every other: Id {
+    other == id or @fragments.get(other) == (old @fragments).get(other)
+  }
 
+  claim (old @plan.outline.marks).is_prefix_of(@plan.outline.marks)
+  claim if old @fragments.has(id) { @plan.outline.marks == old @plan.outline.marks }
+
+  proof lists_only_fragments(self)
   @fragments[id] = fragment
+  prove every mark in @plan.outline.marks { outline.is_kept(mark, @fragments.keys()) }
   @plan.outline.set_fragments(@fragments.keys())
 }
 
@@ -54,11 +95,66 @@ pub fn Bench.set_fragment(edit self, id: Id, fragment: Fragment) {
 pub fn Bench.remove_fragment(edit self, id: Id) {
   claim @fragments.has(id) == (old @fragments.has(id) and @plan.glue.is_on(id))
   claim identical(@plan.glue, old @plan.glue)
+  claim every other: Id {
+    other == id or @fragments.get(other) == (old @fragments).get(other)
+  }
+
+  claim if @plan.glue.is_on(id) {
+    identical(self, old self)
+  } else {
+    @notes.lack_only(old @notes, id)
+      and @plan.outline.marks == (old @plan.outline.marks).filter(mark => mark != :fragment(id))
+  }
 
   if @plan.glue.is_on(id) { return }
+  proof lists_only_fragments(self)
   @fragments.retain((other, _) => other != id)
   @notes.forget(id)
+  prove every mark in @plan.outline.marks {
+    outline.is_kept(mark, @fragments.keys()) == (mark != :fragment(id))
+  }
+
   @plan.outline.set_fragments(@fragments.keys())
+}
+
+// Notes that this fragment touches just these others.
+pub fn Bench.set_neighbors(edit self, id: Id, neighbors: [Id]) {
+  claim @notes.traps == old @notes.traps
+  claim every contact: Contact {
+    @notes.contacts.has(contact)
+      == if contact.across_from(id) is some(other)
+          and @fragments.has(id)
+          and @fragments.has(other) {
+            neighbors.has(other)
+          } else {
+            (old @notes.contacts).has(contact)
+          }
+  }
+
+  if not @fragments.has(id) { return }
+  @notes.set_neighbors(id, @ids(), neighbors)
+}
+
+// Does nothing if the trap is already noted, or if one of its fragments has gone.
+pub fn Bench.add_trap(edit self, trap: Trap) {
+  spec is_new = every noted in old @notes.traps {
+    (noted.piece, noted.first, noted.second) != (trap.piece, trap.first, trap.second)
+  }
+
+  claim @notes.contacts == old @notes.contacts
+  claim @notes.traps
+    == old @notes.traps + if is_new and is_known(trap, @fragments) { [trap] } else { [] }
+
+  if is_known(trap, @fragments) { @notes.add_trap(trap) }
+}
+
+pub fn Bench.remove_trap(edit self, trap: Trap) {
+  claim @notes.contacts == old @notes.contacts
+  claim every other: Trap {
+    @notes.traps.has(other) == (other != trap and (old @notes.traps).has(other))
+  }
+
+  @notes.remove_trap(trap)
 }
 
 pub fn Bench.rearrange(edit self, change: Rearrangement) {

@@ -96,7 +96,10 @@ pub fn read_specimen(text: Str, contacts: Str, traps: Str = "") -> Bench {
   }
 
   fitted = read_notes(contacts, traps: traps)
-  for contact in fitted.contacts { work.notes.set_touching(contact.first, contact.second, true) }
-  for trap in fitted.traps { work.notes.add_trap(trap) }
+  for id in ids(text) {
+    work.set_neighbors(id, ids(text).filter(other => fitted.touches(id, other)))
+  }
+
+  for trap in fitted.traps { work.add_trap(trap) }
   work
 }

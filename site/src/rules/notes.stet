@@ -6,6 +6,10 @@ import ./fragment { Id }
 pub data Contact { first: Id, second: Id } where first < second
 pub Contact is Json
 
+pub spec fn Contact.across_from(self, id: Id) -> Id? {
+  if id == @first { some(@second) } else if id == @second { some(@first) } else { none }
+}
+
 // `piece` can't go in once `first` and `second` are joined, directly or through other fragments.
 pub data Trap { piece: Id, first: Id, second: Id, remark: Text = "" }
   where first < second and piece != first and piece != second
@@ -30,10 +34,29 @@ pub fn Notes.touches(self, one: Id, other: Id) -> Bool {
 pub fn Notes.set_touching(edit self, one: Id, other: Id, is_touching: Bool) {
   claim @touches(one, other) == (is_touching and one != other)
   claim @traps == old @traps
+  claim every contact: Contact {
+    (contact.first, contact.second) == (min(one, other), max(one, other))
+      or @contacts.has(contact) == (old @contacts).has(contact)
+  }
 
   if one == other or @touches(one, other) == is_touching { return }
   contact = Contact { first: min(one, other), second: max(one, other) }
   if is_touching { @contacts.push(contact) } else { @contacts.retain(noted => noted != contact) }
+}
+
+// Notes which of the `candidates` touch this fragment.
+pub fn Notes.set_neighbors(edit self, id: Id, candidates: [Id], neighbors: [Id]) {
+  claim @traps == old @traps
+  claim every contact: Contact {
+    @contacts.has(contact)
+      == if contact.across_from(id) is some(other) and candidates.has(other) {
+        neighbors.has(other)
+      } else {
+        (old @contacts).has(contact)
+      }
+  }
+
+  for other in candidates { @set_touching(id, other, neighbors.has(other)) }
 }
 
 pub fn Notes.has_trap(self, trap: Trap) -> Bool {
@@ -46,8 +69,22 @@ pub fn Notes.add_trap(edit self, trap: Trap) {
 
 pub fn Notes.remove_trap(edit self, trap: Trap) { @traps.retain(noted => noted != trap) }
 
+// Whether these are all of the `earlier` notes but those that name this fragment.
+pub spec fn Notes.lack_only(self, earlier: Notes, id: Id) -> Bool {
+  (every contact: Contact {
+    @contacts.has(contact)
+      == (earlier.contacts.has(contact) and id != contact.first and id != contact.second)
+  })
+    and every trap: Trap {
+      @traps.has(trap)
+        == (earlier.traps.has(trap) and id != trap.piece and id != trap.first and id != trap.second)
+    }
+}
+
 // Drops every note that names this fragment.
 pub fn Notes.forget(edit self, id: Id) {
+  claim @lack_only(old self, id)
+
   @contacts.retain(contact => contact.first != id and contact.second != id)
   @traps.retain(trap => not trap.fragments().has(id))
 }

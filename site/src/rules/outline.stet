@@ -106,12 +106,19 @@ pub fn Outline.ungroup(edit self, group: GroupId) {
   _ = @names.swap_remove(group)
 }
 
+pub fn is_kept(mark: Mark, ids: [Id]) -> Bool {
+  if mark is :fragment(id) { ids.has(id) } else { true }
+}
+
 // Drops the fragments that aren't among `ids`, and puts any that are new on the tray.
 pub fn Outline.set_fragments(edit self, ids: [Id]) {
   proved require every id: Id { @times_listed(id) <= 1 }
   claim every id: Id { @times_listed(id) == Int(ids.has(id)) }
+  spec kept = (old @marks).filter(mark => is_kept(mark, ids))
+  claim kept.is_prefix_of(@marks)
+  claim if every id in ids { (old self).times_listed(id) == 1 } { @marks == kept }
 
-  var marks = @marks.filter(mark => if mark is :fragment(id) { ids.has(id) } else { true })
+  var marks = @marks.filter(mark => is_kept(mark, ids))
   for at, id in ids {
     invariant every other: Id {
       marks.count(mark => mark == :fragment(other))

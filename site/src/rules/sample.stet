@@ -32,12 +32,16 @@ pub fn femur() -> Bench {
   var femur = Bench("Left femur of Cunctosaurus, CQ-114")
   for id, shard in Shard.all {
     femur.set_fragment(id, Fragment { name: shard.title, spot: Spot { x: shard.x, y: shard.y } })
-    for other in shard.touches.bytes { femur.notes.set_touching(id, id_of(other), true) }
   }
 
-  femur.notes.add_trap(trap("FDE", "It widens toward the marrow, so it won't go in from outside."))
-  femur.notes.add_trap(trap("BAC", "A spur hooks under the neck."))
-  femur.notes.add_trap(trap("IJK", "Its tongue is gripped between the condyles."))
+  for id, shard in Shard.all {
+    earlier = femur.ids().filter(other => femur.notes.touches(id, other))
+    femur.set_neighbors(id, earlier + shard.touches.bytes.map(id_of))
+  }
+
+  femur.add_trap(trap("FDE", "It widens toward the marrow, so it won't go in from outside."))
+  femur.add_trap(trap("BAC", "A spur hooks under the neck."))
+  femur.add_trap(trap("IJK", "Its tongue is gripped between the condyles."))
 
   for at, (name, letters) in subassemblies {
     femur.rearrange(:add_group(name))

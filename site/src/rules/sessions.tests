@@ -99,19 +99,20 @@ fn State.note(edit self, chosen: Note) {
     }
     :toggle_contact(first, second) => {
       (one, other) = (pick(ids, first) else return, pick(ids, second) else return)
-      @work.notes.set_touching(one, other, not @plain.contacts.has((one, other)))
       for pair in [(one, other), (other, one)] {
         if not @plain.contacts.swap_remove(pair) { @plain.contacts.add(pair) }
       }
+
+      @work.set_neighbors(one, ids.filter(id => id == one or @plain.contacts.has((one, id))))
     }
     :toggle_trap(a, b, c) => {
       [piece, first, second] = [a, b, c].filter_map(number => pick(ids, number)) else return
       trap = notes.trap_between(piece, first, second) else return
       if @plain.traps.find_where(noted => Trap { ..noted, remark: "" } == trap) is some(at) {
-        @work.notes.remove_trap(@plain.traps[at])
+        @work.remove_trap(@plain.traps[at])
         @plain.traps.remove(at)
       } else {
-        @work.notes.add_trap(trap)
+        @work.add_trap(trap)
         @plain.traps.push(trap)
       }
     }
