@@ -2,6 +2,7 @@
 import ./fragment { Id, are_the_same }
 import ./glue { Bond, Glue, Join }
 import ./notes { Notes }
+import ./outline { Mark, opening }
 import ./plan { Plan }
 
 // One step brings `added` to `base`. It has a `join` once that has been glued.
@@ -31,24 +32,81 @@ pub fn prerequisites(steps: [Step], step: Step) -> List<Size> {
   })
 }
 
+pub spec data Sides { base: List<Id>, added: List<Id> }
+
+// The fragments of the rows that lie between two places in the outline, from top to bottom.
+pub spec fn lying_between(plan: Plan, from: Int, to: Int) -> [Id] {
+  require 0 <= from <= to <= plan.outline.marks.size
+
+  plan.outline.marks[from..to].flat_map(mark => plan.piece_at(mark))
+}
+
+// Where the piece or the subassembly begins that ends with the mark at `at`.
+pub spec fn top(marks: [Mark], at: Int) -> Int {
+  require 0 <= at < marks.size
+
+  if marks[at] is :end(_) { max(opening(marks, at) - 1, 0) } else { at }
+}
+
+// Each piece or finished subassembly is added to all that's above it in the same parent.
+pub spec fn sides_at(plan: Plan, at: Int) -> Sides {
+  marks = plan.outline.marks
+  if at < 0 or at >= marks.size { return Sides { base: [], added: [] } }
+  Sides {
+    base: lying_between(plan, opening(marks, top(marks, at)), top(marks, at)),
+    added: lying_between(plan, top(marks, at), at + 1),
+  }
+}
+
+pub spec fn Sides.need_glue(self) -> Bool { @base.size > 0 and @added.size > 0 }
+
+// The steps that the outline calls for, down to this place.
+pub spec fn called_for(plan: Plan, to: Int) -> [Sides] {
+  if to <= 0 { return [] }
+  last = sides_at(plan, to - 1)
+  called_for(plan, to - 1) + if last.need_glue() { [last] } else { [] }
+}
+
+pub spec fn still_to_glue(steps: [Step]) -> [Sides] {
+  steps.filter(step => step.join is none).map(step => Sides { base: step.base, added: step.added })
+}
+
+// What has been built so far in each subassembly that surrounds the one that's open at `at`.
+spec fn set_aside(plan: Plan, at: Int) -> [List<Id>] {
+  require 0 <= at <= plan.outline.marks.size
+  decreases at
+
+  start = opening(plan.outline.marks, at) - 1
+  if start < 0 { return [] }
+  set_aside(plan, start) + [lying_between(plan, opening(plan.outline.marks, start), start)]
+}
+
 // Each subassembly is glued from top to bottom, and then joins its parent. The joins of any glued
 // pieces on the tray come last.
 pub fn steps_of(plan: Plan) -> List<Step> {
+  claim still_to_glue(result) == called_for(plan, plan.outline.tray())
+
+  (marks, tray) = (plan.outline.marks, plan.outline.tray())
   var steps = List<Step>()
-  var built = List<Id>(), parents = List<List<Id>>(), is_loose = false
-  for row in plan.rows() {
-    match row {
+  var built = List<Id>(), parents = List<List<Id>>()
+  for at, mark in marks {
+    invariant still_to_glue(steps) == called_for(plan, min(at, tray))
+    invariant if at <= tray { built == lying_between(plan, opening(marks, at), at) }
+    invariant if at <= tray { parents == set_aside(plan, at) }
+
+    piece = plan.piece_at(mark)
+    steps.append(glued_steps(plan.glue.joins, piece))
+    prove still_to_glue(steps) == called_for(plan, min(at, tray))
+    if at >= tray { continue }
+    prove mark is :end(_) or sides_at(plan, at) == Sides { base: built, added: piece }
+    match mark {
       :start(_) => parents.push(replace(edit built, []))
       :end(_) => {
         finished = replace(edit built, parents.pop() else panic("brackets come in pairs"))
+        prove sides_at(plan, at) == Sides { base: built, added: finished }
         attach(edit steps, edit built, finished)
       }
-      :fragment(id) => {
-        piece = plan.piece(id)
-        steps.append(glued_steps(plan.glue.joins, piece))
-        if not is_loose { attach(edit steps, edit built, piece) }
-      }
-      :tray => is_loose = true
+      :fragment(_) | :tray => attach(edit steps, edit built, piece)
     }
   }
 
@@ -56,6 +114,11 @@ pub fn steps_of(plan: Plan) -> List<Step> {
 }
 
 fn attach(edit steps: List<Step>, edit built: List<Id>, added: [Id]) {
+  spec sides = Sides { base: old built, added }
+  claim still_to_glue(steps)
+    == still_to_glue(old steps) + if sides.need_glue() { [sides] } else { [] }
+  claim built == old built + added
+
   if not built.is_empty() and not added.is_empty() { steps.push(Step { base: built, added }) }
   built.extend(added)
 }
@@ -63,6 +126,8 @@ fn attach(edit steps: List<Step>, edit built: List<Id>, added: [Id]) {
 // Retraces the joins among these fragments, backward from the newest. They come out in the
 // outline's order and not the order of gluing, so a step keeps its number when it's marked.
 fn glued_steps(joins: [Join], fragments: [Id]) -> List<Step> {
+  claim every step in result { step.join is not none }
+
   newest = joins.find_last_where(join => join.part_on(fragments) is not none) else return []
   join = joins[newest].part_on(fragments) else panic("it was just found")
   earlier = Glue { joins: joins[..newest] }

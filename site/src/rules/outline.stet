@@ -15,6 +15,30 @@ type Marks = List<Mark> where is_well_nested(it), "must be nested subassemblies,
 pub type Outline { pub readonly marks: Marks, names: Map<GroupId, Text> }
 pub Outline is Json
 
+// Where the contents begin of the innermost subassembly that's open just before `at`. That's 0 for
+// the outline itself.
+pub spec fn opening(marks: [Mark], at: Int) -> Int {
+  require 0 <= at <= marks.size
+  decreases at
+  claim 0 <= result <= at
+  claim result == 0 or marks[result - 1] is :start(_)
+
+  if at == 0 { return 0 }
+  match marks[at - 1] {
+    :start(_) => at
+    :end(_) => opening(marks, max(opening(marks, at - 1) - 1, 0))
+    :fragment(_) | :tray => opening(marks, at - 1)
+  }
+}
+
+spec fn depth(marks: [Mark], at: Int) -> Int {
+  require 0 <= at <= marks.size
+  decreases at
+  claim result >= 0
+
+  if opening(marks, at) == 0 { 0 } else { depth(marks, opening(marks, at) - 1) + 1 }
+}
+
 fn is_well_nested(marks: [Mark]) -> Bool {
   tray = marks.find(:tray) else return false
   var open = List<GroupId>()
@@ -26,6 +50,15 @@ fn is_well_nested(marks: [Mark]) -> Bool {
   open.is_empty()
     and marks[tray + 1..].all(mark => mark is :fragment(_))
     and Set.of(marks).size == marks.size
+}
+
+proof fn all_close_above_the_tray(marks: [Mark], tray: Size) {
+  require is_well_nested(marks) and marks.find(:tray) == tray
+  claim opening(marks, tray) == 0
+
+  prove every at in 0..tray + 1 {
+    is_well_nested.given(marks).after(at).open.size == depth(marks, at)
+  }
 }
 
 pub spec fn Outline.times_listed(self, id: Id) -> Int {
@@ -44,10 +77,15 @@ pub fn fragments_in(marks: [Mark]) -> List<Id> {
 
 pub fn Outline.fragments(self) -> List<Id> { fragments_in(@marks) }
 
-pub fn Outline.loose_fragments(self) -> List<Id> {
+pub fn Outline.tray(self) -> Size {
+  claim @marks.find(:tray) == result and opening(@marks, result) == 0
+
   tray = @marks.find(:tray) else panic("an outline has a tray")
-  fragments_in(@marks[tray..])
+  proof all_close_above_the_tray(@marks, tray)
+  tray
 }
+
+pub fn Outline.loose_fragments(self) -> List<Id> { fragments_in(@marks[@tray()..]) }
 
 // Lists each subassembly before those that are inside it.
 pub fn Outline.groups(self) -> List<GroupId> {
@@ -89,7 +127,7 @@ pub fn Outline.add_group(edit self, name: Str) -> GroupId {
   claim @has_same_fragments(old self)
 
   group: GroupId = (@groups().max() else 0) + 1
-  tray = @marks.find(:tray) else panic("an outline has a tray")
+  tray = @tray()
 
   // allow(slow-guard): An outline has only a few dozen marks.
   @marks = @marks[..tray] + [Mark.start(group), Mark.end(group)] + @marks[tray..]

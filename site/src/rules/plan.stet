@@ -27,6 +27,13 @@ fn Plan.is_shown(self, mark: Mark) -> Bool {
   }
 }
 
+// The piece whose row is this mark, if there is one.
+pub fn Plan.piece_at(self, mark: Mark) -> List<Id> {
+  :fragment(id) = mark else return []
+  piece = @piece(id)
+  if piece.first() == id { piece } else { [] }
+}
+
 // The outline as it's seen, where a fragment's mark stands for its whole piece.
 pub fn Plan.rows(self) -> List<Mark> { @outline.marks.filter(mark => @is_shown(mark)) }
 
