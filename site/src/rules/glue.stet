@@ -14,6 +14,11 @@ pub Join is Json
 // Returns the part of this join that holds these fragments, if any of it does. A join falls into
 // parts if those that held each of its sides together are dissolved.
 pub fn Join.part_on(self, fragments: [Id]) -> Join? {
+  claim every bond: Bond {
+    (result is some(part) and part.bonds.has(bond))
+      == (@bonds.has(bond) and fragments.has(bond.base))
+  }
+
   join_of(@bonds.filter(bond => fragments.has(bond.base)))
 }
 
@@ -103,13 +108,42 @@ pub fn Glue.dissolve(edit self, dissolved: Join) {
 }
 
 // Fragments stay apart if they're on opposite sides of a divide that no glue crosses.
-pub proof fn apart_unless_glued(glue: Glue, side: [Id], inside: Id, outside: Id) {
+pub proof fn apart_unless_glued(glue: Glue, side: [Id]) {
   require every bond: Bond {
     if glue.has_bond(bond) { side.has(bond.base) == side.has(bond.added) }
   }
 
-  require side.has(inside) and not side.has(outside)
-  claim not glue.holds(inside, outside)
+  claim every one: Id {
+    every other: Id {
+      if glue.holds(one, other) { side.has(one) == side.has(other) }
+    }
+  }
 
   prove glue.can_pack(List.filled_by(max_fragments, id => Int(side.has(id))))
+}
+
+// A join between two whole pieces makes them one, and brings nothing else together.
+pub proof fn join_merges(before: Glue, after: Glue, join: Join, base: Id, added: Id) {
+  require after.joins == before.joins + [join]
+  require every bond in join.bonds {
+    before.holds(bond.base, base) and before.holds(bond.added, added)
+  }
+
+  claim every one: Id {
+    every other: Id {
+      after.holds(one, other)
+        == (before.holds(one, other)
+          or before.holds(one, base) and before.holds(other, added)
+          or before.holds(one, added) and before.holds(other, base))
+    }
+  }
+
+  numbers = before.piece_numbers()
+  merged = numbers.map(number => if number == numbers[added] { numbers[base] } else { number })
+  prove after.can_pack(merged)
+  prove keeps_together(merged, after.piece_numbers())
+  prove before.can_pack(after.piece_numbers())
+  prove keeps_together(after.piece_numbers(), numbers)
+  prove after.holds(join.bonds[0].base, join.bonds[0].added)
+  prove after.holds(base, added)
 }

@@ -12,6 +12,10 @@ pub fn Step.fragments(self) -> List<Id> { @base + @added }
 
 pub fn Step.has(self, id: Id) -> Bool { @base.has(id) or @added.has(id) }
 
+pub spec fn Step.makes(self, piece: [Id]) -> Bool {
+  every id: Id { @has(id) == piece.has(id) }
+}
+
 // The shared breaks that this step closes, or closed when it was glued.
 pub fn Step.breaks(self, notes: Notes) -> List<Bond> {
   if @join is some(glued) { return glued.bonds }
@@ -71,6 +75,13 @@ pub spec fn still_to_glue(steps: [Step]) -> [Sides] {
   steps.filter(step => step.join is none).map(step => Sides { base: step.base, added: step.added })
 }
 
+// A piece that's already glued keeps the step that made it, so its lockouts are reported too.
+pub spec fn is_accounted_for(piece: [Id], glue: Glue, steps: [Step]) -> Bool {
+  if is_glued_piece(glue, piece) {
+    any step in steps { step.makes(piece) }
+  }
+}
+
 // What has been built so far in each subassembly that surrounds the one that's open at `at`.
 spec fn set_aside(plan: Plan, at: Int) -> [List<Id>] {
   require 0 <= at <= plan.outline.marks.size
@@ -85,12 +96,16 @@ spec fn set_aside(plan: Plan, at: Int) -> [List<Id>] {
 // pieces on the tray come last.
 pub fn steps_of(plan: Plan) -> List<Step> {
   claim still_to_glue(result) == called_for(plan, plan.outline.tray())
+  claim every mark in plan.outline.marks {
+    is_accounted_for(plan.piece_at(mark), plan.glue, result)
+  }
 
   (marks, tray) = (plan.outline.marks, plan.outline.tray())
   var steps = List<Step>()
   var built = List<Id>(), parents = List<List<Id>>()
   for at, mark in marks {
     invariant still_to_glue(steps) == called_for(plan, min(at, tray))
+    invariant every done in marks[..at] { is_accounted_for(plan.piece_at(done), plan.glue, steps) }
     invariant if at <= tray { built == lying_between(plan, opening(marks, at), at) }
     invariant if at <= tray { parents == set_aside(plan, at) }
 
@@ -117,6 +132,7 @@ fn attach(edit steps: List<Step>, edit built: List<Id>, added: [Id]) {
   spec sides = Sides { base: old built, added }
   claim still_to_glue(steps)
     == still_to_glue(old steps) + if sides.need_glue() { [sides] } else { [] }
+  claim (old steps).is_prefix_of(steps)
   claim built == old built + added
 
   if not built.is_empty() and not added.is_empty() { steps.push(Step { base: built, added }) }
@@ -127,16 +143,82 @@ fn attach(edit steps: List<Step>, edit built: List<Id>, added: [Id]) {
 // outline's order and not the order of gluing, so a step keeps its number when it's marked.
 fn glued_steps(joins: [Join], fragments: [Id]) -> List<Step> {
   claim every step in result { step.join is not none }
+  claim if is_glued_piece(Glue { joins }, fragments) {
+    result.last() is some(step) and step.makes(fragments)
+  }
 
-  newest = joins.find_last_where(join => join.part_on(fragments) is not none) else return []
+  newest = joins.find_last_where(join => join.part_on(fragments) is not none) else {
+    proof none_glued(joins, fragments)
+    return []
+  }
+
   join = joins[newest].part_on(fragments) else panic("it was just found")
   earlier = Glue { joins: joins[..newest] }
   numbers = earlier.piece_numbers()
   base = fragments.filter(id => join.bonds.any(bond => numbers[bond.base] == numbers[id]))
   added = fragments.filter(id => join.bonds.any(bond => numbers[bond.added] == numbers[id]))
 
+  proof if is_glued_piece(Glue { joins }, fragments) {
+    newest_join_makes(joins, fragments, newest, join, base, added)
+  }
+
   // There are others only if a join has been dissolved from under a later one.
   others = fragments.filter(id => not base.has(id) and not added.has(id))
   [others, base, added].flat_map(side => glued_steps(earlier.joins, side))
     + [Step { base, added, join }]
+}
+
+// Whether these are all of the fragments in a piece that has several.
+pub spec fn is_glued_piece(glue: Glue, fragments: [Id]) -> Bool {
+  fragments.size > 0
+    and (any id in fragments { id != fragments[0] })
+    and every id: Id { fragments.has(id) == glue.holds(fragments[0], id) }
+}
+
+proof fn none_glued(joins: [Join], fragments: [Id]) {
+  require every join in joins { join.part_on(fragments) is none }
+  claim not is_glued_piece(Glue { joins }, fragments)
+
+  if is_glued_piece(Glue { joins }, fragments) {
+    glue.apart_unless_glued(Glue { joins }, [fragments[0]])
+  }
+}
+
+proof fn newest_join_makes(
+  joins: [Join],
+  fragments: [Id],
+  newest: Size,
+  part: Join,
+  base: [Id],
+  added: [Id],
+) {
+  require is_glued_piece(Glue { joins }, fragments)
+  require newest < joins.size and joins[newest].part_on(fragments) == part
+  require every at in newest + 1..joins.size { joins[at].part_on(fragments) is none }
+
+  spec earlier = Glue { joins: joins[..newest] }
+
+  require every id: Id {
+    base.has(id) == (fragments.has(id) and part.bonds.any(bond => earlier.holds(bond.base, id)))
+      and added.has(id)
+        == (fragments.has(id) and part.bonds.any(bond => earlier.holds(bond.added, id)))
+  }
+
+  claim every id in fragments { base.has(id) or added.has(id) }
+
+  side = fragments.filter(id => base.has(id) or added.has(id))
+  prove every join in joins {
+    every bond in join.bonds { fragments.has(bond.base) == fragments.has(bond.added) }
+  }
+
+  prove every at in 0..newest {
+    every bond in joins[at].bonds { earlier.holds(bond.base, bond.added) }
+  }
+
+  prove every at in 0..joins.size {
+    every bond in joins[at].bonds { side.has(bond.base) == side.has(bond.added) }
+  }
+
+  glue.apart_unless_glued(Glue { joins }, side)
+  prove side.has(part.bonds[0].base)
 }
