@@ -6,6 +6,7 @@ import ./manual { Step, steps_of }
 import ./notes { Contact, Notes, Trap }
 import ./outline { GroupId, Mark, Outline }
 import ./plan { Plan }
+import ./warnings { has_shared_break }
 
 pub type Bench {
   pub title: Text,
@@ -170,11 +171,24 @@ pub fn Bench.rearrange(edit self, change: Rearrangement) {
   }
 }
 
-// Does nothing unless the step is in the manual, is ready and has a break to put glue on.
+// A step can be glued if it's in the manual, is ready and has a break to put glue on.
+pub spec fn Bench.can_glue(self, step: Step) -> Bool {
+  steps_of(@plan).has(step) and step.is_ready(@plan.glue) and has_shared_break(step, @notes)
+}
+
 pub fn Bench.mark_glued(edit self, step: Step) {
+  spec before = old @plan.glue
   claim every join in old @plan.glue.joins { @plan.glue.joins.has(join) }
+  claim if old @can_glue(step) {
+    @plan.glue.joins.size == before.joins.size + 1
+      and before.joins.is_prefix_of(@plan.glue.joins)
+      and @plan.glue.joins[before.joins.size].bonds == step.breaks(@notes)
+  } else {
+    identical(self, old self)
+  }
 
   bonds = step.breaks(@notes)
+  proof warnings.breaks_are_shared(step, @notes)
   if steps_of(@plan).has(step) and step.is_ready(@plan.glue) and not bonds.is_empty() {
     @plan.glue.joins.push(Join { bonds })
   }
@@ -189,7 +203,18 @@ pub fn Bench.dissolve(edit self, join: Join) {
     @plan.glue.joins.has(other) == not other.bonds.any(bond => join.bonds.has(bond))
   }
 
+  // Whatever no other glue holds comes free.
+  claim every side: List<Id> {
+    if (old @plan.glue).is_only_link(join, side) { @plan.glue.sets_apart(side) }
+  }
+
+  spec before = @plan.glue
   @plan.glue.dissolve(join)
+  prove every side: List<Id> {
+    if before.is_only_link(join, side) { @plan.glue.sets_apart(side) }
+  } by {
+    glue.apart_unless_glued(@plan.glue, side)
+  }
 }
 
 // Undo and redo both come here. They bring back an outline, and leave the notes and glue alone.

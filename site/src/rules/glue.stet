@@ -107,17 +107,29 @@ pub fn Glue.dissolve(edit self, dissolved: Join) {
     @joins.filter_map(join => join_of(join.bonds.filter(bond => not dissolved.bonds.has(bond))))
 }
 
+// Whether none of these fragments is in one piece with any other.
+pub spec fn Glue.sets_apart(self, side: [Id]) -> Bool {
+  every one: Id {
+    every other: Id {
+      if @holds(one, other) { side.has(one) == side.has(other) }
+    }
+  }
+}
+
+// Whether all the glue between these fragments and the rest belongs to this join.
+pub spec fn Glue.is_only_link(self, join: Join, side: [Id]) -> Bool {
+  every bond: Bond {
+    if @has_bond(bond) and side.has(bond.base) != side.has(bond.added) { join.bonds.has(bond) }
+  }
+}
+
 // Fragments stay apart if they're on opposite sides of a divide that no glue crosses.
 pub proof fn apart_unless_glued(glue: Glue, side: [Id]) {
   require every bond: Bond {
     if glue.has_bond(bond) { side.has(bond.base) == side.has(bond.added) }
   }
 
-  claim every one: Id {
-    every other: Id {
-      if glue.holds(one, other) { side.has(one) == side.has(other) }
-    }
-  }
+  claim glue.sets_apart(side)
 
   prove glue.can_pack(List.filled_by(max_fragments, id => Int(side.has(id))))
 }

@@ -18,6 +18,15 @@ pub spec fn Step.makes(self, piece: [Id]) -> Bool {
 
 // The shared breaks that this step closes, or closed when it was glued.
 pub fn Step.breaks(self, notes: Notes) -> List<Bond> {
+  claim if @join is none {
+    every bond: Bond {
+      result.has(bond)
+        == (@base.has(bond.base)
+          and @added.has(bond.added)
+          and notes.touches(bond.base, bond.added))
+    }
+  }
+
   if @join is some(glued) { return glued.bonds }
   @base.flat_map(base => {
     @added.filter(added => notes.touches(base, added)).map(added => Bond { base, added })

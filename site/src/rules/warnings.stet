@@ -1,4 +1,5 @@
 // Checks the steps of a manual against the fitting notes.
+import ./glue { Bond }
 import ./manual { Step }
 import ./notes { Notes, Trap }
 
@@ -7,12 +8,12 @@ pub type Problem = lockout(Trap) | no_shared_break
 // `step` is an index among the manual's steps.
 pub data Warning { step: Size, problem: Problem }
 
-spec fn leaves_out(step: Step, trap: Trap) -> Bool {
+pub spec fn leaves_out(step: Step, trap: Trap) -> Bool {
   joined = step.base + step.added
   joined.has(trap.first) and joined.has(trap.second) and not joined.has(trap.piece)
 }
 
-spec fn has_shared_break(step: Step, notes: Notes) -> Bool {
+pub spec fn has_shared_break(step: Step, notes: Notes) -> Bool {
   any contact in notes.contacts {
     step.base.has(contact.first) and step.added.has(contact.second)
       or step.base.has(contact.second) and step.added.has(contact.first)
@@ -50,6 +51,24 @@ fn sides_touch(step: Step, notes: Notes) -> Bool {
   claim result == has_shared_break(step, notes)
 
   step.base.any(one => step.added.any(other => notes.touches(one, other)))
+}
+
+// A step has somewhere to put glue just when it has no warning of a missing break.
+pub proof fn breaks_are_shared(step: Step, notes: Notes) {
+  claim if step.join is none {
+    has_shared_break(step, notes) == (step.breaks(notes).size > 0)
+  }
+
+  if step.join is not none { return }
+  bonds = step.breaks(notes)
+  if bonds.size > 0 { prove bonds.has(bonds[0]) }
+  prove every base in step.base {
+    every added in step.added {
+      notes.touches(base, added) == bonds.has(Bond { base, added })
+    }
+  }
+
+  prove sides_touch(step, notes) == (bonds.size > 0)
 }
 
 fn missing_breaks(steps: [Step], notes: Notes) -> List<Warning> {
