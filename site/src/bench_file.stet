@@ -7,6 +7,8 @@ import ./rules/glue { Glue }
 
 // Decoding already checks that the outline is well nested, and has each fragment once.
 pub fn read_bench(text: Str) -> Bench? {
+  claim if result is some(work) { work.plan.is_valid() }
+
   work = try json.try_decode<Bench>(text)
   knows_all = mentioned(work).all(id => work.fragments.has(id))
   if knows_all and joins_separate_pieces(work.plan.glue) and can_be_drawn(work) {

@@ -27,8 +27,11 @@ pub type Bench {
   claim every method except [rearrange, restore_order, set_fragment, remove_fragment] {
     identical(@plan.outline, old @plan.outline)
   }
-  // No change leaves a note about a fragment that's gone, which would make the saved bench
+  // No change leaves glue or a note on a fragment that has gone, which would make the saved bench
   // unreadable.
+  claim every method {
+    if old @plan.is_valid() { @plan.is_valid() }
+  }
   claim every method {
     if old are_all_known(@notes, @fragments) { are_all_known(@notes, @fragments) }
   }
@@ -46,6 +49,8 @@ pub type Rearrangement =
 pub data GluedSince { step: Size }
 
 pub fn Bench.new(title: Str) -> Bench {
+  claim result.plan.is_valid()
+
   Bench { title, notes: Notes {}, fragments: Map(), plan: Plan { outline: Outline() } }
 }
 

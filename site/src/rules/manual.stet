@@ -50,6 +50,7 @@ pub spec data Sides { base: List<Id>, added: List<Id> }
 // The fragments of the rows that lie between two places in the outline, from top to bottom.
 pub spec fn lying_between(plan: Plan, from: Int, to: Int) -> [Id] {
   require 0 <= from <= to <= plan.outline.marks.size
+  claim every id in result { plan.outline.times_listed(id) > 0 }
 
   plan.outline.marks[from..to].flat_map(mark => plan.piece_at(mark))
 }
@@ -75,6 +76,10 @@ pub spec fn Sides.need_glue(self) -> Bool { @base.size > 0 and @added.size > 0 }
 
 // The steps that the outline calls for, down to this place.
 pub spec fn called_for(plan: Plan, to: Int) -> [Sides] {
+  claim every sides in result {
+    every id in sides.base + sides.added { plan.outline.times_listed(id) > 0 }
+  }
+
   if to <= 0 { return [] }
   last = sides_at(plan, to - 1)
   called_for(plan, to - 1) + if last.need_glue() { [last] } else { [] }
@@ -104,7 +109,14 @@ spec fn set_aside(plan: Plan, at: Int) -> [List<Id>] {
 // Each subassembly is glued from top to bottom, and then joins its parent. The joins of any glued
 // pieces on the tray come last.
 pub fn steps_of(plan: Plan) -> List<Step> {
+  claim never panics except ["deep recursion"]
+  claim terminates
   claim still_to_glue(result) == called_for(plan, plan.outline.tray())
+  claim every step in result {
+    step.join is not none
+      or every id in step.base + step.added { plan.outline.times_listed(id) > 0 }
+  }
+
   claim every mark in plan.outline.marks {
     is_accounted_for(plan.piece_at(mark), plan.glue, result)
   }
@@ -132,6 +144,10 @@ pub fn steps_of(plan: Plan) -> List<Step> {
       }
       :fragment(_) | :tray => attach(edit steps, edit built, piece)
     }
+  }
+
+  prove every step in steps {
+    step.join is not none or still_to_glue(steps).has(Sides { base: step.base, added: step.added })
   }
 
   steps

@@ -52,9 +52,12 @@ fn is_well_nested(marks: [Mark]) -> Bool {
     and Set.of(marks).size == marks.size
 }
 
-proof fn all_close_above_the_tray(marks: [Mark], tray: Size) {
+proof fn brackets_pair_up(marks: [Mark], tray: Size) {
   require is_well_nested(marks) and marks.find(:tray) == tray
   claim opening(marks, tray) == 0
+  claim every at in 0..tray {
+    if marks[at] is :end(_) { opening(marks, at) > 0 }
+  }
 
   prove every at in 0..tray + 1 {
     is_well_nested.given(marks).after(at).open.size == depth(marks, at)
@@ -79,9 +82,12 @@ pub fn Outline.fragments(self) -> List<Id> { fragments_in(@marks) }
 
 pub fn Outline.tray(self) -> Size {
   claim @marks.find(:tray) == result and opening(@marks, result) == 0
+  claim every at in 0..result {
+    if @marks[at] is :end(_) { opening(@marks, at) > 0 }
+  }
 
   tray = @marks.find(:tray) else panic("an outline has a tray")
-  proof all_close_above_the_tray(@marks, tray)
+  proof brackets_pair_up(@marks, tray)
   tray
 }
 

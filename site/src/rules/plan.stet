@@ -5,11 +5,20 @@
 // at once leaves everything as it was.
 import json { Json }
 import ./fragment { Id }
-import ./glue { Glue }
+import ./glue { Bond, Glue }
 import ./outline { GroupId, Mark, Outline }
 
 pub data Plan { outline: Outline, glue: Glue = Glue {} }
 pub Plan is Json
+
+// No fragment is listed twice, and there's no glue on one that isn't listed.
+pub spec fn Plan.is_valid(self) -> Bool {
+  (every id: Id { @outline.times_listed(id) <= 1 }) and every bond: Bond {
+    if @glue.has_bond(bond) {
+      @outline.times_listed(bond.base) > 0 and @outline.times_listed(bond.added) > 0
+    }
+  }
+}
 
 pub fn Plan.piece(self, id: Id) -> List<Id> { @glue.stuck_to(id, @outline.fragments()) }
 
@@ -29,6 +38,8 @@ fn Plan.is_shown(self, mark: Mark) -> Bool {
 
 // The piece whose row is this mark, if there is one.
 pub fn Plan.piece_at(self, mark: Mark) -> List<Id> {
+  claim every id in result { @outline.times_listed(id) > 0 }
+
   :fragment(id) = mark else return []
   piece = @piece(id)
   if piece.first() == id { piece } else { [] }
@@ -41,7 +52,7 @@ spec fn Plan.row_has(self, row: Mark, id: Id) -> Bool {
   row is :fragment(first) and @piece(first).has(id)
 }
 
-proof fn members_agree(plan: Plan, id: Id, member: Id) {
+pub proof fn members_agree(plan: Plan, id: Id, member: Id) {
   claim if plan.piece(id).has(member) { plan.piece(member) == plan.piece(id) }
 
   numbers = plan.glue.piece_numbers()

@@ -29,6 +29,8 @@ fn trap(letters: Str, remark: Str) -> Trap {
 }
 
 pub fn femur() -> Bench {
+  claim result.plan.is_valid()
+
   var femur = Bench("Left femur of Cunctosaurus, CQ-114")
   for id, shard in Shard.all {
     femur.set_fragment(id, Fragment { name: shard.title, spot: Spot { x: shard.x, y: shard.y } })
