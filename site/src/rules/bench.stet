@@ -166,6 +166,16 @@ pub fn Bench.remove_trap(edit self, trap: Trap) {
 pub fn Bench.rearrange(edit self, change: Rearrangement) {
   claim identical(@plan.glue, old @plan.glue)
   claim identical(@notes, old @notes) and identical(@fragments, old @fragments)
+  spec earlier = old @plan.outline
+  claim match change {
+    :move(row, before) => @plan.has_moved(row, before, old @plan)
+    :wrap(_, _) => true
+    :add_group(name) => any group: GroupId { @plan.outline.has_added(group, name, earlier) }
+    :rename(group, name) =>
+      @plan.outline.marks == earlier.marks and @plan.outline.name_of(group) == name
+    :ungroup(group) => @plan.outline.marks
+      == earlier.marks.filter(mark => mark != :start(group) and mark != :end(group))
+  }
 
   match change {
     :move(row, before) => @plan.move(row, before)

@@ -68,6 +68,12 @@ pub spec fn Outline.times_listed(self, id: Id) -> Int {
   @marks.count(mark => mark == :fragment(id))
 }
 
+pub proof fn has_no_repeats(listed: Outline) {
+  claim every id: Id { listed.times_listed(id) <= 1 }
+
+  prove Set.of(listed.marks).size == listed.marks.size
+}
+
 pub spec fn Outline.has_same_fragments(self, other: Outline) -> Bool {
   every id: Id { @times_listed(id) == other.times_listed(id) }
 }
@@ -99,11 +105,13 @@ pub fn Outline.groups(self) -> List<GroupId> {
 }
 
 // Returns a subassembly's brackets and all that's between them, or nothing if it has gone.
-pub fn Outline.span(self, group: GroupId) -> List<Mark> {
-  start = @marks.find(:start(group)) else return []
-  length = @marks[start..].find(:end(group)) else return []
-  @marks[start..=start + length]
+pub fn span_in(marks: [Mark], group: GroupId) -> List<Mark> {
+  start = marks.find(:start(group)) else return []
+  length = marks[start..].find(:end(group)) else return []
+  marks[start..=start + length]
 }
+
+pub fn Outline.span(self, group: GroupId) -> List<Mark> { span_in(@marks, group) }
 
 pub fn Outline.contents(self, group: GroupId) -> List<Id> { fragments_in(@span(group)) }
 
@@ -113,10 +121,57 @@ pub fn Outline.name_of(self, group: GroupId) -> Text {
 
 pub fn Outline.rename(edit self, group: GroupId, name: Str) { @names[group] = name }
 
+// Whether `now` is `was`, with the carried marks lifted out and set down together just before
+// `before`, or at the very end if that isn't there. Nothing can be moved into itself.
+pub spec fn is_moved(now: [Mark], was: [Mark], carried: [Mark], before: Mark?) -> Bool {
+  if before is some(target) and carried.has(target) { return now == was }
+  rest = was.filter(mark => not carried.has(mark))
+  at = rest.find_where(mark => mark == before) else rest.size
+  is_loose = rest[..at].has(:tray)
+  landed = was.filter(mark => carried.has(mark) and (mark is :fragment(_) or not is_loose))
+  now == rest[..at] + landed + rest[at..]
+}
+
+// Whatever wasn't picked up is still in the order that it had.
+pub proof fn a_move_disturbs_nothing_else(
+  now: [Mark],
+  was: [Mark],
+  carried: [Mark],
+  before: Mark?,
+) {
+  require is_moved(now, was, carried, before)
+  claim now.filter(mark => not carried.has(mark)) == was.filter(mark => not carried.has(mark))
+
+  if before is some(target) and carried.has(target) { return }
+  rest = was.filter(mark => not carried.has(mark))
+  at = rest.find_where(mark => mark == before) else rest.size
+  filter_all(rest[..at], mark => not carried.has(mark))
+  filter_all(rest[at..], mark => not carried.has(mark))
+  is_loose = rest[..at].has(:tray)
+  filter_none(
+    was.filter(mark => carried.has(mark) and (mark is :fragment(_) or not is_loose)),
+    mark => not carried.has(mark),
+  )
+}
+
+pub proof fn moves_are_alike(
+  now: [Mark],
+  was: [Mark],
+  these: [Mark],
+  those: [Mark],
+  before: Mark?,
+) {
+  require every mark: Mark { these.has(mark) == those.has(mark) }
+  claim is_moved(now, was, these, before) == is_moved(now, was, those, before)
+
+  filter_same(was, mark => not these.has(mark), mark => not those.has(mark))
+}
+
 // Puts the `carried` marks just before `before`, or else at the end of the tray. The tray holds
 // only loose fragments, so a subassembly that lands there is broken up.
 pub fn Outline.move(edit self, carried: [Mark], before: Mark?) {
   claim @has_same_fragments(old self)
+  claim is_moved(@marks, old @marks, carried, before)
 
   if before is some(target) and carried.has(target) { return }
   staying = @marks.filter(mark => not carried.has(mark))
@@ -128,9 +183,15 @@ pub fn Outline.move(edit self, carried: [Mark], before: Mark?) {
   @marks = staying[..at] + moving + staying[at..]
 }
 
+pub spec fn Outline.has_added(self, group: GroupId, name: Str, earlier: Outline) -> Bool {
+  (above, loose) = (earlier.marks[..earlier.tray()], earlier.marks[earlier.tray()..])
+  @marks == above + [Mark.start(group), Mark.end(group)] + loose and @name_of(group) == name
+}
+
 // Adds an empty subassembly at the bottom of the outline.
 pub fn Outline.add_group(edit self, name: Str) -> GroupId {
   claim @has_same_fragments(old self)
+  claim @has_added(result, name, old self)
 
   group: GroupId = (@groups().max() else 0) + 1
   tray = @tray()
@@ -148,6 +209,13 @@ pub fn Outline.ungroup(edit self, group: GroupId) {
   // allow(slow-guard): An outline has only a few dozen marks.
   @marks = @marks.filter(mark => mark != :start(group) and mark != :end(group))
   _ = @names.swap_remove(group)
+}
+
+// Lays the same fragments out afresh, and forgets the names of any subassemblies that are left out.
+pub fn Outline.lay_out(edit self, take marks: List<Mark>) {
+  // allow(slow-guard): An outline has only a few dozen marks.
+  @marks = marks
+  @names.retain((group, _) => @marks.has(:start(group)))
 }
 
 pub fn is_kept(mark: Mark, ids: [Id]) -> Bool {

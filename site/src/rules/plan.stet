@@ -6,7 +6,7 @@
 import json { Json }
 import ./fragment { Id }
 import ./glue { Bond, Glue }
-import ./outline { GroupId, Mark, Outline }
+import ./outline { GroupId, Mark, Outline, is_moved, span_in }
 
 pub data Plan { outline: Outline, glue: Glue = Glue {} }
 pub Plan is Json
@@ -102,28 +102,102 @@ fn Plan.carried_with(self, row: Mark) -> List<Mark> {
   }
 }
 
-// Makes the outline match what's seen, so that a move leaves no hidden fragment behind.
-fn Plan.gather(edit self) {
-  claim @outline.has_same_fragments(old @outline) and identical(@glue, old @glue)
-
-  for group in @outline.groups() {
-    if @is_used_up(group) { @outline.ungroup(group) }
+// The rows, with all the fragments of each piece lying together where its row is.
+pub fn Plan.as_seen(self) -> List<Mark> {
+  claim every id: Id {
+    result.count(mark => mark == :fragment(id)) == @outline.times_listed(id)
   }
 
   rows = @rows()
-  for at, row in rows {
-    if row is :fragment(id) and @glue.is_on(id) {
-      @outline.move(@carried_with(row), rows.get(at + 1))
-    }
+  seen = rows.flat_map(row => @marks_in(row))
+  prove every id: Id {
+    seen.count(mark => mark == :fragment(id)) == @outline.times_listed(id)
+  } by {
+    listed_in_rows(self, rows, id)
+    rows_follow_the_list(self, id)
+    prove rows.count(row => @row_has(row, id)) == @outline.times_listed(id)
   }
+
+  seen
+}
+
+fn Plan.marks_in(self, row: Mark) -> List<Mark> {
+  if row is :fragment(_) { @carried_with(row) } else { [row] }
+}
+
+proof fn rows_follow_the_list(plan: Plan, id: Id) {
+  claim plan.rows().count(row => plan.row_has(row, id)) == plan.outline.times_listed(id)
+
+  outline.has_no_repeats(plan.outline)
+  if plan.outline.times_listed(id) == 1 {
+    each_fragment_has_one_row(plan, id)
+  } else {
+    prove not plan.outline.fragments().has(id)
+    prove every row in plan.rows() { not plan.row_has(row, id) }
+  }
+}
+
+proof fn listed_in_pieces(used: Glue, marks: [Mark], first: Id, id: Id) {
+  claim used.stuck_to(first, outline.fragments_in(marks))
+      .map(member => Mark.fragment(member))
+      .count(mark => mark == :fragment(id))
+    == if used.holds(first, id) { marks.count(mark => mark == :fragment(id)) } else { 0 }
+}
+
+proof fn listed_in_rows(plan: Plan, rows: [Mark], id: Id) {
+  claim rows.flat_map(row => plan.marks_in(row)).count(mark => mark == :fragment(id))
+    == rows.count(row => plan.row_has(row, id))
+
+  last = rows.last() else return
+  outline.has_no_repeats(plan.outline)
+  listed_in_rows(plan, rows[..rows.size - 1], id)
+  if last is :fragment(first) { listed_in_pieces(plan.glue, plan.outline.marks, first, id) }
+  prove plan.marks_in(last).count(mark => mark == :fragment(id)) == Int(plan.row_has(last, id))
+}
+
+// Makes the outline match what's seen, so that a move leaves no hidden fragment behind.
+fn Plan.gather(edit self) {
+  claim @outline.has_same_fragments(old @outline) and identical(@glue, old @glue)
+  claim @outline.marks == old @as_seen()
+
+  @outline.lay_out(@as_seen())
+}
+
+// Whether this is what was seen `earlier`, with a whole piece or a whole subassembly moved.
+pub spec fn Plan.has_moved(self, row: Mark, before: Mark?, earlier: Plan) -> Bool {
+  seen = earlier.as_seen()
+  carried = if row is :start(group) | :end(group) {
+    span_in(seen, group)
+  } else {
+    earlier.carried_with(row)
+  }
+
+  is_moved(@outline.marks, seen, carried, before)
 }
 
 // Moves a piece or a subassembly to just before another row, or else to the end of the tray.
 pub fn Plan.move(edit self, row: Mark, before: Mark?) {
   claim @outline.has_same_fragments(old @outline) and identical(@glue, old @glue)
+  claim @has_moved(row, before, old self)
 
   @gather()
-  @outline.move(@carried_with(row), before)
+  carried = @carried_with(row)
+  prove if row is :fragment(id) {
+    every other: Id { @piece(id).has(other) == (old self).piece(id).has(other) }
+  } by {
+    prove every other: Id {
+      @outline.fragments().has(other) == (@outline.times_listed(other) > 0)
+    }
+
+    prove every other: Id {
+      (old @outline).fragments().has(other) == ((old @outline).times_listed(other) > 0)
+    }
+  }
+
+  @outline.move(carried, before)
+  proof if row is :fragment(_) {
+    outline.moves_are_alike(@outline.marks, old @as_seen(), carried, old @carried_with(row), before)
+  }
 }
 
 // Puts a row inside a new subassembly, which takes its place. For a loose piece, that goes at the
