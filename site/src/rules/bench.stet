@@ -232,6 +232,14 @@ pub fn Bench.dissolve(edit self, join: Join) {
   }
 }
 
+spec fn stands_in_the_way(step: Step, earlier: Plan) -> Bool {
+  step.join is some(join)
+    and not earlier.glue.has_join(join)
+    and every planned in steps_of(earlier) {
+      not (is_permutation(planned.base, step.base) and is_permutation(planned.added, step.added))
+    }
+}
+
 // Undo and redo both come here. They bring back an outline, and leave the notes and glue alone.
 pub fn Bench.restore_order(edit self, earlier: Bench) {
   claim identical(@plan.glue, old @plan.glue)
@@ -242,6 +250,28 @@ pub fn Bench.restore_order(edit self, earlier: Bench) {
   }
 
   claim if @plan.glue == earlier.plan.glue { succeeds }
+
+  // Fragments that have gone are left out, and any new ones come last.
+  claim if succeeds {
+    earlier.plan.outline.marks
+      .filter(mark => outline.is_kept(mark, @fragments.keys()))
+      .is_prefix_of(@plan.outline.marks)
+  }
+
+  // Dissolving never stands in the way.
+  claim if every join in @plan.glue.joins { earlier.plan.glue.has_join(join) } { succeeds }
+
+  // Gluing does just when the earlier manual lacks that step, and the refusal names such a step.
+  claim if @fragments.keys() == earlier.fragments.keys() and @plan.glue != earlier.plan.glue {
+    steps = steps_of(old @plan)
+    if fails GluedSince { step } {
+      step < steps.size and stands_in_the_way(steps[step], earlier.plan)
+    } else {
+      every step in steps { not stands_in_the_way(step, earlier.plan) }
+    }
+  }
+
+  proof lists_only_fragments(earlier)
 
   var restored = copy earlier.plan
   if @fragments.keys() != earlier.fragments.keys() {

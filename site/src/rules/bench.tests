@@ -84,3 +84,34 @@ test "a note about a fragment that has just been removed isn't kept" {
   sample.add_trap(Trap { piece: 3, first: 0, second: 1 })
   expect sample == before
 }
+
+// Glues these steps of the order `now`, dissolves some joins, and tries to bring `earlier` back.
+fn restored(earlier: Str, now: Str, glued: [Int], dissolved: [Str]) -> Text {
+  contacts = "AB BC CD AD"
+  var work = read_specimen(now, contacts)
+  for number in glued { work.glue_step(number) }
+  for join in dissolved { work.dissolve(read_join(join)) }
+  work.restore_order(read_specimen(earlier, contacts)) catch refusal {
+    return "step {refusal.step + 1} is in the way"
+  }
+
+  written_steps(steps_of(work.plan))
+}
+
+test restored {
+  // The glued step is in both orders, though perhaps with another number.
+  "ABCD|", "ABDC|", [1], []        => "A=B AB+C ABC+D"
+  "(CD)(AB)|", "ABCD|", [1], []    => "C+D A=B CD+AB"
+  // The earlier order has one of its sides elsewhere, or on the tray, or has the two swapped.
+  "ABCD|", "ABDC|", [1, 2], []     => "step 2 is in the way"
+  "DABC|", "ABCD|", [1], []        => "step 1 is in the way"
+  "ACD|B", "ABCD|", [1], []        => "step 1 is in the way"
+  "CD|AB", "ABCD|", [1], []        => "step 1 is in the way"
+  "BACD|", "ABCD|", [1], []        => "step 1 is in the way"
+  // Only the join that's in the way has to be dissolved.
+  "ABCD|", "ABDC|", [1, 2], ["AD"] => "A=B AB+C ABC+D"
+  "ABCD|", "ABDC|", [1, 2], ["AB"] => "step 1 is in the way"
+  // A step counts as it now reads. Here C is still on B, but A no longer is.
+  "ABC|D", "ABCD|", [1, 2], []     => "A=B AB=C"
+  "ABC|D", "ABCD|", [1, 2], ["AB"] => "step 1 is in the way"
+}

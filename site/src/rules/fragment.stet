@@ -18,6 +18,10 @@ pub fn letter(id: Id) -> Text { "{Char(u8(65 + id))}" }
 // Names fragments that are joined, as in "A+B+D".
 pub fn letters(ids: [Id]) -> Text { ids.sorted().map(letter).join("+") }
 
-pub fn are_the_same(these: [Id], those: [Id]) -> Bool { these.sorted() == those.sorted() }
+pub fn are_the_same(these: [Id], those: [Id]) -> Bool {
+  claim result == is_permutation(these, those)
+
+  these.sorted() == those.sorted()
+}
 
 expect letters([25, 0, 3]) == "A+D+Z"

@@ -117,6 +117,10 @@ pub fn steps_of(plan: Plan) -> List<Step> {
       or every id in step.base + step.added { plan.outline.times_listed(id) > 0 }
   }
 
+  claim every step in result {
+    if step.join is some(join) { plan.glue.has_join(join) }
+  }
+
   claim every mark in plan.outline.marks {
     is_accounted_for(plan.piece_at(mark), plan.glue, result)
   }
@@ -126,6 +130,10 @@ pub fn steps_of(plan: Plan) -> List<Step> {
   var built = List<Id>(), parents = List<List<Id>>()
   for at, mark in marks {
     invariant still_to_glue(steps) == called_for(plan, min(at, tray))
+    invariant every step in steps {
+      if step.join is some(join) { plan.glue.has_join(join) }
+    }
+
     invariant every done in marks[..at] { is_accounted_for(plan.piece_at(done), plan.glue, steps) }
     invariant if at <= tray { built == lying_between(plan, opening(marks, at), at) }
     invariant if at <= tray { parents == set_aside(plan, at) }
@@ -167,7 +175,7 @@ fn attach(edit steps: List<Step>, edit built: List<Id>, added: [Id]) {
 // Retraces the joins among these fragments, backward from the newest. They come out in the
 // outline's order and not the order of gluing, so a step keeps its number when it's marked.
 fn glued_steps(joins: [Join], fragments: [Id]) -> List<Step> {
-  claim every step in result { step.join is not none }
+  claim every step in result { step.join is some(part) and Glue { joins }.has_join(part) }
   claim if is_glued_piece(Glue { joins }, fragments) {
     result.last() is some(step) and step.makes(fragments)
   }
