@@ -1,12 +1,7 @@
 import test_tabs { BrowserTab, css, open_tab }
-import ./hands { drag_into, move_up, rows }
+import ./hands { drag_into, move_up, record_dissolved, rows }
 
 with test_tabs
-
-fn record_dissolved(tab: BrowserTab, number: Int) {
-  tab.click("Dissolve: step {number}")
-  tab.click("It's dissolved")
-}
 
 test "glued pieces are dragged as one until the join is dissolved" {
   tab = open_tab("/")

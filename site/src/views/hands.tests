@@ -40,3 +40,8 @@ pub fn choose(tab: BrowserTab, id: Str, item: Str) {
   tab.click(css("[role=treeitem]:has([data-row={id}]) button[aria-haspopup]"))
   tab.click(item)
 }
+
+pub fn record_dissolved(tab: BrowserTab, number: Int) {
+  tab.click("Dissolve: step {number}")
+  tab.click("It's dissolved")
+}

@@ -1,0 +1,85 @@
+import test_tabs { BrowserTab, css, open_tab }
+import ./views/hands { choose, move_up, record_dissolved, rows }
+
+with test_tabs
+
+fn findings(tab: BrowserTab) -> List<Text> { tab.texts(css(".finding p")) }
+
+test "Undo and Redo go back and forth through each order and its warnings" {
+  tab = open_tab("/")
+  var seen: List<(Text, List<Text>)> = [(rows(tab), findings(tab))]
+  for id in ["F", "C", "H"] {
+    move_up(tab, id)
+    seen.push((rows(tab), findings(tab)))
+  }
+
+  expect seen.map(order => order.1.size) == [1, 0, 1, 2] and tab.is_disabled("Redo")
+  for order in reverse seen[..3] {
+    tab.click("Undo")
+    expect (rows(tab), findings(tab)) == order
+  }
+
+  expect tab.is_disabled("Undo")
+  for order in seen[1..] {
+    tab.click("Redo")
+    expect (rows(tab), findings(tab)) == order
+  }
+
+  expect tab.is_disabled("Redo")
+  tab.reload()
+  expect (rows(tab), findings(tab)) == seen[3] and tab.is_disabled("Undo")
+}
+
+test "a new move, here or in another tab, leaves nothing to redo" {
+  (tab, other) = (open_tab("/"), open_tab("/"))
+  for mover in [tab, other] {
+    move_up(tab, "F")
+    tab.click("Undo")
+    expect not tab.is_disabled("Redo")
+    move_up(mover, "C")
+    expect tab.is_disabled("Redo")
+  }
+}
+
+test "Redo keeps the notes, fragments and glue as they've been changed since" {
+  tab = open_tab("/")
+  choose(tab, "G", "Add to the outline")
+  tab.click("Undo")
+  tab.click("Mark glued: step 1")
+  tab.click("Fitting notes")
+  tab.click("Remove: F can't go in once D and E are joined.")
+  tab.click("Remove")
+  tab.click("New fragment")
+  tab.type("Name", "Chip")
+  tab.click("Add")
+  tab.type("A touches", "l")
+  tab.press("enter")
+  tab.click("Redo")
+  expect rows(tab) == "Whole Hip A+B C Shaft D E F H Knee I J K G Loose L"
+  expect tab.count(css(".traps li")) == 2 and tab.count(css(".fitting-map line")) == 16
+}
+
+test "Redo is refused while a join that its order lacks is glued, and can be tried again" {
+  tab = open_tab("/")
+  move_up(tab, "C")
+  tab.click("Undo")
+  tab.click("Mark glued: step 1")
+  tab.click("Redo")
+  expect tab.has_text(css(".toast"), "Step 1 is glued, and that order has no such step.")
+  expect rows(tab).starts_with("Whole Hip A+B C Shaft") and tab.is_disabled("Undo")
+  record_dissolved(tab, 1)
+  expect rows(tab).starts_with("Whole Hip A B C Shaft")
+  tab.click("Redo")
+  expect rows(tab).starts_with("Whole Hip A C B Shaft")
+}
+
+test "undoing a glued piece's move doesn't bring back a join that has been dissolved" {
+  tab = open_tab("/")
+  tab.click("Mark glued: step 1")
+  choose(tab, "A", "Put on the tray")
+  record_dissolved(tab, 8)
+  tab.click("Undo")
+  expect rows(tab).starts_with("Whole Hip A B C Shaft")
+  tab.click("Redo")
+  expect rows(tab).ends_with("Loose G A B")
+}
