@@ -37,14 +37,30 @@ pub fn start_on(other: Bench) {
   @saved.set(other)
 }
 
-pub fn set_title(title: Text) { @saved.change(it => it.title = copy title) }
+// Saves any change that isn't about the glue or the notes. It's made to the newest saved bench, so
+// it can't wipe out what another tab has just done.
+fn save<E>(make_change: pure fn(edit Bench) fails E) {
+  @saved.change(it => {
+    was = remembered(it)
+    make_change(edit it)
+    keeps_glue_and_notes(was, it)
+  })
+}
+
+fn remembered(now: Bench) -> ProofOnly<Bench> { proof_only(now) }
+
+fn keeps_glue_and_notes(was: ProofOnly<Bench>, now: Bench) {
+  proved require identical(now.plan.glue, was.plan.glue) and identical(now.notes, was.notes)
+}
+
+pub fn set_title(title: Text) { save(it => it.title = copy title) }
 
 pub fn rearrange(change: Rearrangement) {
   var changed = copy @work
   changed.rearrange(change)
   if changed.plan == @work.plan { return }
   @history.record(@work)
-  @saved.set(changed)
+  save(it => it.rearrange(change))
 }
 
 pub fn mark_glued(step: Step) { @saved.change(it => it.mark_glued(step)) }
@@ -60,7 +76,7 @@ pub fn add_trap(trap: Trap) { @saved.change(it => it.add_trap(trap)) }
 pub fn remove_trap(trap: Trap) { @saved.change(it => it.remove_trap(trap)) }
 
 pub fn add_fragment(name: Text) {
-  @saved.change(it => {
+  save(it => {
     id = it.free_id() else return
     it.set_fragment(id, Fragment { name, spot: roomiest_spot(id, it.fragments) })
   })
@@ -76,7 +92,7 @@ pub fn place_fragment(id: Id, spot: Spot) {
   set_fragment(id, Fragment { name: known.name, spot })
 }
 
-fn set_fragment(id: Id, changed: Fragment) { @saved.change(it => it.set_fragment(id, changed)) }
+fn set_fragment(id: Id, changed: Fragment) { save(it => it.set_fragment(id, changed)) }
 
 pub fn remove_fragment(id: Id) { @saved.change(it => it.remove_fragment(id)) }
 
@@ -88,7 +104,7 @@ pub fn redo() { travel((moves, later) => moves.redo(edit later)) }
 fn travel(take_step: fn(edit History<Bench>, edit Bench) -> Bool) {
   var moved = copy @history, wanted = copy @work
   if not take_step(edit moved, edit wanted) { return }
-  @saved.change(it => it.restore_order(wanted)) catch glued {
+  save(it => it.restore_order(wanted)) catch glued {
     toasts.show(
       "Step {glued.step + 1} is glued, and that order has no such step. Dissolve the join first.",
       kind: :warning,
