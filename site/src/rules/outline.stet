@@ -163,8 +163,6 @@ pub proof fn moves_are_alike(
 ) {
   require every mark: Mark { these.has(mark) == those.has(mark) }
   claim is_moved(now, was, these, before) == is_moved(now, was, those, before)
-
-  filter_same(was, mark => not these.has(mark), mark => not those.has(mark))
 }
 
 // Puts the `carried` marks just before `before`, or else at the end of the tray. The tray holds

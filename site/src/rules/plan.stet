@@ -115,7 +115,6 @@ pub fn Plan.as_seen(self) -> List<Mark> {
   } by {
     listed_in_rows(self, rows, id)
     rows_follow_the_list(self, id)
-    prove rows.count(row => @row_has(row, id)) == @outline.times_listed(id)
   }
 
   seen
@@ -133,7 +132,6 @@ proof fn rows_follow_the_list(plan: Plan, id: Id) {
     each_fragment_has_one_row(plan, id)
   } else {
     prove not plan.outline.fragments().has(id)
-    prove every row in plan.rows() { not plan.row_has(row, id) }
   }
 }
 

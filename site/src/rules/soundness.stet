@@ -63,8 +63,6 @@ pub fn after_gluing_in_any_order(start: Bench, choices: [Step]) -> Bench {
   var work = copy start
   for step in choices {
     invariant is_sound(work.plan, start.notes)
-    invariant identical(work.notes, start.notes)
-      and identical(work.plan.outline, start.plan.outline)
     invariant every id: Id { place(work.plan, id) <= place(start.plan, id) }
 
     spec before = work

@@ -1,5 +1,4 @@
 // Checks the steps of a manual against the fitting notes.
-import ./glue { Bond }
 import ./manual { Step }
 import ./notes { Notes, Trap }
 
@@ -58,17 +57,6 @@ pub proof fn breaks_are_shared(step: Step, notes: Notes) {
   claim if step.join is none {
     has_shared_break(step, notes) == (step.breaks(notes).size > 0)
   }
-
-  if step.join is not none { return }
-  bonds = step.breaks(notes)
-  if bonds.size > 0 { prove bonds.has(bonds[0]) }
-  prove every base in step.base {
-    every added in step.added {
-      notes.touches(base, added) == bonds.has(Bond { base, added })
-    }
-  }
-
-  prove sides_touch(step, notes) == (bonds.size > 0)
 }
 
 fn missing_breaks(steps: [Step], notes: Notes) -> List<Warning> {

@@ -63,7 +63,6 @@ proof fn stretch_is_filled(plan: Plan, from: Int, to: Int) {
   if from == to { return }
   stretch_is_filled(plan, from, to - 1)
   last = plan.piece_at(plan.outline.marks[to - 1])
-  prove lying_between(plan, from, to) == lying_between(plan, from, to - 1) + last
   prove every id: Id { last.has(id) == (place(plan, id) == to - 1) } by {
     lies_in_one_place(plan, id, to - 1)
   }
@@ -102,6 +101,8 @@ proof fn step_ends_somewhere(plan: Plan, step: Step) {
 
   (marks, at) = (plan.outline.marks, end_of(plan, step, plan.outline.tray()))
   stretch_is_filled(plan, opening(marks, top(marks, at)), top(marks, at))
+
+  // The same goes for the side that's added.
   stretch_is_filled(plan, top(marks, at), at + 1)
 }
 
@@ -155,7 +156,7 @@ proof fn steps_nest(marks: [Mark], earlier: Int, later: Int) {
   spec start = opening(marks, top(marks, earlier))
   claim earlier < from or from <= start and earlier < middle or middle <= start
 
-  prove start == opening(marks, earlier + 1)
+  // It's inside the subassembly that's added, or else inside the base.
   if earlier >= middle { openings_nest(marks, earlier + 1, later) }
   if from <= earlier < middle { openings_nest(marks, earlier + 1, middle) }
 }
@@ -271,7 +272,6 @@ proof fn gluing_merges_sides(before: Plan, after: Plan, step: Step) {
 
   ready_sides_are_pieces(before, step)
   join = after.glue.joins[before.glue.joins.size]
-  prove after.glue.joins == before.glue.joins + [join]
   glue.join_merges(before.glue, after.glue, join, step.base[0], step.added[0])
 }
 
@@ -332,8 +332,6 @@ proof fn same_sides_are_as_safe(one: Step, other: Step, fitted: Notes) {
 
   prove every id: Id {
     (one.base + one.added).has(id) == (other.base + other.added).has(id)
-  } by {
-    prove one.base.has(id) == other.base.has(id) and one.added.has(id) == other.added.has(id)
   }
 }
 
@@ -369,7 +367,6 @@ proof fn one_row_is_left(plan: Plan, to: Int, one: Id, other: Id) {
   claim plan.glue.holds(one, other)
 
   middle = top(marks, to - 1)
-  prove opening(marks, to) == opening(marks, middle)
   (upper, lower) = if place(plan, one) < place(plan, other) { (one, other) } else { (other, one) }
   if place(plan, lower) < middle {
     one_row_is_left(plan, middle, one, other)
