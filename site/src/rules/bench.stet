@@ -169,7 +169,7 @@ pub fn Bench.rearrange(edit self, change: Rearrangement) {
   spec earlier = old @plan.outline
   claim match change {
     :move(row, before) => @plan.has_moved(row, before, old @plan)
-    :wrap(_, _) => true
+    :wrap(_, _) => true  // Where a wrapped row ends up is only tested.
     :add_group(name) => any group: GroupId { @plan.outline.has_added(group, name, earlier) }
     :rename(group, name) =>
       @plan.outline.marks == earlier.marks and @plan.outline.name_of(group) == name
@@ -261,7 +261,7 @@ pub fn Bench.restore_order(edit self, earlier: Bench) {
   // Dissolving never stands in the way.
   claim if every join in @plan.glue.joins { earlier.plan.glue.has_join(join) } { succeeds }
 
-  // Gluing does just when the earlier manual lacks that step, and the refusal names such a step.
+  // New glue does if the earlier manual lacks its step, and the refusal names such a step.
   claim if @fragments.keys() == earlier.fragments.keys() and @plan.glue != earlier.plan.glue {
     steps = steps_of(old @plan)
     if fails GluedSince { step } {

@@ -37,6 +37,7 @@ pub spec fn Glue.can_pack(self, boxes: [Int]) -> Bool {
   }
 }
 
+// Whether any two fragments that have the same number are in the same box.
 spec fn keeps_together(boxes: [Int], numbers: [Int]) -> Bool {
   boxes.size == max_fragments and numbers.size == max_fragments and every one in 0..max_fragments {
     every other in 0..max_fragments {

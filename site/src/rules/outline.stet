@@ -6,6 +6,8 @@
 import json { Json }
 import ./fragment { Id }
 
+part proofs/outline
+
 pub type GroupId = Int where 0 <= it <= 1 << 40
 pub type Mark = fragment(Id) | start(GroupId) | end(GroupId) | tray
 pub Mark is Json
@@ -31,14 +33,6 @@ pub spec fn opening(marks: [Mark], at: Int) -> Int {
   }
 }
 
-spec fn depth(marks: [Mark], at: Int) -> Int {
-  require 0 <= at <= marks.size
-  decreases at
-  claim result >= 0
-
-  if opening(marks, at) == 0 { 0 } else { depth(marks, opening(marks, at) - 1) + 1 }
-}
-
 fn is_well_nested(marks: [Mark]) -> Bool {
   tray = marks.find(:tray) else return false
   var open = List<GroupId>()
@@ -52,26 +46,8 @@ fn is_well_nested(marks: [Mark]) -> Bool {
     and Set.of(marks).size == marks.size
 }
 
-proof fn brackets_pair_up(marks: [Mark], tray: Size) {
-  require is_well_nested(marks) and marks.find(:tray) == tray
-  claim opening(marks, tray) == 0
-  claim every at in 0..tray {
-    if marks[at] is :end(_) { opening(marks, at) > 0 }
-  }
-
-  prove every at in 0..tray + 1 {
-    is_well_nested.given(marks).after(at).open.size == depth(marks, at)
-  }
-}
-
 pub spec fn Outline.times_listed(self, id: Id) -> Int {
   @marks.count(mark => mark == :fragment(id))
-}
-
-pub proof fn has_no_repeats(listed: Outline) {
-  claim every id: Id { listed.times_listed(id) <= 1 }
-
-  prove Set.of(listed.marks).size == listed.marks.size
 }
 
 pub spec fn Outline.has_same_fragments(self, other: Outline) -> Bool {
@@ -152,17 +128,6 @@ pub proof fn a_move_disturbs_nothing_else(
     was.filter(mark => carried.has(mark) and (mark is :fragment(_) or not is_loose)),
     mark => not carried.has(mark),
   )
-}
-
-pub proof fn moves_are_alike(
-  now: [Mark],
-  was: [Mark],
-  these: [Mark],
-  those: [Mark],
-  before: Mark?,
-) {
-  require every mark: Mark { these.has(mark) == those.has(mark) }
-  claim is_moved(now, was, these, before) == is_moved(now, was, those, before)
 }
 
 // Puts the `carried` marks just before `before`, or else at the end of the tray. The tray holds

@@ -8,6 +8,8 @@ import ./fragment { Id }
 import ./glue { Bond, Glue }
 import ./outline { GroupId, Mark, Outline, is_moved, span_in }
 
+part proofs/plan
+
 pub data Plan { outline: Outline, glue: Glue = Glue {} }
 pub Plan is Json
 
@@ -50,19 +52,6 @@ pub fn Plan.rows(self) -> List<Mark> { @outline.marks.filter(mark => @is_shown(m
 
 spec fn Plan.row_has(self, row: Mark, id: Id) -> Bool {
   row is :fragment(first) and @piece(first).has(id)
-}
-
-pub proof fn members_agree(plan: Plan, id: Id, member: Id) {
-  claim if plan.piece(id).has(member) { plan.piece(member) == plan.piece(id) }
-
-  numbers = plan.glue.piece_numbers()
-  if plan.piece(id).has(member) {
-    filter_same(
-      plan.outline.fragments(),
-      other => numbers[other] == numbers[member],
-      other => numbers[other] == numbers[id],
-    )
-  }
 }
 
 pub proof fn each_fragment_has_one_row(plan: Plan, id: Id) {
@@ -122,35 +111,6 @@ pub fn Plan.as_seen(self) -> List<Mark> {
 
 fn Plan.marks_in(self, row: Mark) -> List<Mark> {
   if row is :fragment(_) { @carried_with(row) } else { [row] }
-}
-
-proof fn rows_follow_the_list(plan: Plan, id: Id) {
-  claim plan.rows().count(row => plan.row_has(row, id)) == plan.outline.times_listed(id)
-
-  outline.has_no_repeats(plan.outline)
-  if plan.outline.times_listed(id) == 1 {
-    each_fragment_has_one_row(plan, id)
-  } else {
-    prove not plan.outline.fragments().has(id)
-  }
-}
-
-proof fn listed_in_pieces(used: Glue, marks: [Mark], first: Id, id: Id) {
-  claim used.stuck_to(first, outline.fragments_in(marks))
-      .map(member => Mark.fragment(member))
-      .count(mark => mark == :fragment(id))
-    == if used.holds(first, id) { marks.count(mark => mark == :fragment(id)) } else { 0 }
-}
-
-proof fn listed_in_rows(plan: Plan, rows: [Mark], id: Id) {
-  claim rows.flat_map(row => plan.marks_in(row)).count(mark => mark == :fragment(id))
-    == rows.count(row => plan.row_has(row, id))
-
-  last = rows.last() else return
-  outline.has_no_repeats(plan.outline)
-  listed_in_rows(plan, rows[..rows.size - 1], id)
-  if last is :fragment(first) { listed_in_pieces(plan.glue, plan.outline.marks, first, id) }
-  prove plan.marks_in(last).count(mark => mark == :fragment(id)) == Int(plan.row_has(last, id))
 }
 
 // Makes the outline match what's seen, so that a move leaves no hidden fragment behind.
