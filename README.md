@@ -20,29 +20,38 @@ The browser keeps one specimen. You can start your own, with up to 26 fragments,
 
 ## The rules
 
-The proofs are about the functions in site/src/rules, for calls that return. That the page calls them properly, and draws what they give, is only tested.
+These proofs are about the functions in site/src/rules, for calls that return. That the page passes them the right row or step, and draws what they give, is only tested.
 
 | Rule | Proved | Only tested |
 |-|-|-|
-| Every fragment appears exactly once, in the outline or on the tray. | It holds after every change, undo and load, and each fragment is in just one of the rows that are given to the page. | A move lands where it was dropped. |
-| Glued pieces move as one until the join is dissolved. | Two fragments that are glued are in the same row, whatever the outline is. Only dissolving removes a join, and it removes no other. | Marking a step glues its shared breaks, and dissolving frees the fragments that nothing else holds. |
-| Undo restores the order and its warnings, and erases no notes. | Restoring an order leaves the notes, fragments and glue alone. If it succeeds, and no fragment has been added or removed, the outline is exactly the earlier one. It's never refused if the glue is as it was, and a refusal changes nothing. | Keeping the history, and which undos are refused after gluing. |
-| A warning points to the exact step. | For any list of steps, a lockout is reported at just the first one that leaves a trap's two fragments joined without its piece. A missing break is reported at just those whose sides have no noted contact. So nobody who stops at the first warning shuts out a noted piece. | Turning the outline into steps, by examples and by random sessions in which a model follows the manual. |
+| Every fragment appears exactly once, in the outline or on the tray. | It holds after every change, undo and load, and each fragment is in just one of the rows that are given to the page. | That the page shows those rows. |
+| A move lands where it was dropped. | A whole piece or subassembly lands just before its target, and the rest stay in the order in which they were seen. Adding, renaming and ungrouping a subassembly do that, and move nothing. | Turning a drag into a target, finding what a subassembly holds, which subassemblies are hidden, that the others keep their names, and where a row goes when it's put in a new one. |
+| Glued pieces move as one until the join is dissolved. | Two fragments share a row just when glue links them, directly or through others. Marking a step of the manual that's ready glues exactly its shared breaks, and joins its two sides and nothing else. Marking any other does nothing. Only dissolving removes glue. It removes no other join, and frees whatever nothing else holds. | That each glued break is on exactly one step, from which it can be dissolved. |
+| The manual follows the outline. | The steps that are still to be glued are exactly these, in order: each piece or finished subassembly is added to all that's above it in its parent. Each piece that's already glued has a step that makes it. | The sides and order of the steps that are already glued, and that marking one renumbers none. |
+| A warning points to the exact step. | For any list of steps, a lockout is reported at just the first one that leaves a trap's two fragments joined without its piece. A missing break is reported at just those whose sides have no noted contact. | The wording, and the card that it's shown on. |
+| An order with no warnings can be built. | In whichever order its ready steps are marked, with no other change between, no noted piece is shut out. There's always a step to glue, until all that's above the tray is one piece. | That no warning appears along the way. |
+| Fitting notes change only when they're edited. | Moving, undoing, gluing, dissolving and editing a fragment all keep the notes. Changing a fragment's contacts, or adding or removing a trap, changes no other note. Removing a fragment removes just those that name it. | The forms. |
+| Undo restores the order and its warnings, and erases no notes. So does Redo. | Restoring an order leaves the notes, fragments and glue alone. It brings back the earlier outline, less any fragments that have gone, and with any new ones last. Dissolving alone never has it refused, and a refusal changes nothing. If no fragment has been added or removed, it's refused just when a step that has been glued since isn't in the earlier manual. | Keeping the history, and which are refused if a fragment has been added or removed too. |
 
-That subassemblies nest properly isn't proved, but is checked on every change. The hints, the wording, the drawings, saving, and refusing other kinds of damaged file are only tested. The print styles have only been looked at on a screen.
+**The claims in app.stet cover every handler,** including any that's added later. The glue and the notes change only from their own controls, or when another specimen is put on the bench. No specimen, join, trap or fragment goes until a question has been answered with yes. They don't say which question that was, or cover what another tab saves, and they rely on Stet's experimental model of a page.
+
+That subassemblies nest properly isn't proved, but is checked on every change. The hints, the drawings, saving, and refusing most kinds of damaged file are only tested. The print styles have only been looked at on a screen.
+
+sessions.tests makes random changes to the order, the fragments, the notes and the glue, with undo and redo. After each, it compares the bench, its manual and its warnings with a plain model.
 
 ## Where the brief was silent
 
 - Two fragments count as joined once they're in one piece, even if that's through others. A trapped piece is safe if it's already attached to either of them by then. One that's on the tray can be shut out.
 - Steps can be glued in any order, once both of their sides are whole. Marking a lockout asks first, since the glue may already be on. A step with no shared break can't be marked.
 - Glued fragments share one row. A subassembly that has been glued into something larger leaves the outline, and comes back if that join is dissolved before the next move.
-- Any join can be dissolved, and the others go on holding.
-- Undo is only for the outline, and lasts until a reload or another tab's change. It's refused while a join that has been glued since wasn't a step of the earlier order.
+- Any join can be dissolved, and the others go on holding. If that leaves a later join holding two separate pieces, each part has its own step, and is dissolved by itself.
+- Undo is only for the outline, and lasts until a reload or another tab's change. It's refused while a join that has been glued since wasn't a step of the earlier order, and so is Redo. A step counts as it now reads, so its sides have to be the same way round, and dissolving a join under it can make it a different step.
+- Undo knows a fragment by its letter, so it puts a new one that has a removed one's letter where that one was.
 - A subassembly that's dropped on the tray is broken up. Glued pieces stay whole there, and their joins come last in the manual.
 
 ## The code
 
-In site/src, rules/ has the rules, starting from bench.stet, and drawing/ has the geometry. Neither has vars or views. workshop.stet is the state, and app.stet and views/ draw it.
+In site/src, rules/ has the rules, starting from bench.stet, and drawing/ has the geometry. Neither has vars or views. rules/soundness.stet states that an order with no warnings can be built, and rules/proofs/ has the lemmas. workshop.stet is the state, and app.stet and views/ draw it.
 
 The page uses Stet's look, tree_view, data_table, undo, uploads, icons, dialog, toasts, tabs, menus, tooltips, shortcuts and MultiSelect. It leaves out three parts that might have fitted:
 
