@@ -83,3 +83,23 @@ test "undoing a glued piece's move doesn't bring back a join that has been disso
   tab.click("Redo")
   expect rows(tab).ends_with("Loose G A B")
 }
+
+test "a move in the knee is undone after gluing and dissolving in the shaft" {
+  tab = open_tab("/")
+  move_up(tab, "F")
+  move_up(tab, "K")
+  for number in 3..=5 { tab.click("Mark glued: step {number}") }
+  record_dissolved(tab, 4)
+  tab.click("Undo")
+  expect rows(tab) == "Whole Hip A B C Shaft D+F E+H Knee I J K Loose G"
+}
+
+test "Undo gets past a move that only swapped the sides of a join that's now glued" {
+  tab = open_tab("/")
+  move_up(tab, "F")
+  move_up(tab, "B")
+  tab.click("Mark glued: step 1")
+  tab.click("Undo")
+  tab.click("Undo")
+  expect rows(tab) == "Whole Hip A+B C Shaft D E F H Knee I J K Loose G"
+}
