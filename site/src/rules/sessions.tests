@@ -1,7 +1,7 @@
 // Works at random on a bench and on a plain model of it, and compares them after every action.
 import json
 import ../bench_file { read_bench }
-import ./bench { Bench }
+import ./bench { Bench, Rearrangement }
 import ./fragment { Fragment, Id, are_the_same, letters }
 import ./glue { Bond }
 import ./manual { Step, steps_of }
@@ -265,4 +265,31 @@ test "work on a small specimen agrees with the model" (actions: [Action; 50]) {
 test "work on an empty bench agrees with the model" (count: u8, actions: [Action; 20]) {
   chips = List.filled(Int(count) % 4, Action.note(:add_fragment))
   work_on(Bench("Empty"), chips + actions)
+}
+
+// Each of these changes leaves every join as it was, apart from those that G is part of.
+const changes_around_g: List<Rearrangement> = [
+  :rename(1, "Renamed"), :wrap(:start(2), "Wrapped"), :move(:fragment(1), :fragment(0)),
+  :move(:start(2), :start(1)), :move(:fragment(6), none),
+]
+
+test "no work on the joins that a move left alone stops its undo or redo" (jobs: [(u8, u8); 12]) {
+  specimen = read_specimen("(AB)(CD)(EF)G|", "AB CD EF AC BD CE DF FG")
+  for change in changes_around_g {
+    var work = copy specimen
+    work.rearrange(change)
+    moved = copy work
+    for (kind, number) in jobs {
+      steps = steps_of(work.plan).filter(step => not step.has(6))
+      if kind % 3 == 0 {
+        work.dissolve(pick(steps.filter_map(step => step.join), number) else continue)
+      } else {
+        ready = steps.filter(step => step.is_ready(work.plan.glue))
+        work.mark_glued(pick(ready, number) else continue)
+      }
+
+      expect work.restore_order(specimen) succeeds
+      expect work.restore_order(moved) succeeds
+    }
+  }
 }
