@@ -31,7 +31,7 @@ These proofs are about the functions in site/src/rules, for calls that return. T
 | A warning points to the exact step. | For any list of steps, a lockout is reported at just the first one that leaves a trap's two fragments joined without its piece. A missing break is reported at just those whose sides have no noted contact. | The wording, and the card that it's shown on. |
 | An order with no warnings can be built. | In whichever order its ready steps are marked, with no other change between, no noted piece is shut out. There's always a step to glue, until all that's above the tray is one piece. | That no warning appears along the way. |
 | Fitting notes change only when they're edited. | Moving, undoing, gluing, dissolving and editing a fragment all keep the notes. Changing a fragment's contacts, or adding or removing a trap, changes no other note. Removing a fragment removes just those that name it. | The forms. |
-| Undo restores the order and its warnings, and erases no notes. So does Redo. | Restoring an order leaves the notes, fragments and glue alone. It brings back the earlier outline, less any fragments that have gone, and with any new ones last. Dissolving alone never has it refused, and a refusal changes nothing. If no fragment has been added or removed, it's refused just when a step that has been glued since isn't in the earlier manual. | Keeping the history, and which are refused if a fragment has been added or removed too. |
+| Undo restores the order and its warnings, and erases no notes. So does Redo. | Restoring an order leaves the notes, fragments and glue alone. It brings back the earlier outline, less any fragments that have gone, and with any new ones last. Dissolving alone never has it refused, and a refusal changes nothing. If no fragment has been added or removed, it's refused just when a join that has been glued since isn't in the earlier manual, and has a break whose step the move changed. | Keeping the history, and which are refused if a fragment has been added or removed too. |
 
 **The claims in app.stet cover every handler,** including any that's added later. The glue and the notes change only from their own controls, or when another specimen is put on the bench. No specimen, join, trap or fragment goes until a question has been answered with yes. They don't say which question that was, or cover what another tab saves, and they rely on Stet's experimental model of a page.
 
@@ -45,7 +45,7 @@ sessions.tests makes random changes to the order, the fragments, the notes and t
 - Steps can be glued in any order, once both of their sides are whole. Marking a lockout asks first, since the glue may already be on. A step with no shared break can't be marked.
 - Glued fragments share one row. A subassembly that has been glued into something larger leaves the outline, and comes back if that join is dissolved before the next move.
 - Any join can be dissolved, and the others go on holding. If that leaves a later join holding two separate pieces, each part has its own step, and is dissolved by itself.
-- Undo is only for the outline, and lasts until a reload or another tab's change. It's refused while a join that has been glued since wasn't a step of the earlier order, and so is Redo. A step counts as it now reads, so its sides have to be the same way round, and dissolving a join under it can make it a different step.
+- Undo is only for the outline, and lasts until a reload or another tab's change. It's refused while there's glue on a step that the move brought in, unless what's left of that join is a step of the earlier order too. So is Redo. Swapping a step's two sides doesn't make it a different step.
 - Undo knows a fragment by its letter, so it puts a new one that has a removed one's letter where that one was.
 - A subassembly that's dropped on the tray is broken up. Glued pieces stay whole there, and their joins come last in the manual.
 

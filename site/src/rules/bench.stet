@@ -1,6 +1,6 @@
 // All that's known about one specimen, and every way in which it can change.
 import json { Json }
-import ./fragment { Fragment, Id, are_the_same, max_fragments }
+import ./fragment { Fragment, Id, max_fragments }
 import ./glue { Bond, Join }
 import ./manual { Step, steps_of }
 import ./notes { Contact, Notes, Trap }
@@ -232,11 +232,13 @@ pub fn Bench.dissolve(edit self, join: Join) {
   }
 }
 
-spec fn stands_in_the_way(step: Step, earlier: Plan) -> Bool {
+// Whether this step was glued after `earlier`, and only because the outline had become `now`.
+spec fn stands_in_the_way(step: Step, earlier: Plan, now: Outline) -> Bool {
   step.join is some(join)
     and not earlier.glue.has_join(join)
-    and every planned in steps_of(earlier) {
-      not (is_permutation(planned.base, step.base) and is_permutation(planned.added, step.added))
+    and not step.is_among(steps_of(earlier))
+    and any moved in steps_of(Plan { outline: now, glue: earlier.glue }) {
+      moved.closes(join) and not moved.is_among(steps_of(earlier))
     }
 }
 
@@ -261,13 +263,13 @@ pub fn Bench.restore_order(edit self, earlier: Bench) {
   // Dissolving never stands in the way.
   claim if every join in @plan.glue.joins { earlier.plan.glue.has_join(join) } { succeeds }
 
-  // New glue does if the earlier manual lacks its step, and the refusal names such a step.
+  // New glue does if it's on a step that the move brought in, and the refusal names such a step.
   claim if @fragments.keys() == earlier.fragments.keys() and @plan.glue != earlier.plan.glue {
     steps = steps_of(old @plan)
     if fails GluedSince { step } {
-      step < steps.size and stands_in_the_way(steps[step], earlier.plan)
+      step < steps.size and stands_in_the_way(steps[step], earlier.plan, old @plan.outline)
     } else {
-      every step in steps { not stands_in_the_way(step, earlier.plan) }
+      every step in steps { not stands_in_the_way(step, earlier.plan, old @plan.outline) }
     }
   }
 
@@ -285,13 +287,17 @@ pub fn Bench.restore_order(edit self, earlier: Bench) {
   @plan.outline = restored.outline
 }
 
-// Finds a step of `now` that was glued after `earlier`, and wasn't one of its steps.
+// Finds a step of `now` that was glued after `earlier`, and that its outline has no place for.
 fn glued_outside_of(earlier: Plan, now: Plan) -> Size? {
   planned = steps_of(earlier)
+
+  // Dissolving changes steps too. With the same glue, two manuals differ only by what was moved.
+  brought_in = steps_of(Plan { outline: now.outline, glue: earlier.glue })
+    .filter(step => not step.is_among(planned))
   steps_of(now).find_where(step => {
     join = step.join else return false
-    not earlier.glue.has_join(join) and not planned.any(other => {
-      are_the_same(other.base, step.base) and are_the_same(other.added, step.added)
-    })
+    not earlier.glue.has_join(join)
+      and not step.is_among(planned)
+      and brought_in.any(moved => moved.closes(join))
   })
 }

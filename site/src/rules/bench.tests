@@ -99,19 +99,21 @@ fn restored(earlier: Str, now: Str, glued: [Int], dissolved: [Str]) -> Text {
 }
 
 test restored {
-  // The glued step is in both orders, though perhaps with another number.
+  // The glued step is in both orders, though perhaps with another number or its sides swapped.
   "ABCD|", "ABDC|", [1], []        => "A=B AB+C ABC+D"
   "(CD)(AB)|", "ABCD|", [1], []    => "C+D A=B CD+AB"
-  // The earlier order has one of its sides elsewhere, or on the tray, or has the two swapped.
+  "BACD|", "ABCD|", [1], []        => "A=B BA+C BAC+D"
+  // The earlier order has one of its sides elsewhere, or on the tray.
   "ABCD|", "ABDC|", [1, 2], []     => "step 2 is in the way"
   "DABC|", "ABCD|", [1], []        => "step 1 is in the way"
   "ACD|B", "ABCD|", [1], []        => "step 1 is in the way"
   "CD|AB", "ABCD|", [1], []        => "step 1 is in the way"
-  "BACD|", "ABCD|", [1], []        => "step 1 is in the way"
   // Only the join that's in the way has to be dissolved.
   "ABCD|", "ABDC|", [1, 2], ["AD"] => "A=B AB+C ABC+D"
   "ABCD|", "ABDC|", [1, 2], ["AB"] => "step 1 is in the way"
-  // A step counts as it now reads. Here C is still on B, but A no longer is.
+  "BCD|A", "ABCD|", [1, 2], ["AB"] => "B=C BC+D"
+  // C is still on B, but A no longer is. That step is in neither order, but D's move didn't make
+  // it.
   "ABC|D", "ABCD|", [1, 2], []     => "A=B AB=C"
-  "ABC|D", "ABCD|", [1, 2], ["AB"] => "step 1 is in the way"
+  "ABC|D", "ABCD|", [1, 2], ["AB"] => "B=C A+BC"
 }

@@ -14,6 +14,33 @@ pub fn Step.fragments(self) -> List<Id> { @base + @added }
 
 pub fn Step.has(self, id: Id) -> Bool { @base.has(id) or @added.has(id) }
 
+// Whether one of these steps brings the same two sides together, either way round.
+pub fn Step.is_among(self, steps: [Step]) -> Bool {
+  claim result == any other in steps {
+    is_permutation(other.base, @base) and is_permutation(other.added, @added)
+      or is_permutation(other.base, @added) and is_permutation(other.added, @base)
+  }
+
+  steps.any(other => {
+    are_the_same(other.base, @base) and are_the_same(other.added, @added)
+      or are_the_same(other.base, @added) and are_the_same(other.added, @base)
+  })
+}
+
+// Whether any of this join's breaks lies between the step's two sides.
+pub fn Step.closes(self, join: Join) -> Bool {
+  claim result == any base in @base {
+    any added in @added {
+      join.bonds.has(Bond { base, added }) or join.bonds.has(Bond { base: added, added: base })
+    }
+  }
+
+  join.bonds.any(bond => {
+    @base.has(bond.base) and @added.has(bond.added)
+      or @base.has(bond.added) and @added.has(bond.base)
+  })
+}
+
 pub spec fn Step.makes(self, piece: [Id]) -> Bool {
   every id: Id { @has(id) == piece.has(id) }
 }

@@ -130,14 +130,25 @@ fn State.mark_glued(edit self, step: Step) {
   expect sides(steps_of(@work.plan)) == before
 }
 
-// An order can't come back while a join that has been glued since wasn't one of its steps.
+fn lacks(steps: [Step], step: Step) -> Bool {
+  (base, added) = sides([step])[0]
+  not sides(steps).has((base, added)) and not sides(steps).has((added, base))
+}
+
+// An order can't come back while a join that has been glued since wasn't one of its steps, unless
+// the move changed nothing about where that join's fragments meet.
 fn State.obstacle(self, wanted: State) -> Size? {
   var then = copy wanted.work.plan
   then.outline.set_fragments(@work.ids())
+  planned = steps_of(then)
+  then.outline = copy @work.plan.outline
+  changed = steps_of(then).filter(step => lacks(planned, step))
   steps_of(@work.plan).find_where(step => {
     part = step.join else return false
     is_new = not wanted.plain.joins.any(join => part.bonds.all(bond => join.bonds.has(bond)))
-    is_new and not sides(steps_of(then)).has(sides([step])[0])
+    is_new and lacks(planned, step) and part.bonds.any(bond => changed.any(moved => {
+      [moved.base, moved.added].all(side => side.has(bond.base) or side.has(bond.added))
+    }))
   })
 }
 
