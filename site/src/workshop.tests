@@ -103,3 +103,14 @@ test "Undo gets past a move that only swapped the sides of a join that's now glu
   tab.click("Undo")
   expect rows(tab) == "Whole Hip A+B C Shaft D E F H Knee I J K Loose G"
 }
+
+test "Undo leaves a new fragment on the tray, though it has a removed one's letter" {
+  tab = open_tab("/")
+  move_up(tab, "F")
+  tab.click("Fitting notes")
+  hands.remove_fragment(tab, "Greater trochanter (B)")
+  hands.add_fragment(tab, "Chip")
+  tab.click("Undo")
+  expect rows(tab) == "Whole Hip A C Shaft D E F H Knee I J K Loose G B"
+  expect findings(tab) == ["Step 2 shuts out Butterfly wedge (F)."]
+}

@@ -45,3 +45,14 @@ pub fn record_dissolved(tab: BrowserTab, number: Int) {
   tab.click("Dissolve: step {number}")
   tab.click("It's dissolved")
 }
+
+pub fn add_fragment(tab: BrowserTab, name: Str) {
+  tab.click("New fragment")
+  tab.type("Name", name)
+  tab.click("Add")
+}
+
+pub fn remove_fragment(tab: BrowserTab, name: Str) {
+  tab.click("Remove {name}")
+  tab.click(css("dialog .danger"))
+}
