@@ -1,6 +1,5 @@
 // The page's state: the bench that's saved in this browser, and what follows from it.
 import storage
-import extra/undo { History }
 import widgets/toasts
 import ./bench_file { read_bench }
 import ./drawing/sketch { Sketch }
@@ -9,19 +8,19 @@ import ./rules/bench { Bench, Rearrangement }
 import ./rules/fragment { Fragment, Id, Spot }
 import ./rules/glue { Join }
 import ./rules/manual { Step, steps_of }
+import ./rules/moves { Moves }
 import ./rules/notes { Trap }
 import ./rules/sample { femur }
 import ./rules/warnings { warnings_for }
 
-// These are whole benches, but only their outlines are ever brought back.
-var history = History<Bench>.new(max_steps: 200)
+var history = Moves()
 
 live saved = storage.slot(
   "bench",
   femur(),
   from_text: read_bench,
   area: :unsent,
-  on.outside_change: @history.clear(),
+  on.outside_change: @history = Moves(),
 )
 
 pub live work = @saved.value
@@ -33,7 +32,7 @@ pub live can_undo = @history.can_undo()
 pub live can_redo = @history.can_redo()
 
 pub fn start_on(other: Bench) {
-  @history.clear()
+  @history = Moves()
   @saved.set(other)
 }
 
@@ -96,14 +95,14 @@ fn set_fragment(id: Id, changed: Fragment) { save(it => it.set_fragment(id, chan
 
 pub fn remove_fragment(id: Id) { @saved.change(it => it.remove_fragment(id)) }
 
-pub fn undo() { travel((moves, earlier) => moves.undo(edit earlier)) }
+pub fn undo() { travel((it, now) => it.undo(now)) }
 
-pub fn redo() { travel((moves, later) => moves.redo(edit later)) }
+pub fn redo() { travel((it, now) => it.redo(now)) }
 
 // The history moves only if the order does, so a refused undo can be tried again.
-fn travel(take_step: fn(edit History<Bench>, edit Bench) -> Bool) {
-  var moved = copy @history, wanted = copy @work
-  if not take_step(edit moved, edit wanted) { return }
+fn travel(take_step: fn(edit Moves, Bench) -> Bench?) {
+  var moved = copy @history
+  wanted = take_step(edit moved, @work) else return
   save(it => it.restore_order(wanted)) catch glued {
     toasts.show(
       "Step {glued.step + 1} is glued, and that order has no such step. Dissolve the join first.",

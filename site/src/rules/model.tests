@@ -100,6 +100,15 @@ pub fn Model.remove_fragment(edit self, id: Id) {
   @traps.retain(trap => trap.piece != id and trap.first != id and trap.second != id)
 }
 
+// Makes it as if this fragment had never been there.
+pub fn Model.erase(edit self, id: Id) {
+  for bond in @bonds() {
+    if bond.base == id or bond.added == id { @dissolve(Join { bonds: [bond] }) }
+  }
+
+  @remove_fragment(id)
+}
+
 pub fn Model.breaks(self, step: Step) -> List<Bond> {
   pairs = step.base.flat_map(base => step.added.map(added => Bond { base, added }))
   pairs.filter(bond => @contacts.has((bond.base, bond.added)))

@@ -3,12 +3,14 @@ import json
 import ../bench_file { read_bench }
 import ./bench { Bench, Rearrangement }
 import ./fragment { Fragment, Id, are_the_same, letters }
-import ./glue { Bond }
+import ./glue { Bond, Glue }
 import ./manual { Step, steps_of }
 import ./model { Model, reached }
+import ./moves { Moves }
 import ./notation { add_chip, read_specimen }
 import ./notes { Trap }
-import ./outline { fragments_in }
+import ./outline { Outline, fragments_in }
+import ./plan { Plan }
 import ./sample { femur }
 import ./warnings { Warning, warnings_for }
 
@@ -33,7 +35,9 @@ type Action =
   | redo
 
 data State { work: Bench, plain: Model }
-data Session { now: State, past: List<State> = [], future: List<State> = [] }
+
+// `history` is the real one, and `past` and `future` are the model's.
+data Session { now: State, history: Moves, past: List<Model> = [], future: List<Model> = [] }
 
 fn pick<T: Copy + Owned>(choices: [T], number: u8) -> T? {
   if choices.is_empty() { none } else { choices[Int(number) % choices.size] }
@@ -48,6 +52,12 @@ fn start_on(work: Bench) -> State {
   names = Map.of(order.groups(), group => (group, order.name_of(group)))
   plain = Model { order: order.marks, names, contacts: contacts_of(work), traps: work.notes.traps }
   State { work, plain }
+}
+
+fn plan_of(plain: Model) -> Plan {
+  var order = Outline()
+  order.lay_out(plain.order)
+  Plan { outline: order, glue: Glue { joins: plain.joins } }
 }
 
 fn State.rearrange(edit self, chosen: Move) {
@@ -137,32 +147,37 @@ fn lacks(steps: [Step], step: Step) -> Bool {
 
 // An order can't come back while a join that has been glued since wasn't one of its steps, unless
 // the move changed nothing about where that join's fragments meet.
-fn State.obstacle(self, wanted: State) -> Size? {
-  var then = copy wanted.work.plan
+fn State.obstacle(self, wanted: Model) -> Size? {
+  var then = plan_of(wanted)
   then.outline.set_fragments(@work.ids())
   planned = steps_of(then)
   then.outline = copy @work.plan.outline
   changed = steps_of(then).filter(step => lacks(planned, step))
   steps_of(@work.plan).find_where(step => {
     part = step.join else return false
-    is_new = not wanted.plain.joins.any(join => part.bonds.all(bond => join.bonds.has(bond)))
+    is_new = not wanted.joins.any(join => part.bonds.all(bond => join.bonds.has(bond)))
     is_new and lacks(planned, step) and part.bonds.any(bond => changed.any(moved => {
       [moved.base, moved.added].all(side => side.has(bond.base) or side.has(bond.added))
     }))
   })
 }
 
-fn State.travel(edit self, edit from: List<State>, edit to: List<State>) {
-  wanted = from.pop() else return
-  if @obstacle(wanted) is some(step) {
-    expect @work.restore_order(wanted.work) fails bench.GluedSince { step }
+fn Session.travel(edit self, is_undo: Bool) {
+  edit from = if is_undo { @past } else { @future }
+  var moved = copy @history
+  found = if is_undo { moved.undo(@now.work) } else { moved.redo(@now.work) }
+  expect (found is none) == from.is_empty()
+  (some(real), some(wanted)) = (found, from.pop()) else return
+  if @now.obstacle(wanted) is some(step) {
+    expect @now.work.restore_order(real) fails bench.GluedSince { step }
     from.push(wanted)
     return
   }
 
-  to.push(self)
-  @work.restore_order(wanted.work)
-  @plain.restore_order(wanted.plain, @work.fragments.keys())
+  if is_undo { @future.push(@now.plain) } else { @past.push(@now.plain) }
+  @history = moved
+  @now.work.restore_order(real)
+  @now.plain.restore_order(wanted, @now.work.fragments.keys())
 }
 
 fn Session.act(edit self, chosen: Action) {
@@ -177,7 +192,7 @@ fn Session.act(edit self, chosen: Action) {
     }
     :glue_any(number) => {
       // It may be glued already, not ready, or from an order that has been left.
-      steps = ([before] + @past).flat_map(state => steps_of(state.work.plan))
+      steps = ([before.plain] + @past).flat_map(plain => steps_of(plan_of(plain)))
       @now.mark_glued(pick(steps, number) else return)
     }
     :dissolve(number) => {
@@ -185,13 +200,19 @@ fn Session.act(edit self, chosen: Action) {
       @now.work.dissolve(join)
       @now.plain.dissolve(join)
     }
-    :undo => @now.travel(edit @past, edit @future)
-    :redo => @now.travel(edit @future, edit @past)
+    :undo | :redo => @travel(chosen is :undo)
   }
 
   if chosen is :move(_, _) | :rearrange(_) and @now.work != before.work {
-    @past.push(before)
+    @history.record(before.work)
+    @past.push(before.plain)
     @future.clear()
+  }
+
+  // A fragment that's removed is gone from every order, whichever one gets its letter next.
+  for id in before.plain.ids().filter(id => not @now.plain.ids().has(id)) {
+    for edit other in @past { other.erase(id) }
+    for edit other in @future { other.erase(id) }
   }
 }
 
@@ -253,7 +274,7 @@ fn State.follow_manual(self) {
 }
 
 fn work_on(specimen: Bench, actions: [Action]) {
-  var session = Session { now: start_on(specimen) }
+  var session = Session { now: start_on(specimen), history: Moves() }
   for chosen in actions {
     session.act(chosen)
     session.now.compare()
