@@ -93,7 +93,10 @@ pub fn place_fragment(id: Id, spot: Spot) {
 
 fn set_fragment(id: Id, changed: Fragment) { save(it => it.set_fragment(id, changed)) }
 
-pub fn remove_fragment(id: Id) { @saved.change(it => it.remove_fragment(id)) }
+pub fn remove_fragment(id: Id) {
+  @saved.change(it => it.remove_fragment(id))
+  if not @work.fragments.has(id) { @history.forget(id) }
+}
 
 pub fn undo() { travel((it, now) => it.undo(now)) }
 

@@ -211,6 +211,7 @@ fn Session.act(edit self, chosen: Action) {
 
   // A fragment that's removed is gone from every order, whichever one gets its letter next.
   for id in before.plain.ids().filter(id => not @now.plain.ids().has(id)) {
+    @history.forget(id)
     for edit other in @past { other.erase(id) }
     for edit other in @future { other.erase(id) }
   }
