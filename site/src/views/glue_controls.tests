@@ -69,3 +69,14 @@ test "a step that another tab rearranges during the question isn't glued" {
   tab.click("It's glued anyway")
   expect rows(tab).contains("Shaft D F E H")
 }
+
+test "subassemblies that are glued together outlast a move of something else" {
+  tab = open_tab("/")
+  move_up(tab, "F")
+  for number in 1..=6 { tab.click("Mark glued: step {number}") }
+  move_up(tab, "K")
+  expect tab.texts(css(".glued .section")).join(", ")
+    == "Hip end, Hip end, Shaft, Shaft, Shaft, Whole bone"
+  record_dissolved(tab, 6)
+  expect rows(tab) == "Whole Hip A+B+C Shaft D+E+F+H Knee I K J Loose G"
+}
