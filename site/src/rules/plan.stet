@@ -93,6 +93,8 @@ fn Plan.carried_with(self, row: Mark) -> List<Mark> {
 
 // The rows, with all the fragments of each piece lying together where its row is.
 pub fn Plan.as_seen(self) -> List<Mark> {
+  // Every move starts from this, so whatever it left out would be lost.
+  claim every mark in @outline.marks { result.has(mark) }
   claim every id: Id {
     result.count(mark => mark == :fragment(id)) == @outline.times_listed(id)
   }

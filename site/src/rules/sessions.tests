@@ -9,7 +9,7 @@ import ./model { Model, reached }
 import ./moves { Moves }
 import ./notation { add_chip, read_specimen }
 import ./notes { Trap }
-import ./outline { Outline, fragments_in }
+import ./outline { GroupId, Outline, fragments_in }
 import ./plan { Plan }
 import ./sample { femur }
 import ./warnings { Warning, warnings_for }
@@ -47,9 +47,13 @@ fn contacts_of(work: Bench) -> Set<(Id, Id)> {
   Set.of(work.notes.contacts.flat_map(it => [(it.first, it.second), (it.second, it.first)]))
 }
 
+fn subassemblies(order: Outline) -> Map<GroupId, Text> {
+  Map.of(order.groups(), group => (group, order.name_of(group)))
+}
+
 fn start_on(work: Bench) -> State {
   order = work.plan.outline
-  names = Map.of(order.groups(), group => (group, order.name_of(group)))
+  names = subassemblies(order)
   plain = Model { order: order.marks, names, contacts: contacts_of(work), traps: work.notes.traps }
   State { work, plain }
 }
@@ -65,8 +69,14 @@ fn State.rearrange(edit self, chosen: Move) {
   match chosen {
     :move(from, to) => {
       (row, before) = (pick(rows, from) else return, rows.get(Int(to) % (rows.size + 1)))
+      made = subassemblies(@work.plan.outline)
       @work.rearrange(:move(row, before))
       @plain.move(row, before)
+
+      // Whether it's shown or not, a subassembly is lost only by a move to the tray.
+      if not rows[..Int(to) % (rows.size + 1)].has(:tray) {
+        expect subassemblies(@work.plan.outline) == made
+      }
     }
     :wrap(number) => {
       row = pick(rows, number) else return
