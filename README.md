@@ -25,7 +25,7 @@ These proofs are about the functions in site/src/rules, for calls that return. T
 | Rule | Proved | Only tested |
 |-|-|-|
 | Every fragment appears exactly once, in the outline or on the tray. | It holds after every change, undo and load, and each fragment is in just one of the rows that are given to the page. | That the page shows those rows. |
-| A move lands where it was dropped. | A whole piece or subassembly lands just before its target, and the rest stay in the order in which they were seen. Adding, renaming and ungrouping a subassembly do that, and move nothing. | Turning a drag into a target, finding what a subassembly holds, which subassemblies are hidden, that the others keep their names, and where a row goes when it's put in a new one. |
+| A move lands where it was dropped. | A whole piece or subassembly lands just before its target, and the rest stay in the order in which they were seen. No subassembly is lost, even a hidden one, unless it's carried to the tray. Adding, renaming and ungrouping a subassembly do that, and move nothing. | Turning a drag into a target, finding what a subassembly holds, which subassemblies are hidden, that the others keep their names, and where a row goes when it's put in a new one. |
 | Glued pieces move as one until the join is dissolved. | Two fragments share a row just when glue links them, directly or through others. Marking a step of the manual that's ready glues exactly its shared breaks, and joins its two sides and nothing else. Marking any other does nothing. Only dissolving removes glue. It removes no other join, and frees whatever nothing else holds. | That each glued break is on exactly one step, from which it can be dissolved. |
 | The manual follows the outline. | The steps that are still to be glued are exactly these, in order: each piece or finished subassembly is added to all that's above it in its parent. Each piece that's already glued has a step that makes it. | The sides and order of the steps that are already glued, and that marking one renumbers none. |
 | A warning points to the exact step. | For any list of steps, a lockout is reported at just the first one that leaves a trap's two fragments joined without its piece. A missing break is reported at just those whose sides have no noted contact. | The wording, and the card that it's shown on. |
@@ -43,11 +43,11 @@ sessions.tests makes random changes to the order, the fragments, the notes and t
 
 - Two fragments count as joined once they're in one piece, even if that's through others. A trapped piece is safe if it's already attached to either of them by then. One that's on the tray can be shut out.
 - Steps can be glued in any order, once both of their sides are whole. Marking a lockout asks first, since the glue may already be on. A step with no shared break can't be marked.
-- Glued fragments share one row. A subassembly that has been glued into something larger leaves the outline, and comes back if that join is dissolved before the next move.
+- Glued fragments share one row. A subassembly that has been glued into something larger is hidden in that piece's row, moves with it, and comes back if the join is dissolved.
 - Any join can be dissolved, and the others go on holding. If that leaves a later join holding two separate pieces, each part has its own step, and is dissolved by itself.
 - Undo is only for the outline, and lasts until a reload or another tab's change. It's refused while there's glue on a step that the move brought in, unless what's left of that join is a step of the earlier order too. So is Redo. Swapping a step's two sides doesn't make it a different step.
 - A new fragment gets the first free letter. Undoing an earlier move leaves it on the tray, even if that letter was a removed one's.
-- A subassembly that's dropped on the tray is broken up. Glued pieces stay whole there, and their joins come last in the manual.
+- A subassembly that's dropped on the tray is broken up, and so is one that's hidden in a piece that goes there. Glued pieces stay whole there, and their joins come last in the manual.
 
 ## The code
 

@@ -57,23 +57,30 @@ pub fn Model.rows(self) -> List<Mark> {
   })
 }
 
+// Whatever is hidden goes with the piece that hides it.
 fn Model.set_rows(edit self, rows: [Mark]) {
+  shown = @rows()
   @order = rows.flat_map(row => {
-    if row is :fragment(id) { @piece(id).map(member => Mark.fragment(member)) } else { [row] }
+    :fragment(id) = row else return [row]
+    piece = @piece(id)
+    @order.filter(mark => {
+      mark == row or not shown.has(mark) and piece.has(ids_in(extent(@order, mark))[0])
+    })
   })
 }
 
 pub fn Model.move(edit self, row: Mark, before: Mark?) {
   var rows = @rows()
-  var held = extent(rows, row)
+  held = extent(rows, row)
   if not held.any(mark => mark == before) {
     rows.retain(mark => not held.has(mark))
     at = if before is some(target) { position(rows, target) } else { rows.size }
-    if at > position(rows, :tray) { held.retain(mark => mark is :fragment(_)) }
     rows = rows[..at] + held + rows[at..]
   }
 
   @set_rows(rows)
+  tray = position(@order, :tray)
+  @order = @order[..=tray] + @order[tray..].filter(mark => mark is :fragment(_))
 }
 
 pub fn Model.add_group(edit self, name: Str) -> GroupId {

@@ -1,8 +1,8 @@
 // An outline together with the glue that has been used so far.
 //
 // A piece is whatever can be picked up in one hand: a fragment, or several that are glued. It has
-// one row, where its first fragment is. Gluing never edits the outline, so a join that's dissolved
-// at once leaves everything as it was.
+// one row, where its first fragment is, and hides the subassemblies that went into it. Gluing never
+// edits the outline, so they show again when their join is dissolved.
 import json { Json }
 import ./fragment { Id }
 import ./glue { Bond, Glue }
@@ -83,15 +83,7 @@ pub proof fn glued_fragments_share_a_row(plan: Plan, row: Mark) {
   }
 }
 
-fn Plan.carried_with(self, row: Mark) -> List<Mark> {
-  match row {
-    :fragment(id) => @piece(id).map(member => Mark.fragment(member))
-    :start(group) | :end(group) => @outline.span(group)
-    :tray => []
-  }
-}
-
-// The rows, with all the fragments of each piece lying together where its row is.
+// The rows, with all that's in each piece lying together where its row is.
 pub fn Plan.as_seen(self) -> List<Mark> {
   // Every move starts from this, so whatever it left out would be lost.
   claim every mark in @outline.marks { result.has(mark) }
@@ -108,31 +100,42 @@ pub fn Plan.as_seen(self) -> List<Mark> {
     rows_follow_the_list(self, id)
   }
 
+  prove every mark in @outline.marks { seen.has(mark) } by { some_row_has(self, mark) }
+
   seen
 }
 
+// A piece's row stands for its fragments, and for the subassemblies that it has used up.
 fn Plan.marks_in(self, row: Mark) -> List<Mark> {
-  if row is :fragment(_) { @carried_with(row) } else { [row] }
+  claim every member: Id { result.has(:fragment(member)) == @row_has(row, member) }
+
+  :fragment(id) = row else return [row]
+  piece = @piece(id)
+  @outline.marks.filter(mark => @is_inside(mark, piece))
 }
 
-// Makes the outline match what's seen, so that a move leaves no hidden fragment behind.
-fn Plan.gather(edit self) {
-  claim @outline.has_same_fragments(old @outline) and identical(@glue, old @glue)
-  claim @outline.marks == old @as_seen()
-
-  @outline.lay_out(@as_seen())
+fn Plan.is_inside(self, mark: Mark, piece: [Id]) -> Bool {
+  match mark {
+    :fragment(id) => piece.has(id)
+    :start(group) | :end(group) if piece.size > 1 => {
+      contents = @outline.contents(group)
+      0 < contents.size < piece.size and contents.all(id => piece.has(id))
+    }
+    else => false
+  }
 }
 
 // Whether this is what was seen `earlier`, with a whole piece or a whole subassembly moved.
 pub spec fn Plan.has_moved(self, row: Mark, before: Mark?, earlier: Plan) -> Bool {
   seen = earlier.as_seen()
-  carried = if row is :start(group) | :end(group) {
-    span_in(seen, group)
-  } else {
-    earlier.carried_with(row)
+  carried = match row {
+    :fragment(_) => earlier.marks_in(row)
+    :start(group) | :end(group) => span_in(seen, group)
+    :tray => []
   }
 
-  is_moved(@outline.marks, seen, carried, before)
+  top = if before is some(target) { earlier.marks_in(target).first() } else { none }
+  is_moved(@outline.marks, seen, carried, top)
 }
 
 // Moves a piece or a subassembly to just before another row, or else to the end of the tray.
@@ -140,24 +143,19 @@ pub fn Plan.move(edit self, row: Mark, before: Mark?) {
   claim @outline.has_same_fragments(old @outline) and identical(@glue, old @glue)
   claim @has_moved(row, before, old self)
 
-  @gather()
-  carried = @carried_with(row)
-  prove if row is :fragment(id) {
-    every other: Id { @piece(id).has(other) == (old self).piece(id).has(other) }
-  } by {
-    prove every other: Id {
-      @outline.fragments().has(other) == (@outline.times_listed(other) > 0)
-    }
-
-    prove every other: Id {
-      (old @outline).fragments().has(other) == ((old @outline).times_listed(other) > 0)
-    }
+  seen = @as_seen()
+  carried: List<Mark> = match row {
+    :fragment(_) => @marks_in(row)
+    :start(group) | :end(group) => span_in(seen, group)
+    :tray => []
   }
 
-  @outline.move(carried, before)
-  proof if row is :fragment(_) {
-    outline.moves_are_alike(@outline.marks, old @as_seen(), carried, old @carried_with(row), before)
-  }
+  // It lands above any subassemblies that the target hides, and not inside them.
+  top = if before is some(target) { @marks_in(target).first() } else { none }
+
+  // The outline is made to match what's seen, so that no hidden fragment is left behind.
+  @outline.lay_out(seen)
+  @outline.move(carried, top)
 }
 
 // Puts a row inside a new subassembly, which takes its place. For a loose piece, that goes at the

@@ -32,3 +32,13 @@ test "a new subassembly takes a row's place, or goes last for a loose one" {
   expect written(wrapped.outline.marks) == "(AB)C(D)|"
   expect wrapped.outline.name_of(2) == "Knee"
 }
+
+test "a piece keeps the subassemblies that it hides, unless it's put on the tray" {
+  var glued = read_plan("(AB)(CD)E|F", joins: ["AB", "CD", "BC"])
+  glued.move(mark("A"), :tray)
+  glued.move(mark("F"), mark("A"))
+  glued.wrap(mark("A"), "Whole")
+  expect written(glued.outline.marks) == "EF((AB)(CD))|"
+  glued.move(mark("A"), none)
+  expect written(glued.outline.marks) == "EF()|ABCD"
+}

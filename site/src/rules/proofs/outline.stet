@@ -25,14 +25,3 @@ pub proof fn has_no_repeats(listed: Outline) {
 
   prove Set.of(listed.marks).size == listed.marks.size
 }
-
-pub proof fn moves_are_alike(
-  now: [Mark],
-  was: [Mark],
-  these: [Mark],
-  those: [Mark],
-  before: Mark?,
-) {
-  require every mark: Mark { these.has(mark) == those.has(mark) }
-  claim is_moved(now, was, these, before) == is_moved(now, was, those, before)
-}

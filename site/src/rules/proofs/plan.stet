@@ -24,13 +24,6 @@ proof fn rows_follow_the_list(plan: Plan, id: Id) {
   }
 }
 
-proof fn listed_in_pieces(used: Glue, marks: [Mark], first: Id, id: Id) {
-  claim used.stuck_to(first, outline.fragments_in(marks))
-      .map(member => Mark.fragment(member))
-      .count(mark => mark == :fragment(id))
-    == if used.holds(first, id) { marks.count(mark => mark == :fragment(id)) } else { 0 }
-}
-
 proof fn listed_in_rows(plan: Plan, rows: [Mark], id: Id) {
   claim rows.flat_map(row => plan.marks_in(row)).count(mark => mark == :fragment(id))
     == rows.count(row => plan.row_has(row, id))
@@ -38,6 +31,30 @@ proof fn listed_in_rows(plan: Plan, rows: [Mark], id: Id) {
   last = rows.last() else return
   outline.has_no_repeats(plan.outline)
   listed_in_rows(plan, rows[..rows.size - 1], id)
-  if last is :fragment(first) { listed_in_pieces(plan.glue, plan.outline.marks, first, id) }
   prove plan.marks_in(last).count(mark => mark == :fragment(id)) == Int(plan.row_has(last, id))
+}
+
+// A mark that's hidden is in the row of its piece's first fragment.
+proof fn some_row_has(plan: Plan, mark: Mark) {
+  require plan.outline.marks.has(mark)
+  claim any row in plan.rows() { plan.marks_in(row).has(mark) }
+
+  if plan.is_shown(mark) {
+    prove plan.rows().has(mark) and plan.marks_in(mark).has(mark)
+    return
+  }
+
+  if mark is :fragment(id) { hidden_in_piece(plan, mark, id) }
+  if mark is :start(group) | :end(group) {
+    hidden_in_piece(plan, mark, plan.outline.contents(group)[0])
+  }
+}
+
+proof fn hidden_in_piece(plan: Plan, mark: Mark, member: Id) {
+  require plan.outline.marks.has(mark) and plan.is_inside(mark, plan.piece(member))
+  claim any row in plan.rows() { plan.marks_in(row).has(mark) }
+
+  first = plan.piece(member)[0]
+  members_agree(plan, member, first)
+  prove plan.rows().has(:fragment(first)) and plan.marks_in(:fragment(first)).has(mark)
 }
