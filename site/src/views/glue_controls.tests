@@ -80,3 +80,13 @@ test "subassemblies that are glued together outlast a move of something else" {
   record_dissolved(tab, 6)
   expect rows(tab) == "Whole Hip A+B+C Shaft D+E+F+H Knee I K J Loose G"
 }
+
+test "a step is headed by the subassembly that its rows are shown in" {
+  tab = open_tab("/")
+  move_up(tab, "F")
+  for number in 1..=6 { tab.click("Mark glued: step {number}") }
+  record_dissolved(tab, 2)
+  expect rows(tab).starts_with("Whole Hip A+B C+D+E+F+H Knee")
+  expect tab.texts(css("#step-6 .instruction")) == ["Glue C+D+E+F+H to A+B."]
+  expect tab.texts(css("#step-6 .section")) == ["Hip end"]
+}
