@@ -13,6 +13,7 @@ import ./outline { GroupId, Outline, fragments_in }
 import ./plan { Plan }
 import ./sample { femur }
 import ./warnings { Warning, warnings_for }
+import ./wording
 
 type Move = move(u8, u8) | wrap(u8) | add_group | rename(u8) | ungroup(u8)
 
@@ -190,6 +191,18 @@ fn Session.travel(edit self, is_undo: Bool) {
   @now.plain.restore_order(wanted, @now.work.fragments.keys())
 }
 
+fn wording_of(work: Bench) -> List<(Text, Text)> {
+  steps_of(work.plan).map(step => (wording.section(work, step), wording.instruction(work, step)))
+}
+
+// Dissolving can leave a piece's fragments far apart in the outline. A move that goes nowhere
+// gathers them and changes no row, so it mustn't change a word of the manual.
+fn expect_wording_follows_rows(work: Bench) {
+  var gathered = copy work
+  gathered.rearrange(:move(:tray, none))
+  expect gathered.plan.rows() == work.plan.rows() and wording_of(gathered) == wording_of(work)
+}
+
 fn Session.act(edit self, chosen: Action) {
   before = copy @now
   match chosen {
@@ -209,6 +222,7 @@ fn Session.act(edit self, chosen: Action) {
       join = pick(steps_of(@now.work.plan).filter_map(step => step.join), number) else return
       @now.work.dissolve(join)
       @now.plain.dissolve(join)
+      expect_wording_follows_rows(@now.work)
     }
     :undo | :redo => @travel(chosen is :undo)
   }
