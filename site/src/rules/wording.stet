@@ -4,26 +4,31 @@ import ./bench { Bench }
 import ./fragment { Id, are_the_same, letter, letters }
 import ./manual { Step }
 import ./notes { Trap }
-import ./outline { Mark }
+import ./outline { Mark, fragments_in, span_in }
 import ./warnings { Problem }
 
 pub fn fragment_name(work: Bench, id: Id) -> Text { "{work.fragments[id].name} ({letter(id)})" }
 
+// Each subassembly's name, and the fragments of the rows that are in it. Outer ones come first.
+fn subassemblies(work: Bench) -> List<(Text, List<Id>)> {
+  seen = work.plan.as_seen()
+  work.plan.outline.groups()
+    .map(group => (work.plan.outline.name_of(group), fragments_in(span_in(seen, group))))
+}
+
 // Joined fragments go by the name of their subassembly, if they make up a whole one.
 pub fn piece_name(work: Bench, ids: [Id]) -> Text {
   if ids is [only] { return fragment_name(work, only) }
-  outline = work.plan.outline
-  whole = outline.groups().first_where(group => are_the_same(outline.contents(group), ids))
-  if whole is some(group) { "{outline.name_of(group)} ({letters(ids)})" } else { letters(ids) }
+  whole = subassemblies(work).first_where(((_, contents)) => are_the_same(contents, ids))
+  if whole is some((name, _)) { "{name} ({letters(ids)})" } else { letters(ids) }
 }
 
 // Names the innermost subassembly that a step belongs to.
 pub fn section(work: Bench, step: Step) -> Text {
-  outline = work.plan.outline
-  home = outline.groups()
-    .last_where(group => step.fragments().all(id => outline.contents(group).has(id)))
-  if home is some(group) { return outline.name_of(group) }
-  is_loose = step.fragments().all(id => outline.loose_fragments().has(id))
+  home =
+    subassemblies(work).last_where(((_, contents)) => step.fragments().all(id => contents.has(id)))
+  if home is some((name, _)) { return name }
+  is_loose = step.fragments().all(id => work.plan.outline.loose_fragments().has(id))
   if is_loose { "Loose tray" } else { "Whole bone" }
 }
 
