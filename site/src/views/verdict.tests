@@ -39,3 +39,11 @@ test "a lockout that's glued calls for dissolving, and not for a move" {
   expect tab.has_text(css(".findings"), "Dissolve the join")
   expect tab.has_text(css(".suggestion"), "There's no single move")
 }
+
+test "a hint fetches the piece that would bridge a gap" {
+  tab = open_tab("/")
+  hands.move_up(tab, "F")
+  choose(tab, "H", "Put on the tray")
+  tab.click("Hint")
+  expect tab.texts(css(".suggestion p")) == ["Move Lower shaft (H) to the bottom of Knee end."]
+}
