@@ -20,3 +20,26 @@ test "there's no advice for a sound plan, or where no move helps" {
   expect advised("ABCD|E") is none
   expect advised("ACBD|", joins: ["AC"]) is none
 }
+
+test "there's advice just when some move helps, and it's such a move" (moves: [(u8, u8); 4]) {
+  fitted = read_notes("AB BC AC CD DE EF", traps: "BAC")
+  var current = read_plan("(ABC)D(EF)|")
+  for (from, to) in moves {
+    rows = current.rows()
+    current.move(rows[Int(from) % rows.size], rows.get(Int(to) % (rows.size + 3)))
+  }
+
+  var helpful = List<Advice>()
+  for row in current.rows() {
+    for before in current.rows()[..=current.outline.tray()] {
+      var tried = copy current
+      tried.move(row, before)
+      if trouble(tried, fitted) < trouble(current, fitted) { helpful.push(Advice { row, before }) }
+    }
+  }
+
+  match advise(current, fitted) {
+    some(found) => expect helpful.has(found)
+    none => expect helpful.is_empty()
+  }
+}
