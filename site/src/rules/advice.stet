@@ -33,10 +33,16 @@ fn holds(current: Plan, row: Mark, member: Id) -> Bool {
   }
 }
 
-// Of the moves that help most, this picks the shortest one of the likeliest suspect. It never sends
-// a piece to the tray.
+// Finds a move that helps, if there is one. It never sends a piece to the tray.
 pub fn advise(current: Plan, fitted: Notes) -> Advice? {
-  (rows, wanted) = (current.rows(), suspects(current, fitted))
+  likely = suspects(current, fitted)
+  if best_move(current, fitted, likely) is some(found) { return found }
+  best_move(current, fitted, current.outline.fragments().filter(id => not likely.has(id)))
+}
+
+// Of the moves of `wanted` that help most, this picks the shortest one of the first that's listed.
+fn best_move(current: Plan, fitted: Notes, wanted: [Id]) -> Advice? {
+  rows = current.rows()
   var best: Advice? = none
   var to_beat = (trouble(current, fitted), 0, 0)
   for from, row in rows {
