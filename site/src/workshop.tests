@@ -114,3 +114,14 @@ test "Undo leaves a new fragment on the tray, though it has a removed one's lett
   expect rows(tab) == "Whole Hip A C Shaft D E F H Knee I J K Loose G B"
   expect findings(tab) == ["Step 2 shuts out Butterfly wedge (F)."]
 }
+
+test "a yes doesn't remove the fragment that another tab has since given that letter" {
+  (tab, other) = (open_tab("/"), open_tab("/"))
+  tab.click("Fitting notes")
+  tab.click("Remove Greater trochanter (B)")
+  other.click("Fitting notes")
+  hands.remove_fragment(other, "Greater trochanter (B)")
+  hands.add_fragment(other, "Splinter")
+  tab.click(css("dialog .danger"))
+  expect other.texts(hands.row("B")) == ["Splinter (B)"]
+}
