@@ -125,3 +125,30 @@ test "a yes doesn't remove the fragment that another tab has since given that le
   tab.click(css("dialog .danger"))
   expect other.texts(hands.row("B")) == ["Splinter (B)"]
 }
+
+// Each row has the clicks that ask a question, and the button that says yes.
+table Question    | clicks: Str                       | yes: Str {
+  clear           | "Specimen/Start one of your own…" | "Clear it"
+  rename_specimen | "Specimen/Rename…"                | "Rename"
+  add_group       | "New subassembly"                 | "Add"
+  dissolve        | "Dissolve: step 1"                | "It's dissolved"
+  glue_lockout    | "Mark glued: step 3"              | "It's glued anyway"
+  add_fragment    | "Fitting notes/New fragment"      | "Add"
+  rename_fragment | "Fitting notes/Rename Neck (C)"   | "Rename"
+  remove_fragment | "Fitting notes/Remove Neck (C)"   | "Remove"
+  remove_trap     | "Fitting notes/Remove: F can't go in once D and E are joined." | "Remove"
+}
+
+test "no answer touches a specimen that another tab has opened since the question" {
+  question = Question.all[each(0..Question.all.size)]
+  tab = open_tab("/")
+  tab.click("Mark glued: step 1")
+  for label in question.clicks.split('/') { tab.click(label) }
+  if tab.count(css("dialog input")) > 0 { tab.type("Name", "Changed") }
+
+  twin = (tab.stored(:unsent, "bench") else panic("it was saved")).replace("Left", "Right")
+  tab.store(:unsent, "bench", twin)
+  tab.click(css("dialog button", text: question.yes))
+  expect tab.stored(:unsent, "bench") == twin
+  expect tab.has_text(css(".toast"), "Another tab has changed the bench")
+}
