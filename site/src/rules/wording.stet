@@ -19,15 +19,19 @@ fn subassemblies(work: Bench) -> List<(Text, List<Id>)> {
 // Joined fragments go by the name of their subassembly, if they make up a whole one.
 pub fn piece_name(work: Bench, ids: [Id]) -> Text {
   if ids is [only] { return fragment_name(work, only) }
-  whole = subassemblies(work).first_where(((_, contents)) => are_the_same(contents, ids))
-  if whole is some((name, _)) { "{name} ({letters(ids)})" } else { letters(ids) }
+  for (name, contents) in subassemblies(work) {
+    if are_the_same(contents, ids) { return "{name} ({letters(ids)})" }
+  }
+
+  letters(ids)
 }
 
 // Names the innermost subassembly that a step belongs to.
 pub fn section(work: Bench, step: Step) -> Text {
-  home =
-    subassemblies(work).last_where(((_, contents)) => step.fragments().all(id => contents.has(id)))
-  if home is some((name, _)) { return name }
+  for (name, contents) in reverse subassemblies(work) {
+    if step.fragments().all(id => contents.has(id)) { return name }
+  }
+
   is_loose = step.fragments().all(id => work.plan.outline.loose_fragments().has(id))
   if is_loose { "Loose tray" } else { "Whole bone" }
 }
