@@ -37,6 +37,12 @@ claim before workshop.dissolve(_) { dialog.confirm returned true }
 claim before workshop.remove_trap(_) { dialog.confirm returned true }
 claim before workshop.remove_fragment(_) { dialog.confirm returned true }
 
+// Nor does one go without a check that the bench is still the one that was asked about.
+claim before workshop.start_on(_) { workshop.check_unchanged returned true }
+claim before workshop.dissolve(_) { workshop.check_unchanged returned true }
+claim before workshop.remove_trap(_) { workshop.check_unchanged returned true }
+claim before workshop.remove_fragment(_) { workshop.check_unchanged returned true }
+
 type Shortcut = undo | redo
 
 const commands = [

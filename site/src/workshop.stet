@@ -1,5 +1,6 @@
 // The page's state: the bench that's saved in this browser, and what follows from it.
 import storage
+import widgets/dialog
 import widgets/toasts
 import ./bench_file { read_bench }
 import ./drawing/sketch { Sketch }
@@ -30,6 +31,30 @@ pub live alerts = warnings_for(@steps, @work.notes)
 pub live drawing = Sketch(@work.fragments)
 pub live can_undo = @history.can_undo()
 pub live can_redo = @history.can_redo()
+
+// An answer counts only for the bench that it was asked about. If that has changed, this says so.
+pub fn check_unchanged(asked_about: Bench) -> Bool {
+  @saved.read_again()
+  if @work == asked_about { return true }
+  toasts.show(
+    "Another tab has changed the bench, so that wasn't done.",
+    kind: :warning,
+    duration: 8s,
+  )
+  false
+}
+
+pub fn confirm(
+  question: Text,
+  detail: Text = "",
+  accept: Text = "OK",
+  is_destructive: Bool = false,
+) -> Bool {
+  asked_about = copy @work
+  is_sure =
+    await dialog.confirm(question, detail: detail, accept: accept, is_destructive: is_destructive)
+  is_sure and check_unchanged(asked_about)
+}
 
 pub fn start_on(other: Bench) {
   @history = Moves()

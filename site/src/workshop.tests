@@ -140,6 +140,7 @@ table Question    | clicks: Str                       | yes: Str {
 }
 
 test "no answer touches a specimen that another tab has opened since the question" {
+  set_time_limit(120s)
   question = Question.all[each(0..Question.all.size)]
   tab = open_tab("/")
   tab.click("Mark glued: step 1")
@@ -151,4 +152,13 @@ test "no answer touches a specimen that another tab has opened since the questio
   tab.click(css("dialog button", text: question.yes))
   expect tab.stored(:unsent, "bench") == twin
   expect tab.has_text(css(".toast"), "Another tab has changed the bench")
+}
+
+test "a question is still answered, and no work is lost, while the storage is full" {
+  tab = open_tab("/")
+  tab.set_storage_full(true)
+  move_up(tab, "F")
+  tab.click("Mark glued: step 1")
+  record_dissolved(tab, 1)
+  expect rows(tab).starts_with("Whole Hip A B C Shaft D F E H")
 }

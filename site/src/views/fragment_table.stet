@@ -3,7 +3,6 @@ import fields
 import icons { Icon }
 import extra/data_table { column }
 import widgets/combobox { MultiSelect, Option }
-import widgets/dialog
 import widgets/toasts
 import ../rules/fragment { Id, letter }
 import ../rules/wording { fragment_name }
@@ -22,7 +21,7 @@ fn remove(id: Id) {
   }
 
   detail = "Its fitting notes go with it, and Undo won't bring them back."
-  if await dialog.confirm(
+  if await workshop.confirm(
     "Remove {name}?",
     detail: detail,
     accept: "Remove",

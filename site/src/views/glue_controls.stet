@@ -1,6 +1,5 @@
 // Marks a step as glued, and records that its join has been dissolved.
 import icons { Icon }
-import widgets/dialog
 import widgets/toasts
 import ../rules/fragment { Id, letters }
 import ../rules/glue { Join }
@@ -12,7 +11,7 @@ import ../workshop
 fn mark_glued(step: Step, shut_out: List<Id>) {
   names = shut_out.map(id => fragment_name(workshop.work, id)).join(" and ")
   is_sure = shut_out.is_empty()
-    or await dialog.confirm(
+    or await workshop.confirm(
       "This shuts out {names}",
       detail: "Your fitting notes say that you'd have to dissolve this join again to finish the bone.",
       accept: "It's glued anyway",
@@ -22,7 +21,7 @@ fn mark_glued(step: Step, shut_out: List<Id>) {
 }
 
 fn dissolve(step: Step, join: Join) {
-  is_sure = await dialog.confirm(
+  is_sure = await workshop.confirm(
     "Have you dissolved this join?",
     detail: "It holds {letters(step.added)} to {letters(step.base)}. Every other join stays glued.",
     accept: "It's dissolved",

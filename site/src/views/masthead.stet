@@ -3,7 +3,6 @@ import browser
 import icons { Icon }
 import json
 import uploads { FileButton }
-import widgets/dialog
 import widgets/menus { Menu, MenuItem }
 import widgets/toasts
 import ../bench_file { read_bench }
@@ -21,7 +20,7 @@ pub view Masthead(on.opened, on.print) {
   var is_renaming = false
 
   fn offer(other: Bench) {
-    is_sure = await dialog.confirm(
+    is_sure = await workshop.confirm(
       "Clear the bench?",
       detail: "The fragments, notes, order and glue of “{workshop.work.title}” will be gone, unless you've saved a copy.",
       accept: "Clear it",

@@ -1,12 +1,14 @@
 import widgets/dialog { Dialog }
+import ../workshop
 
 // Asks for a name. `on.name` never gets a blank one, and `on.close` follows either answer.
 pub view NameDialog(title: Str, current: Str, accept: Str, on.name: Text, on.close) {
   var name: Text = current
+  var asked_about = workshop.work
 
   fn submit() {
     if @name.is_blank() { return }
-    on.name(@name.trim())
+    if workshop.check_unchanged(@asked_about) { on.name(@name.trim()) }
     on.close()
   }
 

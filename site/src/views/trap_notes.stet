@@ -1,6 +1,5 @@
 // The fragments that can be trapped, and a form to note another.
 import icons { Icon }
-import widgets/dialog
 import ../rules/fragment { Id, letter }
 import ../rules/notes { Trap, trap_between }
 import ../rules/wording { fragment_name, trap_rule }
@@ -8,7 +7,7 @@ import ../workshop
 import ./shard { Thumbnail }
 
 fn remove(trap: Trap) {
-  if await dialog.confirm(
+  if await workshop.confirm(
     "Remove this note?",
     detail: trap_rule(trap),
     accept: "Remove",
