@@ -112,3 +112,15 @@ test "a letter follows a drag or the keys, stays on the bone, and goes back at E
   tab.click("Fitting notes")
   expect tab.attribute(link, "x2") == "308"
 }
+
+test "a half-written trap is kept while its missing fragment is added" {
+  tab = open_notes()
+  tab.type("is trapped once", "Neck (C)")
+  tab.type("is joined to", "Upper shaft (D)")
+  tab.type("Why (optional)", "It's undercut.")
+  hands.add_fragment(tab, "Chip")
+  tab.type("This fragment", "Chip (L)")
+  tab.click("Add the note")
+  expect tab.texts(css(".traps .rule")).last() == "L can't go in once C and D are joined."
+  expect tab.texts(css(".traps small")).last() == "It's undercut."
+}
