@@ -124,3 +124,38 @@ test "a half-written trap is kept while its missing fragment is added" {
   expect tab.texts(css(".traps .rule")).last() == "L can't go in once C and D are joined."
   expect tab.texts(css(".traps small")).last() == "It's undercut."
 }
+
+fn trap_form(tab: BrowserTab) -> Text {
+  ["This fragment", "is trapped once", "is joined to", "Why (optional)"]
+    .map(label => tab.value(label))
+    .join("|")
+}
+
+test "whatever is done meanwhile, a half-written trap loses only a fragment that has gone" {
+  tab = open_notes()
+  tab.type("This fragment", "Outer flake (G)")
+  tab.type("is trapped once", "Mid shaft (E)")
+  tab.type("is joined to", "Lower shaft (H)")
+  tab.type("Why (optional)", "Undercut")
+  for clicks in [
+    "Workshop manual/Mark glued: step 1/Fitting notes",
+    "Step 3/Fitting notes",
+    "Hint/Make this move/Undo/Redo",
+    "Remove: F can't go in once D and E are joined./Remove",
+    "Remove Neck (C)/Remove",
+  ] {
+    for label in clicks.split('/') { tab.click(label) }
+    expect trap_form(tab) == "6|4|7|Undercut"
+  }
+
+  hands.remove_fragment(tab, "Mid shaft (E)")
+  for name in ["New C", "New E"] { hands.add_fragment(tab, name) }
+  expect trap_form(tab) == "6||7|Undercut"
+
+  // It was about the specimen that's being cleared away.
+  for label in ["Specimen", "Start over with the sample…", "Clear it", "Fitting notes"] {
+    tab.click(label)
+  }
+
+  expect trap_form(tab) == "|||"
+}
