@@ -47,6 +47,7 @@ sessions.tests makes random changes to the order, the fragments, the notes and t
 - Any join can be dissolved, and the others go on holding. If that leaves a later join holding two separate pieces, each part has its own step, and is dissolved by itself.
 - Undo is only for the outline, and lasts until a reload or another tab's change. It's refused while there's glue on a step that the move brought in, unless what's left of that join is a step of the earlier order too. So is Redo. Swapping a step's two sides doesn't make it a different step.
 - If another tab changes the bench while a question is open, the answer isn't carried out, and the page says so.
+- A trap that's half written is kept until a reload, or until another specimen is opened.
 - A new fragment gets the first free letter. Undoing an earlier move leaves it on the tray, even if that letter was a removed one's.
 - A subassembly that's dropped on the tray is broken up, and so is one that's hidden in a piece that goes there. Glued pieces stay whole there, and their joins come last in the manual.
 

@@ -64,6 +64,7 @@ fn show_step(at: Size) {
 
 fn show_first_job() {
   rewind()
+  trap_notes.discard_draft()
   @current_tab = if workshop.work.fragments.is_empty() { :notes } else { :manual }
 }
 

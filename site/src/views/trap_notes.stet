@@ -1,10 +1,30 @@
 // The fragments that can be trapped, and a form to note another.
 import icons { Icon }
-import ../rules/fragment { Id, letter }
+import ../rules/fragment { Id }
 import ../rules/notes { Trap, trap_between }
 import ../rules/wording { fragment_name, trap_rule }
 import ../workshop
 import ./shard { Thumbnail }
+
+// The note that's being written. It's kept here, so that it outlasts a look at the manual.
+data Draft { piece: Id? = none, one: Id? = none, other: Id? = none, remark: Text = "" }
+
+var draft = Draft {}
+
+pub fn discard_draft() { @draft = Draft {} }
+
+fn if_known(choice: Id?) -> Id? {
+  if workshop.work.fragments.has(try choice) { choice } else { none }
+}
+
+// A removed fragment's letter may be given to a new one, which the person didn't choose.
+task drop_removed_choices {
+  restart on workshop.work.ids()
+
+  @draft.piece = if_known(@draft.piece)
+  @draft.one = if_known(@draft.one)
+  @draft.other = if_known(@draft.other)
+}
 
 fn remove(trap: Trap) {
   if await workshop.confirm(
@@ -36,23 +56,19 @@ pub view TrapNotes() {
       </li>
     }
   </ul>
-  <TrapForm key={workshop.work.ids().map(letter).join("")}/>
+  <TrapForm/>
 }
 
 view TrapForm() {
-  var piece: Id? = none
-  var one: Id? = none
-  var other: Id? = none
-  var remark = ""
   var mistake = ""
 
   fn submit() {
-    (some(trapped), some(first), some(second)) = (@piece, @one, @other) else {
+    (some(trapped), some(first), some(second)) = (@draft.piece, @draft.one, @draft.other) else {
       @mistake = "Choose all three fragments."
       return
     }
 
-    trap = trap_between(trapped, first, second, remark: @remark.trim()) else {
+    trap = trap_between(trapped, first, second, remark: @draft.remark.trim()) else {
       @mistake = "Choose three different fragments."
       return
     }
@@ -63,15 +79,15 @@ view TrapForm() {
     }
 
     workshop.add_trap(trap)
-    (@piece, @one, @other) = (none, none, none)
-    (@remark, @mistake) = ("", "")
+    discard_draft()
+    @mistake = ""
   }
 
   <form on.submit={submit()} on.change={@mistake = ""}>
-    <FragmentChoice label="This fragment" id={edit @piece}/>
-    <FragmentChoice label="is trapped once" id={edit @one}/>
-    <FragmentChoice label="is joined to" id={edit @other}/>
-    <label>"Why (optional)" <input maxlength="200" value={edit @remark}/></label>
+    <FragmentChoice label="This fragment" id={edit @draft.piece}/>
+    <FragmentChoice label="is trapped once" id={edit @draft.one}/>
+    <FragmentChoice label="is joined to" id={edit @draft.other}/>
+    <label>"Why (optional)" <input maxlength="200" value={edit @draft.remark}/></label>
     if not @mistake.is_empty() { <p class="danger" role="alert">{@mistake}</p> }
     <button class="primary">"Add the note"</button>
   </form>
