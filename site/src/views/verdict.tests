@@ -1,4 +1,4 @@
-import test_tabs { css, open_tab }
+import test_tabs { BrowserTab, css, open_tab }
 import ./hands { choose, rows }
 
 with test_tabs
@@ -46,4 +46,19 @@ test "a hint fetches the piece that would bridge a gap" {
   choose(tab, "H", "Put on the tray")
   tab.click("Hint")
   expect tab.texts(css(".suggestion p")) == ["Move Lower shaft (H) to the bottom of Knee end."]
+}
+
+fn glue_whole_bone() -> BrowserTab {
+  tab = open_tab("/")
+  hands.move_up(tab, "F")
+  choose(tab, "G", "Add to the outline")
+  for number in 1..=10 { tab.click("Mark glued: step {number}") }
+  tab
+}
+
+test "the bone isn't called whole once a join has been dissolved from under a later one" {
+  tab = glue_whole_bone()
+  hands.record_dissolved(tab, 1)
+  expect tab.texts(css(".findings p"))
+    == ["The bone is in one piece, but no glue is recorded along A–B."]
 }
