@@ -62,3 +62,11 @@ test "the bone isn't called whole once a join has been dissolved from under a la
   expect tab.texts(css(".findings p"))
     == ["The bone is in one piece, but no glue is recorded along A–B."]
 }
+
+test "whichever join is dissolved, the manual or the verdict still names each of its breaks" {
+  (tab, number) = (glue_whole_bone(), each(1..=10))
+  along = tab.texts(css("#step-{number} .breaks"))[0]
+  hands.record_dissolved(tab, number)
+  to_do = tab.texts(css(".step:not(.glued) .breaks, .findings p")).join(" ")
+  for name in along.replace("Along ", "").split_text(", ") { expect to_do.contains(name) }
+}
