@@ -232,6 +232,14 @@ pub fn Bench.dissolve(edit self, join: Join) {
   }
 }
 
+// The noted breaks that have no glue. One can be inside a piece, if its own join was dissolved
+// while a later one held, or if it was noted after its step was glued.
+pub fn Bench.dry_breaks(self) -> List<Bond> {
+  @notes.contacts
+    .map(contact => Bond { base: contact.first, added: contact.second })
+    .filter(bond => not @plan.glue.has_bond(bond) and not @plan.glue.has_bond(Bond { base: bond.added, added: bond.base }))
+}
+
 // Whether this step was glued after `earlier`, and only because the outline had become `now`.
 spec fn stands_in_the_way(step: Step, earlier: Plan, now: Outline) -> Bool {
   step.join is some(join)

@@ -2,6 +2,7 @@
 import ./advice { Advice }
 import ./bench { Bench }
 import ./fragment { Id, are_the_same, letter, letters }
+import ./glue { Bond }
 import ./manual { Step }
 import ./notes { Trap }
 import ./outline { Mark, fragments_in, span_in }
@@ -40,8 +41,8 @@ pub fn instruction(work: Bench, step: Step) -> Text {
   "Glue {piece_name(work, step.added)} to {piece_name(work, step.base)}."
 }
 
-pub fn break_names(work: Bench, step: Step) -> Text {
-  step.breaks(work.notes).map(bond => "{letter(bond.base)}–{letter(bond.added)}").join(", ")
+pub fn break_names(breaks: [Bond]) -> Text {
+  breaks.map(bond => "{letter(bond.base)}–{letter(bond.added)}").join(", ")
 }
 
 // Finishes a sentence that begins with a step, as in "Step 3 shuts out…".

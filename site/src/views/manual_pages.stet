@@ -53,7 +53,7 @@ view StepCard(at: Size, step: Step) {
     }
     if step.join is none { <Latecomers step={step}/> }
     <footer>
-      breaks = wording.break_names(workshop.work, step)
+      breaks = wording.break_names(step.breaks(workshop.work.notes))
       <small class="breaks">
         if not breaks.is_empty() { "Along {breaks}" }
       </small>

@@ -40,8 +40,13 @@ fn all_clear() -> Text {
     return "The order works so far, with {@loose_count.with_noun("fragment", "fragments")} still on the tray."
   }
 
-  if @glued_count == total { return "Every join is glued. The bone is whole again." }
-  "The order works. You've glued {@glued_count} of {total.with_noun("join", "joins")}."
+  if @glued_count < total {
+    return "The order works. You've glued {@glued_count} of {total.with_noun("join", "joins")}."
+  }
+
+  dry = workshop.work.dry_breaks()
+  if dry.is_empty() { return "Every join is glued. The bone is whole again." }
+  "The bone is in one piece, but no glue is recorded along {wording.break_names(dry)}."
 }
 
 view Finding(warning: Warning, on.show) {

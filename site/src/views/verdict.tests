@@ -64,9 +64,19 @@ test "the bone isn't called whole once a join has been dissolved from under a la
 }
 
 test "whichever join is dissolved, the manual or the verdict still names each of its breaks" {
-  (tab, number) = (glue_whole_bone(), each(1..=10))
-  along = tab.texts(css("#step-{number} .breaks"))[0]
-  hands.record_dissolved(tab, number)
-  to_do = tab.texts(css(".step:not(.glued) .breaks, .findings p")).join(" ")
-  for name in along.replace("Along ", "").split_text(", ") { expect to_do.contains(name) }
+  set_time_limit(120s)
+  tab = glue_whole_bone()
+  whole = tab.stored(:unsent, "bench") else panic("it was saved")
+  for number in 1..=10 {
+    along = tab.texts(css("#step-{number} .breaks"))[0]
+    hands.record_dissolved(tab, number)
+    to_do = tab.texts(css(".step:not(.glued) .breaks, .findings p")).join(" ")
+    for name in along.replace("Along ", "").split_text(", ") {
+      expect to_do.contains(name)
+        or to_do.contains(name.split_text("–").list().reversed().join("–"))
+    }
+
+    tab.store(:unsent, "bench", whole)
+    tab.reload()
+  }
 }
