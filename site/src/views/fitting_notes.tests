@@ -159,3 +159,11 @@ test "whatever is done meanwhile, a half-written trap loses only a fragment that
 
   expect trap_form(tab) == "|||"
 }
+
+test "a name with accents is found in either case" {
+  tab = open_notes()
+  hands.add_fragment(tab, "Épiphyse")
+  tab.type("A touches", "épi")
+  tab.press("enter")
+  expect neighbors(tab, "A") == "BCL"
+}
