@@ -1,6 +1,7 @@
 // A row for each fragment, where the person records which others it touches.
 import fields
 import icons { Icon }
+import unicode
 import extra/data_table { column }
 import widgets/combobox { MultiSelect, Option }
 import widgets/toasts
@@ -104,7 +105,7 @@ fn option(id: Id) -> Option {
 // A single letter means the fragment that has it, and anything longer is part of a name.
 fn is_found(choice: Option, search: Str) -> Bool {
   if search.size == 1 { return choice.value == search.upper_ascii() }
-  choice.label.lower_ascii().contains(search.lower_ascii())
+  unicode.fold_simple(choice.label).contains(unicode.fold_simple(search))
 }
 
 view Neighbors(id: Id) {
