@@ -16,3 +16,12 @@ test "a file that breaks a rule is refused" {
   expect read_bench(text) == femur()
   expect read_bench(text.replace(sound, damaged)) is none
 }
+
+test "a subassembly can be added to a file that uses the highest number for one" {
+  text = json.encode(femur())
+    .replace(`"start":3`, `"start":1099511627776`)
+    .replace(`"end":3`, `"end":1099511627776`)
+  var work = read_bench(text) else panic("it's a sound file")
+  work.rearrange(:add_group("Chips"))
+  expect work.plan.outline.groups().size == 4
+}
