@@ -43,3 +43,10 @@ test "crossed, unclosed, repeated and loose brackets are refused" {
   expect not is_well_nested([:tray, :start(1), :end(1)])
   expect not is_well_nested([])
 }
+
+test "a new subassembly gets a number of its own, whichever are in use" (used: Set<GroupId>) {
+  var numbered = Outline()
+  numbered.lay_out(used.keys().flat_map(group => [Mark.start(group), :end(group)]) + [Mark.tray])
+  added = numbered.add_group("New")
+  expect not used.has(added)
+}
