@@ -237,7 +237,10 @@ pub fn Bench.dissolve(edit self, join: Join) {
 pub fn Bench.dry_breaks(self) -> List<Bond> {
   @notes.contacts
     .map(contact => Bond { base: contact.first, added: contact.second })
-    .filter(bond => not @plan.glue.has_bond(bond) and not @plan.glue.has_bond(Bond { base: bond.added, added: bond.base }))
+    .filter(
+      bond => not @plan.glue.has_bond(bond)
+        and not @plan.glue.has_bond(Bond { base: bond.added, added: bond.base })
+    )
 }
 
 // Whether this step was glued after `earlier`, and only because the outline had become `now`.
