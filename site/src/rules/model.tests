@@ -84,8 +84,8 @@ pub fn Model.move(edit self, row: Mark, before: Mark?) {
 }
 
 pub fn Model.add_group(edit self, name: Str) -> GroupId {
-  group: GroupId =
-    (@order.map(mark => if mark is :start(used) { used } else { 0 }).max() else 0) + 1
+  var group: GroupId = 1
+  while @order.has(:start(group)) { group += 1 }
   for bracket in [Mark.start(group), :end(group)] {
     @order.insert(position(@order, :tray), bracket)
   }

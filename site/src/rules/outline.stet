@@ -151,12 +151,18 @@ pub spec fn Outline.has_added(self, group: GroupId, name: Str, earlier: Outline)
   @marks == above + [Mark.start(group), Mark.end(group)] + loose and @name_of(group) == name
 }
 
+fn Outline.free_group(self) -> GroupId {
+  var group: GroupId = 1
+  while @marks.has(:start(group)) { group += 1 }
+  group
+}
+
 // Adds an empty subassembly at the bottom of the outline.
 pub fn Outline.add_group(edit self, name: Str) -> GroupId {
   claim @has_same_fragments(old self)
   claim @has_added(result, name, old self)
 
-  group: GroupId = (@groups().max() else 0) + 1
+  group = @free_group()
   tray = @tray()
 
   // allow(slow-guard): An outline has only a few dozen marks.
