@@ -85,8 +85,9 @@ pub proof fn glued_fragments_share_a_row(plan: Plan, row: Mark) {
 
 // The rows, with all that's in each piece lying together where its row is.
 pub fn Plan.as_seen(self) -> List<Mark> {
-  // Every move starts from this, so whatever it left out would be lost.
+  // Every move starts from this, so it mustn't lose anything, or reorder the rows.
   claim every mark in @outline.marks { result.has(mark) }
+  claim result.filter(mark => @is_shown(mark)) == @rows()
   claim every id: Id {
     result.count(mark => mark == :fragment(id)) == @outline.times_listed(id)
   }
@@ -101,6 +102,7 @@ pub fn Plan.as_seen(self) -> List<Mark> {
   }
 
   prove every mark in @outline.marks { seen.has(mark) } by { some_row_has(self, mark) }
+  proof rows_show_themselves(self, rows)
 
   seen
 }
@@ -108,6 +110,7 @@ pub fn Plan.as_seen(self) -> List<Mark> {
 // A piece's row stands for its fragments, and for the subassemblies that it has used up.
 fn Plan.marks_in(self, row: Mark) -> List<Mark> {
   claim every member: Id { result.has(:fragment(member)) == @row_has(row, member) }
+  claim row is :fragment(_) or result == [row]
 
   :fragment(id) = row else return [row]
   piece = @piece(id)

@@ -58,3 +58,30 @@ proof fn hidden_in_piece(plan: Plan, mark: Mark, member: Id) {
   members_agree(plan, member, first)
   prove plan.rows().has(:fragment(first)) and plan.marks_in(:fragment(first)).has(mark)
 }
+
+proof fn rows_show_themselves(plan: Plan, rows: [Mark]) {
+  require every row in rows { plan.outline.marks.has(row) and plan.is_shown(row) }
+  claim rows.flat_map(row => plan.marks_in(row)).filter(mark => plan.is_shown(mark)) == rows
+
+  last = rows.last() else return
+  rows_show_themselves(plan, rows[..rows.size - 1])
+  row_shows_itself(plan, last)
+}
+
+proof fn row_shows_itself(plan: Plan, row: Mark) {
+  require plan.outline.marks.has(row) and plan.is_shown(row)
+  claim plan.marks_in(row).filter(mark => plan.is_shown(mark)) == [row]
+
+  :fragment(id) = row else return
+  outline.has_no_repeats(plan.outline)
+  prove every mark in plan.marks_in(row) { plan.is_shown(mark) == (mark == row) } by {
+    if mark is :fragment(member) { members_agree(plan, id, member) }
+    if mark is :start(group) | :end(group) {
+      members_agree(plan, id, plan.outline.contents(group)[0])
+    }
+  }
+
+  prove plan.outline.times_listed(id) == 1 and plan.row_has(row, id)
+  listed_in_rows(plan, [row], id)
+  prove plan.marks_in(row).count(mark => mark == :fragment(id)) == 1
+}
