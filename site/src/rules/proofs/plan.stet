@@ -82,6 +82,5 @@ proof fn row_shows_itself(plan: Plan, row: Mark) {
   }
 
   prove plan.outline.times_listed(id) == 1 and plan.row_has(row, id)
-  listed_in_rows(plan, [row], id)
   prove plan.marks_in(row).count(mark => mark == :fragment(id)) == 1
 }
