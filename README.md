@@ -9,6 +9,13 @@ It runs in the browser, has no server, and is written in Stet. Stet's pages are 
     stet test           # runs the tests, which need Chromium
     stet release        # writes the site to site/dist
 
+## Questions for the owner
+
+- **Should a join that was dissolved from under a later one get a step to glue it again?** Today it has none while the later join holds both of its sides. The verdict names the dry break once all else is glued, and to record new glue there you dissolve the later join too. The alternatives are such a step, or allowing only the outermost join to be dissolved.
+- **Should Undo skip a move that glue stands in the way of?** Today it's refused, so earlier moves can't be undone until that join is dissolved.
+- **Should removing a contact ask first?** Today one click, or Backspace in its empty field, removes it, and Undo doesn't bring it back.
+- **Should saved work that can't be read be offered as a download?** Today the page warns and shows the sample. The next change replaces it, and a copy stays under the storage key `bench.unread`, which the page never shows.
+
 ## Using it
 
 1. Under **Fitting notes**, record which fragments touch, and which are trapped once two others are joined.
@@ -25,17 +32,17 @@ These proofs are about the functions in site/src/rules, for calls that return. T
 | Rule | Proved | Only tested |
 |-|-|-|
 | Every fragment appears exactly once, in the outline or on the tray. | It holds after every change, undo and load, and each fragment is in just one of the rows that are given to the page. | That the page shows those rows. |
-| A move lands where it was dropped. | A whole piece or subassembly lands just before its target, and the rest stay in the order in which they were seen. No subassembly is lost, even a hidden one, unless it's carried to the tray. Adding, renaming and ungrouping a subassembly do that, and move nothing. | Turning a drag into a target, finding what a subassembly holds, which subassemblies are hidden, that the others keep their names, and where a row goes when it's put in a new one. |
+| A move lands where it was dropped. | A whole piece or subassembly lands just before its target, and the rest stay in the order in which they were seen. A move loses no subassembly, even a hidden one, unless it carries that to the tray. Adding, renaming or ungrouping a subassembly does just that, and moves nothing. | Turning a drag into a target, finding what a subassembly holds, which subassemblies are hidden, that they all keep their names, and where a row goes when it's put in a new one. |
 | Glued pieces move as one until the join is dissolved. | Two fragments share a row just when glue links them, directly or through others. Marking a step of the manual that's ready glues exactly its shared breaks, and joins its two sides and nothing else. Marking any other does nothing. Only dissolving removes glue. It removes no other join, and frees whatever nothing else holds. | That each glued break is on exactly one step, from which it can be dissolved. |
 | The manual follows the outline. | The steps that are still to be glued are exactly these, in order: each piece or finished subassembly is added to all that's above it in its parent. Each piece that's already glued has a step that makes it. | The sides and order of the steps that are already glued, and that marking one renumbers none. |
 | A warning points to the exact step. | For any list of steps, a lockout is reported at just the first one that leaves a trap's two fragments joined without its piece. A missing break is reported at just those whose sides have no noted contact. | The wording, and the card that it's shown on. |
 | An order with no warnings can be built. | In whichever order its ready steps are marked, with no other change between, no noted piece is shut out. There's always a step to glue, until all that's above the tray is one piece. | That no warning appears along the way. |
 | Fitting notes change only when they're edited. | Moving, undoing, gluing, dissolving and editing a fragment all keep the notes. Changing a fragment's contacts, or adding or removing a trap, changes no other note. Removing a fragment removes just those that name it. | The forms. |
-| Undo restores the order and its warnings, and erases no notes. So does Redo. | Restoring an order leaves the notes, fragments and glue alone. It brings back the earlier outline, less any fragments that have gone, and with any new ones last. Dissolving alone never has it refused, and a refusal changes nothing. If no fragment has been added or removed, it's refused just when a join that has been glued since isn't in the earlier manual, and has a break whose step the move changed. | Keeping the history, and which are refused if a fragment has been added or removed too. |
+| Undo restores the order and its warnings, and erases no notes. So does Redo. | Restoring an order leaves the notes, fragments and glue alone. It brings back the earlier outline, less any fragments that have gone, and with any new ones last. Dissolving alone never has it refused, and a refusal changes nothing. If no fragment has been added or removed, it's refused just when a join that has been glued since isn't in the earlier manual, and has a break whose step the move changed. | Keeping the history, taking a removed fragment out of it, and which are refused if a fragment has been added or removed too. |
 
-**The claims in app.stet cover every handler,** including any that's added later. The glue and the notes change only from their own controls, or when another specimen is put on the bench. No specimen, join, trap or fragment goes until a question has been answered with yes. They don't say which question that was, or cover what another tab saves, and they rely on Stet's experimental model of a page.
+**The claims in app.stet cover every handler,** including any that's added later. The glue and the notes change only from their own controls, or when another specimen is put on the bench. No specimen, join, trap or fragment goes until a question has been answered with yes, and a check for another tab's changes has passed. It's only tested that the question is the right one, that the check finds such changes, and that each of those controls makes just its own change. The claims don't cover what another tab saves, and they rely on Stet's experimental model of a page.
 
-That subassemblies nest properly isn't proved, but is checked on every change. The hints, the drawings, saving, and refusing most kinds of damaged file are only tested. The print styles have only been looked at on a screen.
+That subassemblies nest properly isn't proved, but is checked on every change. The hints, the verdict's wording, the drawings, saving, and refusing most kinds of damaged file are only tested. Printing has no test, and has only been looked at as a PDF from Chromium.
 
 sessions.tests makes random changes to the order, the fragments, the notes and the glue, with undo and redo. After each, it compares the bench, its manual and its warnings with a plain model.
 
