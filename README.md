@@ -9,13 +9,6 @@ It runs in the browser, has no server, and is written in Stet. Stet's pages are 
     stet test           # runs the tests, which need Chromium
     stet release        # writes the site to site/dist
 
-## Questions for the owner
-
-- **Should a join that was dissolved from under a later one get a step to glue it again?** Today it has none while the later join holds both of its sides. The verdict names the dry break once all else is glued, and to record new glue there you dissolve the later join too. The alternatives are such a step, or allowing only the outermost join to be dissolved.
-- **Should Undo skip a move that glue stands in the way of?** Today it's refused, so earlier moves can't be undone until that join is dissolved.
-- **Should removing a contact ask first?** Today one click, or Backspace in its empty field, removes it, and Undo doesn't bring it back.
-- **Should saved work that can't be read be offered as a download?** Today the page warns and shows the sample. The next change replaces it, and a copy stays under the storage key `bench.unread`, which the page never shows.
-
 ## Using it
 
 1. Under **Fitting notes**, record which fragments touch, and which are trapped once two others are joined.
@@ -24,6 +17,12 @@ It runs in the browser, has no server, and is written in Stet. Stet's pages are 
 4. In the **Workshop manual**, press **Mark glued** as you work, and **Dissolve** when you've taken a join apart.
 
 The browser keeps one specimen. You can start your own, with up to 26 fragments, save it as a file, and print its manual. The drawing is always a sketch of a femur, which you reshape by dragging its letters. Warnings come from the notes, and never from the drawing.
+
+**Dry breaks.** A dry break is a noted contact with no glue between two fragments of one piece, in the outline or on the tray. The manual lists them apart from its numbered steps. Marking one glued moves no row, renumbers no step and changes no warning. That glue is then a join like any other, which holds its two fragments until it's dissolved.
+
+**Large steps.** An instruction calls a side of more than eight fragments by its subassembly's name, or else by the step that makes it, or else by its letters. If a step has more than twelve fragments, its diagram closes in on those along its breaks.
+
+**Saved work that can't be read** gets a warning, which offers it as a download, exactly as it was stored. The warning stays until you discard the copy.
 
 ## The rules
 
