@@ -167,3 +167,14 @@ test "a name with accents is found in either case" {
   tab.press("enter")
   expect neighbors(tab, "A") == "BCL"
 }
+
+test "Backspace asks before it removes a contact, and Cancel changes nothing" {
+  tab = open_notes()
+  tab.type("E touches", "x")
+  for _ in 0..5 { tab.press("backspace") }
+  expect tab.texts(css("dialog h2"))
+    == ["Remove the contact between Mid shaft (E) and Lower shaft (H)?"]
+  tab.click("Cancel")
+  expect neighbors(tab, "E") == "DFGH" and tab.stored(:unsent, "bench") is none
+  expect tab.is_focused("E touches")
+}
