@@ -18,28 +18,38 @@ import ./workshop
 // `workshop.save`, which is proved to keep the glue and the notes, so it doesn't belong in this
 // list.
 claim never uses Storage.set except [
-  workshop.save, workshop.start_on, workshop.mark_glued, workshop.dissolve, workshop.set_neighbors,
-  workshop.add_trap, workshop.remove_trap, workshop.remove_fragment,
+  workshop.save,
+  workshop.start_on,
+  workshop.mark_glued,
+  workshop.dissolve,
+  workshop.add_contact,
+  workshop.remove_contact,
+  workshop.add_trap,
+  workshop.remove_trap,
+  workshop.remove_fragment,
 ]
 
 // The glue and the notes are changed only from their own controls.
 claim never uses workshop.start_on except [Masthead]
 claim never uses workshop.mark_glued except [glue_controls.mark_glued]
 claim never uses workshop.dissolve except [glue_controls.dissolve]
-claim never uses workshop.set_neighbors except [fragment_table.Neighbors]
+claim never uses workshop.add_contact except [fragment_table.Neighbors]
+claim never uses workshop.remove_contact except [fragment_table.Neighbors]
 claim never uses workshop.add_trap except [trap_notes.TrapForm]
 claim never uses workshop.remove_trap except [trap_notes.remove]
 claim never uses workshop.remove_fragment except [fragment_table.remove]
 
-// No specimen, join, trap or fragment goes until the person has said yes.
+// No specimen, join, contact, trap or fragment goes until the person has said yes.
 claim before workshop.start_on(_) { dialog.confirm returned true }
 claim before workshop.dissolve(_) { dialog.confirm returned true }
+claim before workshop.remove_contact(_, _) { dialog.confirm returned true }
 claim before workshop.remove_trap(_) { dialog.confirm returned true }
 claim before workshop.remove_fragment(_) { dialog.confirm returned true }
 
 // Nor does one go without a check that the bench is still the one that was asked about.
 claim before workshop.start_on(_) { workshop.check_unchanged returned true }
 claim before workshop.dissolve(_) { workshop.check_unchanged returned true }
+claim before workshop.remove_contact(_, _) { workshop.check_unchanged returned true }
 claim before workshop.remove_trap(_) { workshop.check_unchanged returned true }
 claim before workshop.remove_fragment(_) { workshop.check_unchanged returned true }
 

@@ -37,7 +37,7 @@ test "the largest specimen gets all of its steps and a hint, and its last rows c
       spot: roomiest_spot(id, shattered.fragments),
     })
 
-    shattered.set_neighbors(id, [0])
+    shattered.add_contact(id, 0)
     shattered.rearrange(:wrap(:fragment(id), "Chips"))
   }
 

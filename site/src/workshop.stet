@@ -91,9 +91,9 @@ pub fn mark_glued(step: Step) { @saved.change(it => it.mark_glued(step)) }
 
 pub fn dissolve(join: Join) { @saved.change(it => it.dissolve(join)) }
 
-pub fn set_neighbors(id: Id, neighbors: List<Id>) {
-  @saved.change(it => it.set_neighbors(id, neighbors))
-}
+pub fn add_contact(one: Id, other: Id) { @saved.change(it => it.add_contact(one, other)) }
+
+pub fn remove_contact(one: Id, other: Id) { @saved.change(it => it.remove_contact(one, other)) }
 
 pub fn add_trap(trap: Trap) { @saved.change(it => it.add_trap(trap)) }
 

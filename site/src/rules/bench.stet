@@ -18,8 +18,13 @@ pub type Bench {
   claim every id in 0..max_fragments { @plan.outline.times_listed(id) == Int(@fragments.has(id)) }
   // Each part is changed only by its own methods. This covers any method that's added later.
   claim every method except [mark_glued, dissolve] { identical(@plan.glue, old @plan.glue) }
-  claim every method except [set_neighbors, add_trap, remove_trap, remove_fragment] {
+  claim every method except [add_contact, remove_contact, add_trap, remove_trap, remove_fragment] {
     identical(@notes, old @notes)
+  }
+  // Only these can lose a note, and the page has to ask before each of them.
+  claim every method except [remove_contact, remove_trap, remove_fragment] {
+    (every contact in old @notes.contacts { @notes.contacts.has(contact) })
+      and every trap in old @notes.traps { @notes.traps.has(trap) }
   }
   claim every method except [set_fragment, remove_fragment] {
     identical(@fragments, old @fragments)
@@ -123,22 +128,26 @@ pub fn Bench.remove_fragment(edit self, id: Id) {
   @plan.outline.set_fragments(@fragments.keys())
 }
 
-// Notes that this fragment touches just these others.
-pub fn Bench.set_neighbors(edit self, id: Id, neighbors: [Id]) {
+// Does nothing if either fragment has gone.
+pub fn Bench.add_contact(edit self, one: Id, other: Id) {
   claim @notes.traps == old @notes.traps
   claim every contact: Contact {
     @notes.contacts.has(contact)
-      == if contact.across_from(id) is some(other)
-          and @fragments.has(id)
-          and @fragments.has(other) {
-            neighbors.has(other)
-          } else {
-            (old @notes.contacts).has(contact)
-          }
+      == ((old @notes.contacts).has(contact)
+        or contact.across_from(one) == other and @fragments.has(one) and @fragments.has(other))
   }
 
-  if not @fragments.has(id) { return }
-  @notes.set_neighbors(id, @ids(), neighbors)
+  if @fragments.has(one) and @fragments.has(other) { @notes.set_touching(one, other, true) }
+}
+
+pub fn Bench.remove_contact(edit self, one: Id, other: Id) {
+  claim @notes.traps == old @notes.traps
+  claim every contact: Contact {
+    @notes.contacts.has(contact)
+      == ((old @notes.contacts).has(contact) and contact.across_from(one) != other)
+  }
+
+  @notes.set_touching(one, other, false)
 }
 
 // Does nothing if the trap is already noted, or if one of its fragments has gone.

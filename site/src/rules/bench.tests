@@ -80,7 +80,7 @@ test "a note about a fragment that has just been removed isn't kept" {
   var sample = femur()
   sample.remove_fragment(0)
   before = copy sample
-  sample.set_neighbors(0, [1])
+  sample.add_contact(0, 1)
   sample.add_trap(Trap { piece: 3, first: 0, second: 1 })
   expect sample == before
 }

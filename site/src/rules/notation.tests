@@ -96,10 +96,7 @@ pub fn read_specimen(text: Str, contacts: Str, traps: Str = "") -> Bench {
   }
 
   fitted = read_notes(contacts, traps: traps)
-  for id in ids(text) {
-    work.set_neighbors(id, ids(text).filter(other => fitted.touches(id, other)))
-  }
-
+  for contact in fitted.contacts { work.add_contact(contact.first, contact.second) }
   for trap in fitted.traps { work.add_trap(trap) }
   work
 }

@@ -44,21 +44,6 @@ pub fn Notes.set_touching(edit self, one: Id, other: Id, is_touching: Bool) {
   if is_touching { @contacts.push(contact) } else { @contacts.retain(noted => noted != contact) }
 }
 
-// Notes which of the `candidates` touch this fragment.
-pub fn Notes.set_neighbors(edit self, id: Id, candidates: [Id], neighbors: [Id]) {
-  claim @traps == old @traps
-  claim every contact: Contact {
-    @contacts.has(contact)
-      == if contact.across_from(id) is some(other) and candidates.has(other) {
-        neighbors.has(other)
-      } else {
-        (old @contacts).has(contact)
-      }
-  }
-
-  for other in candidates { @set_touching(id, other, neighbors.has(other)) }
-}
-
 pub fn Notes.has_trap(self, trap: Trap) -> Bool {
   @traps.any(noted => noted.fragments() == trap.fragments())
 }

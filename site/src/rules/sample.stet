@@ -37,8 +37,7 @@ pub fn femur() -> Bench {
   }
 
   for id, shard in Shard.all {
-    earlier = femur.ids().filter(other => femur.notes.touches(id, other))
-    femur.set_neighbors(id, earlier + shard.touches.bytes.map(id_of))
+    for letter in shard.touches.bytes { femur.add_contact(id, id_of(letter)) }
   }
 
   femur.add_trap(trap("FDE", "It widens toward the marrow, so it won't go in from outside."))

@@ -124,7 +124,11 @@ fn State.note(edit self, chosen: Note) {
         if not @plain.contacts.swap_remove(pair) { @plain.contacts.add(pair) }
       }
 
-      @work.set_neighbors(one, ids.filter(id => id == one or @plain.contacts.has((one, id))))
+      if @work.notes.touches(one, other) {
+        @work.remove_contact(one, other)
+      } else {
+        @work.add_contact(one, other)
+      }
     }
     :toggle_trap(a, b, c) => {
       [piece, first, second] = [a, b, c].filter_map(number => pick(ids, number)) else return

@@ -111,17 +111,20 @@ fn is_found(choice: Option, search: Str) -> Bool {
 view Neighbors(id: Id) {
   var search = ""
   live others = workshop.work.ids().filter(other => other != id)
+  live touching = @others.filter(other => workshop.work.notes.touches(id, other))
 
   fn choose(chosen: List<Option>) {
-    workshop.set_neighbors(id, @others.filter(other => chosen.any(it => it.value == letter(other))))
+    wanted = @others.filter(other => chosen.any(it => it.value == letter(other)))
+    added = wanted.filter(other => not @touching.has(other))
+    dropped = @touching.filter(other => not wanted.has(other))
+    for other in added { workshop.add_contact(id, other) }
+    for other in dropped { workshop.remove_contact(id, other) }
   }
 
   <MultiSelect
     aria-label="{letter(id)} touches"
     placeholder="Add…"
-    chosen={@others
-      .filter(other => workshop.work.notes.touches(id, other))
-      .map(other => option(other))}
+    chosen={@touching.map(other => option(other))}
     options={@others.map(other => option(other)).filter(choice => is_found(choice, @search.trim()))}
     on.search={@search = value}
     on.change={choose(value)}
