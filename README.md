@@ -36,10 +36,10 @@ These proofs are about the functions in site/src/rules, for calls that return. T
 | The manual follows the outline. | The steps that are still to be glued are exactly these, in order: each piece or finished subassembly is added to all that's above it in its parent. Each piece that's already glued has a step that makes it. | The sides and order of the steps that are already glued, and that marking one renumbers none. |
 | A warning points to the exact step. | For any list of steps, a lockout is reported at just the first one that leaves a trap's two fragments joined without its piece. A missing break is reported at just those whose sides have no noted contact. | The wording, and the card that it's shown on. |
 | An order with no warnings can be built. | In whichever order its ready steps are marked, with no other change between, no noted piece is shut out. There's always a step to glue, until all that's above the tray is one piece. | That no warning appears along the way. |
-| Fitting notes change only when they're edited. | Moving, undoing, gluing, dissolving and editing a fragment all keep the notes. Changing a fragment's contacts, or adding or removing a trap, changes no other note. Removing a fragment removes just those that name it. | The forms. |
+| Fitting notes change only when they're edited. | Moving, undoing, gluing, dissolving and editing a fragment all keep the notes. Adding or removing a contact or a trap changes no other note. Removing a fragment removes just those that name it, and nothing else loses one. | The forms. |
 | Undo restores the order and its warnings, and erases no notes. So does Redo. | Restoring an order leaves the notes, fragments and glue alone. It brings back the earlier outline, less any fragments that have gone, and with any new ones last. Dissolving alone never has it refused, and a refusal changes nothing. If no fragment has been added or removed, it's refused just when a join that has been glued since isn't in the earlier manual, and has a break whose step the move changed. | Keeping the history, taking a removed fragment out of it, and which are refused if a fragment has been added or removed too. |
 
-**The claims in app.stet cover every handler,** including any that's added later. The glue and the notes change only from their own controls, or when another specimen is put on the bench. No specimen, join, trap or fragment goes until a question has been answered with yes, and a check for another tab's changes has passed. It's only tested that the question is the right one, that the check finds such changes, and that each of those controls makes just its own change. The claims don't cover what another tab saves, and they rely on Stet's experimental model of a page.
+**The claims in app.stet cover every handler,** including any that's added later. The glue and the notes change only from their own controls, or when another specimen is put on the bench. No specimen, join, contact, trap or fragment goes until a question has been answered with yes, and a check for another tab's changes has passed. It's only tested that the question is the right one, that the check finds such changes, and that each of those controls makes just its own change. The claims don't cover what another tab saves, and they rely on Stet's experimental model of a page.
 
 That subassemblies nest properly isn't proved, but is checked on every change. The hints, the verdict's wording, the drawings, saving, and refusing most kinds of damaged file are only tested. Printing has no test, and has only been looked at as a PDF from Chromium.
 

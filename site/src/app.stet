@@ -34,7 +34,7 @@ claim never uses workshop.start_on except [Masthead]
 claim never uses workshop.mark_glued except [glue_controls.mark_glued]
 claim never uses workshop.dissolve except [glue_controls.dissolve]
 claim never uses workshop.add_contact except [fragment_table.Neighbors]
-claim never uses workshop.remove_contact except [fragment_table.Neighbors]
+claim never uses workshop.remove_contact except [fragment_table.remove_contact]
 claim never uses workshop.add_trap except [trap_notes.TrapForm]
 claim never uses workshop.remove_trap except [trap_notes.remove]
 claim never uses workshop.remove_fragment except [fragment_table.remove]

@@ -136,6 +136,7 @@ table Question    | clicks: Str                       | yes: Str {
   add_fragment    | "Fitting notes/New fragment"      | "Add"
   rename_fragment | "Fitting notes/Rename Neck (C)"   | "Rename"
   remove_fragment | "Fitting notes/Remove Neck (C)"   | "Remove"
+  remove_contact  | "Fitting notes"                   | "Remove"
   remove_trap     | "Fitting notes/Remove: F can't go in once D and E are joined." | "Remove"
 }
 
@@ -145,6 +146,7 @@ test "no answer touches a specimen that another tab has opened since the questio
   tab = open_tab("/")
   tab.click("Mark glued: step 1")
   for label in question.clicks.split('/') { tab.click(label) }
+  if question == :remove_contact { tab.press_in("E touches", "backspace") }
   if tab.count(css("dialog input")) > 0 { tab.type("Name", "Changed") }
 
   twin = (tab.stored(:unsent, "bench") else panic("it was saved")).replace("Left", "Right")

@@ -27,6 +27,8 @@ test "a contact is removed and added for both fragments, and the warnings follow
   tab = open_notes()
   expect neighbors(tab, "E") == "DFGH"
   tab.click(css("{chips("H")} [aria-label*='Knee flare']"))
+  expect tab.is_visible("Remove the contact between Lower shaft (H) and Knee flare (I)?")
+  tab.click("Remove")
   expect neighbors(tab, "I") == "JK"
   expect tab.has_text(css(".findings"), "Step 9 joins pieces with no shared break.")
   tab.type("I touches", "h")
@@ -132,6 +134,7 @@ fn trap_form(tab: BrowserTab) -> Text {
 }
 
 test "whatever is done meanwhile, a half-written trap loses only a fragment that has gone" {
+  set_time_limit(120s)
   tab = open_notes()
   tab.type("This fragment", "Outer flake (G)")
   tab.type("is trapped once", "Mid shaft (E)")

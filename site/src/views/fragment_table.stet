@@ -108,6 +108,18 @@ fn is_found(choice: Option, search: Str) -> Bool {
   unicode.fold_simple(choice.label).contains(unicode.fold_simple(search))
 }
 
+fn remove_contact(one: Id, other: Id) {
+  pair = "{fragment_name(workshop.work, one)} and {fragment_name(workshop.work, other)}"
+  if await workshop.confirm(
+    "Remove the contact between {pair}?",
+    detail: "Undo won't bring it back.",
+    accept: "Remove",
+    is_destructive: true,
+  ) {
+    workshop.remove_contact(one, other)
+  }
+}
+
 view Neighbors(id: Id) {
   var search = ""
   live others = workshop.work.ids().filter(other => other != id)
@@ -118,7 +130,7 @@ view Neighbors(id: Id) {
     added = wanted.filter(other => not @touching.has(other))
     dropped = @touching.filter(other => not wanted.has(other))
     for other in added { workshop.add_contact(id, other) }
-    for other in dropped { workshop.remove_contact(id, other) }
+    for other in dropped { await remove_contact(id, other) }
   }
 
   <MultiSelect
@@ -127,7 +139,7 @@ view Neighbors(id: Id) {
     chosen={@touching.map(other => option(other))}
     options={@others.map(other => option(other)).filter(choice => is_found(choice, @search.trim()))}
     on.search={@search = value}
-    on.change={choose(value)}
+    on.change={await choose(value)}
   >
     view chip(choice) { {choice.value} }
   </MultiSelect>
