@@ -54,3 +54,16 @@ test "a move by the keys is saved, and another tab's move can't be undone" {
   tab.reload()
   expect hands.rows(tab) == "Whole Hip B A C Shaft D F E H Knee I J K Loose G"
 }
+
+test "Alt+Shift+Left moves only a row that has a subassembly to leave" {
+  tab = open_tab("/")
+  tab.click(hands.row("A"))
+  tab.press("up")
+  tab.press("alt+shift+left")
+  expect hands.rows(tab) == at_first and tab.is_disabled("Undo")
+  tab.click(hands.row("C"))
+  for _ in 0..2 { tab.press("alt+shift+left") }
+  expect hands.rows(tab) == at_first and tab.texts(css("#step-2 .section")) == ["Whole bone"]
+  tab.click("Undo")
+  expect tab.texts(css("#step-2 .section")) == ["Hip end"] and tab.is_disabled("Undo")
+}
