@@ -35,9 +35,13 @@ pub fn move_up(tab: BrowserTab, id: Str) {
   tab.press("alt+shift+up")
 }
 
-pub fn choose(tab: BrowserTab, id: Str, item: Str) {
+pub fn open_menu(tab: BrowserTab, id: Str) {
   tab.hover(row(id))
   tab.click(css("[role=treeitem]:has([data-row={id}]) button[aria-haspopup]"))
+}
+
+pub fn choose(tab: BrowserTab, id: Str, item: Str) {
+  open_menu(tab, id)
   tab.click(item)
 }
 

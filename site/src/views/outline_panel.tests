@@ -67,3 +67,10 @@ test "Alt+Shift+Left moves only a row that has a subassembly to leave" {
   tab.click("Undo")
   expect tab.texts(css("#step-2 .section")) == ["Hip end"] and tab.is_disabled("Undo")
 }
+
+test "a row that's dropped just above the tray goes to the bottom of the outline" {
+  tab = open_tab("/")
+  tab.resize(1400, 1000)
+  drag_above(tab, "group-1", "tray")
+  expect hands.rows(tab) == "Whole Shaft D E F H Knee I J K Hip A B C Loose G"
+}

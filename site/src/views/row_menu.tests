@@ -1,4 +1,6 @@
+import json
 import test_tabs { css, open_tab }
+import ../rules/notation { read_specimen }
 import ./hands { choose, rows }
 
 with test_tabs
@@ -41,4 +43,26 @@ test "a subassembly needs a name, and one that's abandoned leaves nothing behind
   tab.type("Name", "Chips")
   tab.click("Add")
   expect rows(tab).ends_with("K Chips Loose G")
+}
+
+test "an arrow does what the menu's item does, and nothing if there's no such item" {
+  set_time_limit(120s)
+  nudge = Nudge.all[each(0..Nudge.all.size)]
+  arrow = ["up", "down", "right", "left"][Int(nudge)]
+
+  // It has a first and a last row in the outline, in a subassembly and on the tray.
+  start = json.encode(read_specimen("A(BC)D|EF", ""))
+  tab = open_tab("/")
+  for id in ["A", "B", "C", "D", "E", "F", "group-1"] {
+    tab.store(:unsent, "bench", start)
+    hands.open_menu(tab, id)
+    if tab.is_visible(nudge.label) { tab.click(nudge.label) } else { tab.press("escape") }
+    by_menu = tab.stored(:unsent, "bench")
+
+    tab.store(:unsent, "bench", start)
+    tab.click(hands.row(id))
+    tab.press("alt+shift+{arrow}")
+    expect tab.stored(:unsent, "bench") == by_menu
+    expect tab.is_disabled("Undo") == (by_menu == start)
+  }
 }
