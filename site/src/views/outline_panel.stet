@@ -16,6 +16,16 @@ fn apply(move: Move) {
   if rearrangement_for(@rows, move) is some(change) { workshop.rearrange(change) }
 }
 
+// A row that's dropped beside the two top rows goes to the nearest place inside them. But the tree
+// reports the same move for Alt+Shift+Left on a row that has no subassembly to leave. It passes on
+// the key only afterward, so this waits for long enough to be stopped by one.
+action drop_beside_top_rows(move: Move) {
+  restart if running
+
+  await next_draw()
+  apply(move)
+}
+
 pub view OutlinePanel() {
   var menu: (tree_view.Row, Anchor)? = none
   live tree = tree_view.tree(@content)
@@ -38,7 +48,13 @@ pub view OutlinePanel() {
     <p class="hint">
       "Drag the rows. Each subassembly is glued from top to bottom, and then joins its parent."
     </p>
-    <Movable tree={@tree} label="Outline and loose tray" class="rows" on.move={apply(value)}>
+    <Movable
+      tree={@tree}
+      label="Outline and loose tray"
+      class="rows"
+      on.move={if value.parent is none { drop_beside_top_rows(value) } else { apply(value) }}
+      on.keydown={drop_beside_top_rows.stop()}
+    >
       view text(row) { <RowText row={row}/> }
       view buttons(row) {
         if row.depth > 0 {
