@@ -74,3 +74,16 @@ test "a row that's dropped just above the tray goes to the bottom of the outline
   drag_above(tab, "group-1", "tray")
   expect hands.rows(tab) == "Whole Shaft D E F H Knee I J K Hip A B C Loose G"
 }
+
+test "a long name leaves its row's letter showing, on a wide screen and on a phone" {
+  tab = open_tab("/")
+  tab.click("Fitting notes")
+  tab.click("Rename Mid shaft (E)")
+  tab.type("Name", "Mid shaft with the fourth trochanter, medial side")
+  tab.press("enter")
+  around_letter = css(".rows *", showing: "(E)")
+  for width in [1400, 360] {
+    tab.resize(width, 1000)
+    expect tab.count(around_letter) > 0 and not tab.overflows_horizontally(around_letter)
+  }
+}
