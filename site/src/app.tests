@@ -22,6 +22,40 @@ test "the page fits a phone, where a finger can drag a row" {
   expect not tab.overflows_horizontally(css("html"))
 }
 
+test "nothing on the page cuts off a letter, however long its name or deep its row" {
+  set_time_limit(120s)
+  (name, depth) = each(("W".repeat(60), 0), ("Wide ".repeat(11) + "wedge", 8), ("Wedge", 25))
+
+  // F is shut out, so its row has a badge too.
+  var named = femur()
+  named.set_fragment(5, Fragment { name, spot: named.fragments[5].spot })
+  for _ in 0..depth { named.rearrange(:wrap(:fragment(5), "Inner")) }
+
+  tab = open_tab("/")
+  tab.store(:unsent, "bench", json.encode(named))
+  around_letter = css(
+    ":is(.rows, .verdict, .step, .fragment, [role=listbox]) *, .fragment, [role=listbox]",
+    showing: "(F)",
+  )
+  for width in [1400, 360] {
+    tab.resize(width, 2400)
+    tab.click("Workshop manual")
+    tab.click(row("F"))
+    expect not tab.overflows_horizontally(around_letter)
+    tab.click("Fitting notes")
+    tab.type("This fragment", "{name} (F)")
+
+    // A select never says that it overflows. It has room for a long name only if it has grown.
+    has_grown = tab.bounding_box("This fragment").height > tab.bounding_box("is joined to").height
+    expect has_grown == (name.size == 60)
+    tab.type("A touches", "f")
+    expect not tab.overflows_horizontally(around_letter)
+    offered = tab.bounding_box(css("[role=option]"))
+    expect offered.x + offered.width <= F64(width)
+    tab.press("escape")
+  }
+}
+
 test "a warning leads to its step from the fitting notes too" {
   tab = open_tab("/")
   tab.click("Fitting notes")
