@@ -40,6 +40,9 @@ h2, h3 { font-family: var(--font-heading); }
 .desk { --gap: 1rem; }
 .hint { color: var(--muted-foreground); font-size: 0.85rem; }
 
+/* A long name wraps, since its letter is at the end. */
+[role=option] { white-space: normal; overflow-wrap: anywhere; }
+
 @media screen and (min-width: 56rem) {
   .workbench { grid-template: auto 1fr / 25rem minmax(0, 1fr); row-gap: 0.5rem; }
   .outline { grid-area: 1 / 1 / 3; }

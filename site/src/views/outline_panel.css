@@ -18,8 +18,18 @@ h2 { margin: 0 auto 0 0.35rem; font-size: 1.3rem; }
 .outline :global([role=treeitem][aria-level="1"]) { background-color: var(--paper); }
 .row-text { display: flex; align-items: center; gap: 0.5rem; min-width: 0; height: 1.75rem; }
 .row-text.top { font-family: var(--font-heading); font-size: 1.05rem; }
-.name { overflow: hidden; text-overflow: ellipsis; white-space: nowrap; }
-.badge { flex: none; }
+.name, :is(.name, .badge) > span { overflow: hidden; text-overflow: ellipsis; white-space: nowrap; }
+
+/* The manual goes by letters, so a crowded row cuts its name short, and then its badges. */
+.name.lettered { display: flex; flex: 1 1 0; min-width: 2em; max-width: max-content; }
+.name > span.letter { flex: none; white-space: pre; }
+.name.letters { flex: none; max-width: max(2em, 100% - 8rem); }
+.badge { flex: 0 1 auto; min-width: 0; overflow: hidden; }
+.badge.warning { flex: 1 1 0; min-width: 1.8rem; max-width: max-content; }
+
+/* The indent stops before it would push a letter out of sight. */
+.outline :global([role=treeitem]) { --shown-depth: min(var(--depth), 8); }
+.outline :global([role=treeitem] > *) { --depth: var(--shown-depth); }
 
 /* In a short window the rows stay compact, so that the tray is in sight. */
 @media (min-height: 52rem), (max-width: 56rem) {
@@ -28,4 +38,5 @@ h2 { margin: 0 auto 0 0.35rem; font-size: 1.3rem; }
 
 @media (min-width: 56rem) {
   .outline { position: sticky; top: 1rem; max-height: calc(100dvh - 5.5rem); }
+  .outline :global([role=treeitem]) { --shown-depth: min(var(--depth), 13); }
 }

@@ -3,7 +3,7 @@ import icons { Icon }
 import extra/tree_view
 import extra/tree_view/movable { Movable, Move }
 import widgets/floating { Anchor }
-import ../rules/fragment { Id }
+import ../rules/fragment { Id, letter }
 import ../workshop
 import ./outline_tree { find_row, rearrangement_for, tree_of }
 import ./row_menu { RowMenu, SubassemblyNamer, start_subassembly }
@@ -110,9 +110,13 @@ view PieceText(id: Id, label: Str) {
   })
 
   <Thumbnail ids={@piece}/>
-  <span class="name">{label}</span>
   if @piece.size > 1 {
-    <span class="badge warning"><Icon name={icons.droplet}/>"Glued"</span>
+    <span class="name letters">{label}</span>
+    <span class="badge warning"><Icon name={icons.droplet}/><span>"Glued"</span></span>
+  } else if workshop.work.fragments.get(id) is some(known) {
+    <span class="name lettered">
+      <span>{known.name}</span><span class="letter">" ({letter(id)})"</span>
+    </span>
   }
   if @lockout is some(warning) {
     <span class="badge danger">

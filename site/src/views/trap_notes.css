@@ -9,3 +9,6 @@ form {
 }
 
 form > * { margin: 0; }
+
+/* A long name wraps, since its letter is at the end. */
+select { height: auto; white-space: normal; overflow-wrap: anywhere; }
