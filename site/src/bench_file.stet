@@ -11,7 +11,7 @@ pub fn read_bench(text: Str) -> Bench? {
 
   work = try json.try_decode<Bench>(text)
   knows_all = mentioned(work).all(id => work.fragments.has(id))
-  if knows_all and joins_separate_pieces(work.plan.glue) and can_be_drawn(work) {
+  if knows_all and could_have_been_glued(work.plan.glue) and can_be_drawn(work) {
     work
   } else {
     none
@@ -25,9 +25,17 @@ fn mentioned(work: Bench) -> List<Id> {
     + bonds.flat_map(bond => [bond.base, bond.added])
 }
 
-fn joins_separate_pieces(used: Glue) -> Bool {
+// Each join brought separate pieces together, or else glued one break that was dry.
+fn could_have_been_glued(used: Glue) -> Bool {
   for at, join in used.joins {
-    numbers = Glue { joins: copy used.joins[..at] }.piece_numbers()
+    older = Glue { joins: copy used.joins[..at] }
+    if join.bonds is [bond]
+        and bond.base != bond.added
+        and not older.is_between(bond.base, bond.added) {
+      continue
+    }
+
+    numbers = older.piece_numbers()
     if join.bonds.any(one => join.bonds.any(other => numbers[one.base] == numbers[other.added])) {
       return false
     }

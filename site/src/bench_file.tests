@@ -11,6 +11,7 @@ test "a file that breaks a rule is refused" {
     (`"x":95,"y":75`, `"x":110,"y":195`),
     (`"joins":[]`, `"joins":[{"bonds":[{"base":0,"added":0}]}]`),
     (`"joins":[]`, `"joins":[{"bonds":[{"base":0,"added":20}]}]`),
+    (`"joins":[]`, `"joins":[{"bonds":[{"base":0,"added":1}]},{"bonds":[{"base":1,"added":0}]}]`),
   )
   text = json.encode(femur())
   expect read_bench(text) == femur()

@@ -17,7 +17,9 @@ pub type Bench {
   // Every fragment is in the outline or on the tray exactly once, and nothing else is.
   claim every id in 0..max_fragments { @plan.outline.times_listed(id) == Int(@fragments.has(id)) }
   // Each part is changed only by its own methods. This covers any method that's added later.
-  claim every method except [mark_glued, dissolve] { identical(@plan.glue, old @plan.glue) }
+  claim every method except [mark_glued, glue_dry_break, dissolve] {
+    identical(@plan.glue, old @plan.glue)
+  }
   claim every method except [add_contact, remove_contact, add_trap, remove_trap, remove_fragment] {
     identical(@notes, old @notes)
   }
@@ -241,15 +243,61 @@ pub fn Bench.dissolve(edit self, join: Join) {
   }
 }
 
-// The noted breaks that have no glue. One can be inside a piece, if its own join was dissolved
-// while a later one held, or if it was noted after its step was glued.
-pub fn Bench.dry_breaks(self) -> List<Bond> {
-  @notes.contacts
-    .map(contact => Bond { base: contact.first, added: contact.second })
-    .filter(
-      bond => not @plan.glue.has_bond(bond)
-        and not @plan.glue.has_bond(Bond { base: bond.added, added: bond.base })
-    )
+// A noted break inside a piece has no glue if its own join was dissolved while another held, or if
+// it was noted after its step was glued.
+spec fn Bench.is_dry(self, contact: Contact) -> Bool {
+  @notes.contacts.has(contact)
+    and @plan.glue.holds(contact.first, contact.second)
+    and every bond: Bond {
+      if @plan.glue.has_bond(bond) { contact.across_from(bond.base) != bond.added }
+    }
+}
+
+pub fn Bench.dry_breaks(self) -> List<Contact> {
+  claim every contact: Contact { result.has(contact) == @is_dry(contact) }
+  claim every contact: Contact { result.count_of(contact) <= 1 }
+
+  numbers = @plan.glue.piece_numbers()
+  var dry = List<Contact>()
+  for contact in @notes.contacts {
+    if numbers[contact.first] != numbers[contact.second] { continue }
+    if @plan.glue.is_between(contact.first, contact.second) { continue }
+
+    // A file that was edited by hand can have a contact twice.
+    if not dry.has(contact) { dry.push(contact) }
+  }
+
+  dry.sorted_by(contact => (contact.first, contact.second))
+}
+
+// Does nothing unless the break is dry.
+pub fn Bench.glue_dry_break(edit self, contact: Contact) {
+  spec before = old @plan.glue
+  claim if old @is_dry(contact) {
+    @plan.glue.joins.size == before.joins.size + 1
+      and before.joins.is_prefix_of(@plan.glue.joins)
+      and @plan.glue.joins[before.joins.size].bonds is [bond]
+      and contact.across_from(bond.base) == bond.added
+  } else {
+    identical(self, old self)
+  }
+
+  // The pieces are just what they were.
+  claim every one: Id {
+    every other: Id { @plan.glue.holds(one, other) == before.holds(one, other) }
+  }
+
+  if not @dry_breaks().has(contact) { return }
+  proof if @plan.is_valid() {
+    plan.held_only_if_listed(@plan, contact.first, contact.second)
+  }
+
+  // If this join ever becomes a step, that adds the lower fragment to the upper, as others do.
+  (first, second) = (contact.first, contact.second)
+  upper = @plan.outline.fragments().first_where(id => id == first or id == second)
+  (base, added) = if upper == first { (first, second) } else { (second, first) }
+  @plan.glue.joins.push(Join { bonds: [Bond { base, added }] })
+  proof glue.join_merges(before, @plan.glue, @plan.glue.joins[before.joins.size], base, added)
 }
 
 // Whether this step was glued after `earlier`, and only because the outline had become `now`.

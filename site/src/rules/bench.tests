@@ -85,6 +85,45 @@ test "a note about a fragment that has just been removed isn't kept" {
   expect sample == before
 }
 
+const a_b = Contact { first: 0, second: 1 }
+
+// C holds A and B, whose own join was dissolved and has been glued again.
+fn glued_again(order: Str) -> Bench {
+  var work = read_specimen(order, "AB AC BC")
+  for number in 1..=2 { work.glue_step(number) }
+  work.dissolve(work.plan.glue.joins[0])
+  work.glue_dry_break(a_b)
+  work
+}
+
+test "a dry break's glue gets a step once nothing older holds it, even with its contact gone" {
+  (order, whole, parted) = each(("ABC|", "AB=C", "A=B AB+C"), ("BAC|", "BA=C", "B=A BA+C"))
+  var work = glued_again(order)
+  work.remove_contact(0, 1)
+  expect written_steps(steps_of(work.plan)) == whole and work.plan.glue.late_bonds().size == 1
+  work.dissolve(work.plan.glue.joins[0])
+  expect written_steps(steps_of(work.plan)) == parted and work.plan.glue.late_bonds().is_empty()
+}
+
+test "a dry break's glue stops an undo once it's on a step that the move brought in" {
+  earlier = read_specimen("A(BC)D|", "AB BC AD BD CD")
+  var work = read_specimen("ABCD|", "AB BC AD BD CD")
+  for number in 1..=3 { work.glue_step(number) }
+  work.dissolve(read_join("AB BC"))
+  work.glue_dry_break(a_b)
+  var undone = copy work
+  expect undone.restore_order(earlier) succeeds
+  work.dissolve(read_join("AD BD CD"))
+  expect work.restore_order(earlier) fails GluedSince { step: 0 }
+}
+
+test "a dry break is listed once, even if a file has its contact twice" {
+  var work = glued_again("ABC|")
+  work.dissolve(read_join("AB"))
+  work.notes.contacts.push(a_b)
+  expect work.dry_breaks() == [a_b]
+}
+
 // Glues these steps of the order `now`, dissolves some joins, and tries to bring `earlier` back.
 fn restored(earlier: Str, now: Str, glued: [Int], dissolved: [Str]) -> Text {
   contacts = "AB BC CD AD"

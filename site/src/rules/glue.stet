@@ -7,7 +7,7 @@ import ./fragment { Id, max_fragments }
 pub data Bond { base: Id, added: Id }
 pub Bond is Json
 
-// The breaks that were glued in one step.
+// The breaks that were glued in one step, or a dry break that was glued by itself.
 pub data Join { bonds: List<Bond> } where bonds.size > 0
 pub Join is Json
 
@@ -96,6 +96,31 @@ pub fn Glue.is_on(self, id: Id) -> Bool {
 }
 
 pub fn Glue.has_bond(self, bond: Bond) -> Bool { @joins.any(join => join.bonds.has(bond)) }
+
+// Whether there's glue on the break between these two, whichever was added to the other.
+pub fn Glue.is_between(self, one: Id, other: Id) -> Bool {
+  @has_bond(Bond { base: one, added: other }) or @has_bond(Bond { base: other, added: one })
+}
+
+// A join is late if this older glue already holds its fragments together. It stops being late when
+// enough of that glue has been dissolved.
+pub fn Glue.makes_late(self, join: Join) -> Bool {
+  claim result == every bond in join.bonds { @holds(bond.base, bond.added) }
+
+  numbers = @piece_numbers()
+  join.bonds.all(bond => numbers[bond.base] == numbers[bond.added])
+}
+
+// The breaks of the late joins, which bring nothing together and so have no step.
+pub fn Glue.late_bonds(self) -> List<Bond> {
+  var late = List<Bond>()
+  for at, join in @joins {
+    older = Glue { joins: copy @joins[..at] }
+    if older.makes_late(join) { late.extend(join.bonds) }
+  }
+
+  late
+}
 
 // A part of a join counts too.
 pub fn Glue.has_join(self, part: Join) -> Bool {

@@ -206,6 +206,14 @@ fn glued_steps(joins: [Join], fragments: [Id]) -> List<Step> {
 
   join = joins[newest].part_on(fragments) else panic("it was just found")
   earlier = Glue { joins: joins[..newest] }
+  if earlier.makes_late(join) {
+    proof if is_glued_piece(Glue { joins }, fragments) {
+      whole_without_late_join(joins, fragments, newest, join)
+    }
+
+    return glued_steps(earlier.joins, fragments)
+  }
+
   numbers = earlier.piece_numbers()
   base = fragments.filter(id => join.bonds.any(bond => numbers[bond.base] == numbers[id]))
   added = fragments.filter(id => join.bonds.any(bond => numbers[bond.added] == numbers[id]))

@@ -2,7 +2,7 @@
 import ./fragment { Id }
 import ./glue { Bond, Join }
 import ./manual { Step }
-import ./notes { Trap }
+import ./notes { Contact, Trap }
 import ./outline { GroupId, Mark }
 
 pub data Model {
@@ -128,6 +128,28 @@ pub fn Model.is_ready(self, step: Step) -> Bool {
 pub fn Model.mark_glued(edit self, step: Step) {
   bonds = @breaks(step)
   if @open_steps().has(step) and @is_ready(step) and bonds.size > 0 { @joins.push(Join { bonds }) }
+}
+
+// The noted breaks between two fragments of one piece, in the order of the alphabet.
+pub fn Model.inner_breaks(self) -> List<Contact> {
+  @ids().sorted().flat_map(first => {
+    @piece(first).sorted().filter(second => first < second and @contacts.has((first, second))).map(second => Contact { first, second })
+  })
+}
+
+pub fn contact_of(bond: Bond) -> Contact {
+  Contact { first: min(bond.base, bond.added), second: max(bond.base, bond.added) }
+}
+
+pub fn Model.dry_breaks(self) -> List<Contact> {
+  glued = @bonds().map(contact_of)
+  @inner_breaks().filter(contact => not glued.has(contact))
+}
+
+pub fn Model.glue_dry_break(edit self, contact: Contact) {
+  if not @dry_breaks().has(contact) { return }
+  pair = @in_order([contact.first, contact.second])
+  @joins.push(Join { bonds: [Bond { base: pair[0], added: pair[1] }] })
 }
 
 pub fn Model.dissolve(edit self, part: Join) {

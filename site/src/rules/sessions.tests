@@ -5,10 +5,10 @@ import ./bench { Bench, Rearrangement }
 import ./fragment { Fragment, Id, are_the_same, letters }
 import ./glue { Bond, Glue }
 import ./manual { Step, steps_of }
-import ./model { Model, reached }
+import ./model { Model, contact_of, reached }
 import ./moves { Moves }
 import ./notation { add_chip, read_specimen }
-import ./notes { Trap }
+import ./notes { Contact, Trap }
 import ./outline { GroupId, Outline, fragments_in }
 import ./plan { Plan }
 import ./sample { femur }
@@ -31,7 +31,9 @@ type Action =
   | note(Note)
   | glue([u8; 3])
   | glue_any(u8)
+  | glue_break(u8)
   | dissolve(u8)
+  | dissolve_and_glue_break(u8, u8)
   | undo
   | redo
 
@@ -155,6 +157,15 @@ fn State.mark_glued(edit self, step: Step) {
   expect sides(steps_of(@work.plan)) == before
 }
 
+fn State.glue_dry_break(edit self, contact: Contact) {
+  (rows, steps) = (@work.plan.rows(), steps_of(@work.plan))
+  warned = warnings_for(steps, @work.notes)
+  @work.glue_dry_break(contact)
+  @plain.glue_dry_break(contact)
+  expect @work.plan.rows() == rows and steps_of(@work.plan) == steps
+  expect warnings_for(steps, @work.notes) == warned
+}
+
 fn lacks(steps: [Step], step: Step) -> Bool {
   (base, added) = sides([step])[0]
   not sides(steps).has((base, added)) and not sides(steps).has((added, base))
@@ -222,6 +233,12 @@ fn Session.act(edit self, chosen: Action) {
       steps = ([before.plain] + @past).flat_map(plain => steps_of(plan_of(plain)))
       @now.mark_glued(pick(steps, number) else return)
     }
+    // It may be glued already, or between two pieces.
+    :glue_break(number) => @now.glue_dry_break(pick(before.work.notes.contacts, number) else return)
+    :dissolve_and_glue_break(join, number) => {
+      @act(:dissolve(join))
+      @now.glue_dry_break(pick(@now.plain.dry_breaks(), number) else return)
+    }
     :dissolve(number) => {
       join = pick(steps_of(@now.work.plan).filter_map(step => step.join), number) else return
       @now.work.dissolve(join)
@@ -258,8 +275,15 @@ fn State.compare(self) {
     if step.join is some(join) { expect step == @plain.glued_step(join) }
   }
 
-  shown = steps.filter_map(step => step.join).flat_map(join => join.bonds)
+  shown =
+    steps.filter_map(step => step.join).flat_map(join => join.bonds) + @work.plan.glue.late_bonds()
   expect shown.size == @plain.bonds().size and Set.of(shown) == Set.of(@plain.bonds())
+  expect steps.all(step => not step.base.any(id => step.added.has(id)))
+
+  // Every noted break inside a piece is in the manual exactly once, as glued or as dry.
+  expect @work.dry_breaks() == @plain.dry_breaks()
+  listed = shown.map(contact_of) + @work.dry_breaks()
+  expect @plain.inner_breaks().all(contact => listed.count(other => other == contact) == 1)
 }
 
 fn shuts_out(piece: [Id], trap: Trap) -> Bool {
@@ -321,6 +345,12 @@ test "work on the sample agrees with the model" (actions: [Action; 50]) {
 test "work on a small specimen agrees with the model" (actions: [Action; 50]) {
   ladder = read_specimen("(AB)(CD)(EF)|", "AB CD EF AC BD CE DF", traps: "ABD BAC CDF FCE")
   work_on(ladder, actions)
+}
+
+// Each of its fragments touches all the others, so most joins leave dry breaks when they go.
+test "work on a finished specimen agrees with the model" (actions: [Action; 30]) {
+  cluster = read_specimen("(BA)(DC)E|", "AB AC AD AE BC BD BE CD CE DE", traps: "ABD ECD")
+  work_on(cluster, List.filled(2, Action.glue([0, 0, 0])) + actions)
 }
 
 test "work on an empty bench agrees with the model" (count: u8, actions: [Action; 20]) {

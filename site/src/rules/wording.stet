@@ -4,7 +4,7 @@ import ./bench { Bench }
 import ./fragment { Id, are_the_same, letter, letters }
 import ./glue { Bond }
 import ./manual { Step }
-import ./notes { Trap }
+import ./notes { Contact, Trap }
 import ./outline { Mark, fragments_in, span_in }
 import ./warnings { Problem }
 
@@ -44,6 +44,8 @@ pub fn instruction(work: Bench, step: Step) -> Text {
 pub fn break_names(breaks: [Bond]) -> Text {
   breaks.map(bond => "{letter(bond.base)}–{letter(bond.added)}").join(", ")
 }
+
+pub fn contact_name(contact: Contact) -> Text { "{letter(contact.first)}–{letter(contact.second)}" }
 
 // Finishes a sentence that begins with a step, as in "Step 3 shuts out…".
 pub fn complaint(work: Bench, step: Step, problem: Problem) -> Text {

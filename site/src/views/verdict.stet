@@ -44,9 +44,9 @@ fn all_clear() -> Text {
     return "The order works. You've glued {@glued_count} of {total.with_noun("join", "joins")}."
   }
 
-  dry = workshop.work.dry_breaks()
+  dry = workshop.work.dry_breaks().map(wording.contact_name)
   if dry.is_empty() { return "Every join is glued. The bone is whole again." }
-  "The bone is in one piece, but no glue is recorded along {wording.break_names(dry)}."
+  "The bone is in one piece, but no glue is recorded along {dry.join(", ")}."
 }
 
 view Finding(warning: Warning, on.show) {

@@ -19,6 +19,35 @@ proof fn none_glued(joins: [Join], fragments: [Id]) {
   }
 }
 
+proof fn whole_without_late_join(joins: [Join], fragments: [Id], newest: Size, part: Join) {
+  require is_glued_piece(Glue { joins }, fragments)
+  require newest < joins.size and joins[newest].part_on(fragments) == part
+  require every at in newest + 1..joins.size { joins[at].part_on(fragments) is none }
+
+  spec earlier = Glue { joins: joins[..newest] }
+
+  require every bond in part.bonds { earlier.holds(bond.base, bond.added) }
+
+  claim is_glued_piece(earlier, fragments)
+
+  side = fragments.filter(id => earlier.holds(fragments[0], id))
+  prove every join in joins {
+    every bond in join.bonds { fragments.has(bond.base) == fragments.has(bond.added) }
+  }
+
+  prove every at in 0..newest {
+    every bond in joins[at].bonds { earlier.holds(bond.base, bond.added) }
+  }
+
+  prove every at in 0..joins.size {
+    every bond in joins[at].bonds { side.has(bond.base) == side.has(bond.added) }
+  }
+
+  glue.apart_unless_glued(Glue { joins }, side)
+  glue.apart_unless_glued(earlier, fragments)
+  prove side.has(fragments[0])
+}
+
 proof fn newest_join_makes(
   joins: [Join],
   fragments: [Id],

@@ -13,6 +13,14 @@ pub proof fn members_agree(plan: Plan, id: Id, member: Id) {
   }
 }
 
+pub proof fn held_only_if_listed(plan: Plan, one: Id, other: Id) {
+  require plan.is_valid() and one != other and plan.glue.holds(one, other)
+  claim plan.outline.times_listed(one) > 0 and plan.outline.times_listed(other) > 0
+
+  if plan.outline.times_listed(one) == 0 { glue.apart_unless_glued(plan.glue, [one]) }
+  if plan.outline.times_listed(other) == 0 { glue.apart_unless_glued(plan.glue, [other]) }
+}
+
 proof fn rows_follow_the_list(plan: Plan, id: Id) {
   claim plan.rows().count(row => plan.row_has(row, id)) == plan.outline.times_listed(id)
 
