@@ -21,6 +21,7 @@ claim never uses Storage.set except [
   workshop.save,
   workshop.start_on,
   workshop.mark_glued,
+  workshop.glue_dry_break,
   workshop.dissolve,
   workshop.add_contact,
   workshop.remove_contact,
@@ -32,6 +33,7 @@ claim never uses Storage.set except [
 // The glue and the notes are changed only from their own controls.
 claim never uses workshop.start_on except [Masthead]
 claim never uses workshop.mark_glued except [glue_controls.mark_glued]
+claim never uses workshop.glue_dry_break except [glue_controls.GlueBreakButton]
 claim never uses workshop.dissolve except [glue_controls.dissolve]
 claim never uses workshop.add_contact except [fragment_table.Neighbors]
 claim never uses workshop.remove_contact except [fragment_table.remove_contact]

@@ -10,7 +10,7 @@ import ./rules/fragment { Fragment, Id, Spot }
 import ./rules/glue { Join }
 import ./rules/manual { Step, steps_of }
 import ./rules/moves { Moves }
-import ./rules/notes { Trap }
+import ./rules/notes { Contact, Trap }
 import ./rules/sample { femur }
 import ./rules/warnings { warnings_for }
 
@@ -88,6 +88,8 @@ pub fn rearrange(change: Rearrangement) {
 }
 
 pub fn mark_glued(step: Step) { @saved.change(it => it.mark_glued(step)) }
+
+pub fn glue_dry_break(contact: Contact) { @saved.change(it => it.glue_dry_break(contact)) }
 
 pub fn dissolve(join: Join) { @saved.change(it => it.dissolve(join)) }
 

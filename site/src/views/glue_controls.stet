@@ -1,10 +1,11 @@
-// Marks a step as glued, and records that its join has been dissolved.
+// Marks a step or a dry break as glued, and records that its join has been dissolved.
 import icons { Icon }
 import widgets/toasts
 import ../rules/fragment { Id, letters }
-import ../rules/glue { Join }
+import ../rules/glue { Bond, Join }
 import ../rules/manual { Step, prerequisites }
-import ../rules/wording { fragment_name }
+import ../rules/notes { Contact }
+import ../rules/wording { contact_name, fragment_name }
 import ../workshop
 
 // A lockout doesn't forbid the mark, since the glue may already be on the bone.
@@ -20,15 +21,20 @@ fn mark_glued(step: Step, shut_out: List<Id>) {
   if is_sure { workshop.mark_glued(step) }
 }
 
-fn dissolve(step: Step, join: Join) {
+// Returns whether she said that it's dissolved.
+fn dissolve(join: Join, base: List<Id>, added: List<Id>) -> Bool {
   is_sure = await workshop.confirm(
     "Have you dissolved this join?",
-    detail: "It holds {letters(step.added)} to {letters(step.base)}. Every other join stays glued.",
+    detail: "It holds {letters(added)} to {letters(base)}. Every other join stays glued.",
     accept: "It's dissolved",
   )
-  if not is_sure { return }
-  workshop.dissolve(join)
-  if workshop.work.plan.glue.is_one_piece(step.fragments()) {
+  if is_sure { workshop.dissolve(join) }
+  is_sure
+}
+
+fn dissolve_step(step: Step, join: Join) {
+  is_dissolved = await dissolve(join, step.base, step.added)
+  if is_dissolved and workshop.work.plan.glue.is_one_piece(step.fragments()) {
     toasts.show("A later join still holds those fragments together.")
   }
 }
@@ -38,7 +44,7 @@ pub view GlueControls(at: Size, step: Step, shut_out: List<Id>) {
 
   fn toggle() {
     if step.join is some(join) {
-      await dissolve(step, join)
+      await dissolve_step(step, join)
     } else {
       await mark_glued(step, shut_out)
     }
@@ -59,4 +65,24 @@ pub view GlueControls(at: Size, step: Step, shut_out: List<Id>) {
       <Icon name={if step.join is none { icons.droplet } else { icons.flask_conical }}/>{verb}
     </button>
   }
+}
+
+pub view GlueBreakButton(contact: Contact) {
+  <button
+    class="small"
+    aria-label="Mark glued: {contact_name(contact)}"
+    on.click={workshop.glue_dry_break(contact)}
+  >
+    <Icon name={icons.droplet}/>"Mark glued"
+  </button>
+}
+
+pub view DissolveBreakButton(bond: Bond, name: Str) {
+  <button
+    class="small ghost"
+    aria-label="Dissolve: {name}"
+    on.click={_ = await dissolve(Join { bonds: [bond] }, [bond.base], [bond.added])}
+  >
+    <Icon name={icons.flask_conical}/>"Dissolve"
+  </button>
 }

@@ -5,6 +5,7 @@ import ../rules/manual { Step }
 import ../rules/warnings { comes_too_late }
 import ../rules/wording
 import ../workshop
+import ./dry_breaks { DryBreaks }
 import ./glue_controls { GlueControls }
 import ./step_diagram { StepDiagram }
 
@@ -14,6 +15,7 @@ pub view ManualPages() {
       "Drag two pieces from the tray into the outline, and the first step appears here."
     </p>
   }
+  <DryBreaks/>
   <ol class="steps">
     for at, step in workshop.steps key at { <StepCard at={at} step={step}/> }
   </ol>

@@ -61,6 +61,8 @@ test "the bone isn't called whole once a join has been dissolved from under a la
   hands.record_dissolved(tab, 1)
   expect tab.texts(css(".findings p"))
     == ["The bone is in one piece, but no glue is recorded along A–B."]
+  tab.click("Mark glued: A–B")
+  expect tab.texts(css(".findings p")) == ["Every join is glued. The bone is whole again."]
 }
 
 test "whichever join is dissolved, the manual or the verdict still names each of its breaks" {

@@ -1,0 +1,55 @@
+// The breaks inside a piece that no step has: those that are dry, and those glued by themselves.
+import ../rules/notes { Contact }
+import ../rules/wording { contact_name, fragment_name }
+import ../workshop
+import ./glue_controls { DissolveBreakButton, GlueBreakButton }
+import ./shard { Thumbnail }
+
+live dry = workshop.work.dry_breaks()
+live late = workshop.work.plan.glue.late_bonds()
+
+pub view DryBreaks() {
+  if @dry.is_empty() and @late.is_empty() { return }
+
+  // This takes the focus when a break goes from one list to the other.
+  <div class="inner-breaks" tabindex="-1">
+    if not @dry.is_empty() {
+      <section class="dry-breaks">
+        <h3>"Dry breaks"</h3>
+        <p class="hint">"Each is inside a glued piece, and has no glue of its own."</p>
+        <ul>
+          for contact in @dry key contact_name(contact) {
+            <BreakRow contact={contact}><GlueBreakButton contact={contact}/></BreakRow>
+          }
+        </ul>
+      </section>
+    }
+    if not @late.is_empty() {
+      <section class="late-joins">
+        <h3>"Glued afterward"</h3>
+        <ul>
+          for bond in @late key (bond.base, bond.added) {
+            contact = Contact {
+              first: min(bond.base, bond.added),
+              second: max(bond.base, bond.added),
+            }
+            <BreakRow contact={contact}>
+              <DissolveBreakButton bond={bond} name={contact_name(contact)}/>
+            </BreakRow>
+          }
+        </ul>
+      </section>
+    }
+  </div>
+}
+
+view BreakRow(contact: Contact, children: view()) {
+  pair = [contact.first, contact.second]
+
+  <li>
+    <Thumbnail ids={pair}/>
+    <strong>{contact_name(contact)}</strong>
+    <span>{pair.map(id => fragment_name(workshop.work, id)).join(" and ")}</span>
+    children()
+  </li>
+}
