@@ -2,6 +2,8 @@ import json
 import test_tabs { css, open_blank_tab, open_tab, wait }
 import ./drawing/spots { roomiest_spot }
 import ./rules/fragment { Fragment }
+import ./rules/manual { steps_of }
+import ./rules/notation { read_specimen }
 import ./rules/sample { femur }
 import ./views/hands { drag_above, row, rows }
 
@@ -53,6 +55,22 @@ test "nothing on the page cuts off a letter, however long its name or deep its r
     offered = tab.bounding_box(css("[role=option]"))
     expect offered.x + offered.width <= F64(width)
     tab.press("escape")
+  }
+}
+
+test "a glued piece's row shows all of its letters, whatever its size" {
+  set_time_limit(120s)
+  var chain = read_specimen("ABCDEFGHIJKLMNOPQRSTUVWXYZ|", "")
+  tab = open_tab("/")
+  for id in 1..26 {
+    chain.add_contact(id - 1, id)
+    chain.mark_glued(steps_of(chain.plan)[id - 1])
+    if id + 1 is not 3 | 12 | 26 { continue }
+    tab.store(:unsent, "bench", json.encode(chain))
+    for width in [1400, 360] {
+      tab.resize(width, 1000)
+      expect not tab.overflows_horizontally(css(".rows *", showing: "A+B+C"))
+    }
   }
 }
 
