@@ -65,11 +65,15 @@ test "a glued piece's row shows all of its letters, whatever its size" {
   for id in 1..26 {
     chain.add_contact(id - 1, id)
     chain.mark_glued(steps_of(chain.plan)[id - 1])
-    if id + 1 is not 3 | 12 | 26 { continue }
+    if id + 1 is not 3 | 16 | 26 { continue }
     tab.store(:unsent, "bench", json.encode(chain))
     for width in [1400, 360] {
       tab.resize(width, 1000)
       expect not tab.overflows_horizontally(css(".rows *", showing: "A+B+C"))
+
+      // A line that was cut off would add 10 pixels or more.
+      all_lines = tab.bounding_box(css(".letters > span")).height
+      expect all_lines < tab.bounding_box(css(".letters")).height + 5.0
     }
   }
 }

@@ -111,7 +111,7 @@ view PieceText(id: Id, label: Str) {
 
   <Thumbnail ids={@piece}/>
   if @piece.size > 1 {
-    <span class="name letters">{label}</span>
+    <span class="name letters" class.many={@piece.size > 16}><span>{label}</span></span>
     <span class="badge warning"><Icon name={icons.droplet}/><span>"Glued"</span></span>
   } else if workshop.work.fragments.get(id) is some(known) {
     <span class="name lettered">
