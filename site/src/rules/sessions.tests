@@ -207,7 +207,8 @@ fn Session.travel(edit self, is_undo: Bool) {
 }
 
 fn wording_of(work: Bench) -> List<(Text, Text)> {
-  steps_of(work.plan).map(step => (wording.section(work, step), wording.instruction(work, step)))
+  steps = steps_of(work.plan)
+  steps.map(step => (wording.section(work, step), wording.instruction(work, steps, step)))
 }
 
 // Dissolving can leave a piece's fragments far apart in the outline. A move that goes nowhere

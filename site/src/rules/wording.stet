@@ -8,6 +8,8 @@ import ./notes { Contact, Trap }
 import ./outline { Mark, fragments_in, span_in }
 import ./warnings { Problem }
 
+const most_letters = 8
+
 pub fn fragment_name(work: Bench, id: Id) -> Text { "{work.fragments[id].name} ({letter(id)})" }
 
 // Each subassembly's name, and the fragments of the rows that are in it. Outer ones come first.
@@ -17,11 +19,19 @@ fn subassemblies(work: Bench) -> List<(Text, List<Id>)> {
     .map(group => (work.plan.outline.name_of(group), fragments_in(span_in(seen, group))))
 }
 
-// Joined fragments go by the name of their subassembly, if they make up a whole one.
-pub fn piece_name(work: Bench, ids: [Id]) -> Text {
+// Joined fragments go by the name of their subassembly, if they make up a whole one. If they have
+// too many letters to read, the step that makes them will do instead.
+fn side_name(work: Bench, steps: [Step], ids: [Id]) -> Text {
   if ids is [only] { return fragment_name(work, only) }
+  is_large = ids.size > most_letters
   for (name, contents) in subassemblies(work) {
-    if are_the_same(contents, ids) { return "{name} ({letters(ids)})" }
+    if are_the_same(contents, ids) {
+      return if is_large { name } else { "{name} ({letters(ids)})" }
+    }
+  }
+
+  if is_large and steps.find_where(step => are_the_same(step.fragments(), ids)) is some(at) {
+    return "the piece from step {at + 1}"
   }
 
   letters(ids)
@@ -37,8 +47,8 @@ pub fn section(work: Bench, step: Step) -> Text {
   if is_loose { "Loose tray" } else { "Whole bone" }
 }
 
-pub fn instruction(work: Bench, step: Step) -> Text {
-  "Glue {piece_name(work, step.added)} to {piece_name(work, step.base)}."
+pub fn instruction(work: Bench, steps: [Step], step: Step) -> Text {
+  "Glue {side_name(work, steps, step.added)} to {side_name(work, steps, step.base)}."
 }
 
 pub fn break_names(breaks: [Bond]) -> Text {

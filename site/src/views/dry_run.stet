@@ -50,7 +50,7 @@ fn caption() -> Text {
     return "Stop! Step {@stage} {wording.complaint(workshop.work, step, warning.problem)}."
   }
 
-  "{@stage}. {wording.instruction(workshop.work, step)}"
+  "{@stage}. {wording.instruction(workshop.work, workshop.steps, step)}"
 }
 
 pub view DryRun() {

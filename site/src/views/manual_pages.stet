@@ -43,7 +43,7 @@ view StepCard(at: Size, step: Step) {
       <span class="section">{wording.section(workshop.work, step)}</span>
     </header>
     <StepDiagram step={step} shut_out={@shut_out}/>
-    <p class="instruction">{wording.instruction(workshop.work, step)}</p>
+    <p class="instruction">{wording.instruction(workshop.work, workshop.steps, step)}</p>
     for number, problem in @problems key number {
       <p class="problem">
         <Icon name={icons.triangle_alert}/>
