@@ -2,6 +2,7 @@ import json
 import test_tabs { BrowserTab, css, open_tab }
 import ../rules/bench { Bench }
 import ../rules/notation { add_chip }
+import ../rules/notes { Trap }
 import ../rules/sample { femur }
 
 with test_tabs
@@ -81,4 +82,34 @@ test "a late step names the step that makes its large side" {
   tab = open_on(chipped_femur())
   expect tab.texts(css("#step-24 .instruction")) == ["Glue Chip (Z) to the piece from step 23."]
   expect tab.texts(css("#step-9 .instruction")) == ["Glue Knee end (I+J+K) to A+B+C+D+E+F+H."]
+}
+
+fn drawn(tab: BrowserTab, number: Int) -> Text {
+  tab.texts(css("#step-{number} .diagram text")).join("")
+}
+
+test "a step of more than twelve fragments closes in on those along its breaks" {
+  tab = open_on(chipped_femur())
+  expect drawn(tab, 11) == "ABCDEFHIJKLM" and drawn(tab, 12) == "MN" and drawn(tab, 24) == "YZ"
+
+  // Y and Z meet in the sketch, but X and Y are at opposite ends of it.
+  for number in 12..=24 {
+    frame = tab.bounding_box(css("#step-{number} .diagram"))
+    shards = tab.bounding_boxes(css("#step-{number} .shard"))
+    expect shards.size == 2
+    for shard in shards {
+      expect shard.width > frame.width / 8.0
+      expect frame.x < shard.x and shard.x + shard.width < frame.x + frame.width
+      expect frame.y < shard.y and shard.y + shard.height < frame.y + frame.height
+    }
+  }
+}
+
+test "a close-up has each break and what's shut out, and a step with no break is drawn whole" {
+  var chipped = chipped_femur()
+  chipped.add_contact(2, 25)
+  chipped.add_trap(Trap { piece: 6, first: 24, second: 25 })
+  chipped.remove_contact(12, 13)
+  tab = open_on(chipped)
+  expect drawn(tab, 24) == "GCYZ" and drawn(tab, 12) == "ABCDEFHIJKLMN"
 }

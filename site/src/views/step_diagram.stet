@@ -17,17 +17,17 @@ pub view StepDiagram(step: Step, shut_out: [Id]) {
     class="diagram"
     viewBox="{frame.left} {frame.top} {frame.width} {frame.height}"
     role="img"
-    aria-label="{letters(step.added)} coming up to {letters(step.base)}"
+    aria-label="{letters(@layout.added)} coming up to {letters(@layout.base)}"
   >
     <g class="shut-out" transform="translate({shift.x / 2.0} {shift.y / 2.0})">
       for id in shut_out { <Shard id={id} scale={scale}/> }
     </g>
     <g class="base">
-      for id in step.base { <Shard id={id} scale={scale}/> }
+      for id in @layout.base { <Shard id={id} scale={scale}/> }
       <GlueLines breaks={@breaks}/>
     </g>
     <g class="added" transform="translate({shift.x} {shift.y})">
-      for id in step.added { <Shard id={id} scale={scale}/> }
+      for id in @layout.added { <Shard id={id} scale={scale}/> }
       <GlueLines breaks={@breaks}/>
     </g>
     <path class="arrow" d={@layout.arrow}/>
