@@ -11,6 +11,7 @@ import ./views/manual_pages { ManualPages }
 import ./views/masthead { Masthead }
 import ./views/outline_panel { OutlinePanel }
 import ./views/trap_notes
+import ./views/unreadable_work { UnreadableWork }
 import ./views/verdict { Verdict }
 import ./workshop
 
@@ -28,6 +29,7 @@ claim never uses Storage.set except [
   workshop.add_trap,
   workshop.remove_trap,
   workshop.remove_fragment,
+  workshop.discard_unreadable,
 ]
 
 // The glue and the notes are changed only from their own controls.
@@ -40,13 +42,15 @@ claim never uses workshop.remove_contact except [fragment_table.remove_contact]
 claim never uses workshop.add_trap except [trap_notes.TrapForm]
 claim never uses workshop.remove_trap except [trap_notes.remove]
 claim never uses workshop.remove_fragment except [fragment_table.remove]
+claim never uses workshop.discard_unreadable except [unreadable_work.discard]
 
-// No specimen, join, contact, trap or fragment goes until the person has said yes.
+// No specimen, join, contact, trap, fragment or unreadable work goes until the person has said yes.
 claim before workshop.start_on(_) { dialog.confirm returned true }
 claim before workshop.dissolve(_) { dialog.confirm returned true }
 claim before workshop.remove_contact(_, _) { dialog.confirm returned true }
 claim before workshop.remove_trap(_) { dialog.confirm returned true }
 claim before workshop.remove_fragment(_) { dialog.confirm returned true }
+claim before workshop.discard_unreadable(_) { dialog.confirm returned true }
 
 // Nor does one go without a check that the bench is still the one that was asked about.
 claim before workshop.start_on(_) { workshop.check_unchanged returned true }
@@ -54,6 +58,7 @@ claim before workshop.dissolve(_) { workshop.check_unchanged returned true }
 claim before workshop.remove_contact(_, _) { workshop.check_unchanged returned true }
 claim before workshop.remove_trap(_) { workshop.check_unchanged returned true }
 claim before workshop.remove_fragment(_) { workshop.check_unchanged returned true }
+claim before workshop.discard_unreadable(_) { workshop.check_unchanged returned true }
 
 type Shortcut = undo | redo
 
@@ -101,6 +106,7 @@ view Page() {
 
   <div class="page" on.keydown={press(event)}>
     <Masthead on.opened={show_first_job()} on.print={print_manual()}/>
+    <UnreadableWork/>
     <main class="workbench">
       <Verdict on.show={show_step(value)}/>
       <OutlinePanel/>

@@ -68,11 +68,6 @@ pub view Masthead(on.opened, on.print) {
       </button>
     </div>
   </header>
-  if workshop.is_unreadable {
-    <p class="alert warning">
-      "What this browser had saved couldn't be read, so here is the sample."
-    </p>
-  }
   if @is_renaming {
     <NameDialog
       title="Rename the specimen"
