@@ -47,7 +47,8 @@ task look_after_saving {
 // Before the slot saves over a text that it can't read, it copies that to "bench.unread", or else
 // to "bench.unread.2" and so on.
 fn unreadable_keys() -> List<Text> {
-  var keys = Storage.keys(:unsent).filter(key => key.starts_with("bench.unread")).sorted_by(key => key.size)
+  var keys =
+    Storage.keys(:unsent).filter(key => key.starts_with("bench.unread")).sorted_by(key => key.size)
   if Storage.get(:unsent, "bench") is some(text) and read_bench(text) is none { keys.push("bench") }
   keys
 }

@@ -102,21 +102,22 @@ pub fn Glue.is_between(self, one: Id, other: Id) -> Bool {
   @has_bond(Bond { base: one, added: other }) or @has_bond(Bond { base: other, added: one })
 }
 
-// A join is late if this older glue already holds its fragments together. It stops being late when
-// enough of that glue has been dissolved.
-pub fn Glue.makes_late(self, join: Join) -> Bool {
-  claim result == every bond in join.bonds { @holds(bond.base, bond.added) }
-
-  numbers = @piece_numbers()
-  join.bonds.all(bond => numbers[bond.base] == numbers[bond.added])
+// Glue is late if older joins already hold its two fragments together. It stops being late when
+// enough of those have been dissolved.
+pub spec fn is_glued_late(bond: Bond, joins: [Join]) -> Bool {
+  any at in 0..joins.size {
+    joins[at].bonds.has(bond) and Glue { joins: joins[..at] }.holds(bond.base, bond.added)
+  }
 }
 
-// The breaks of the late joins, which bring nothing together and so have no step.
+// These bring nothing together, so they have no step in the manual.
 pub fn Glue.late_bonds(self) -> List<Bond> {
+  claim every bond: Bond { result.has(bond) == is_glued_late(bond, @joins) }
+
   var late = List<Bond>()
   for at, join in @joins {
-    older = Glue { joins: copy @joins[..at] }
-    if older.makes_late(join) { late.extend(join.bonds) }
+    numbers = Glue { joins: copy @joins[..at] }.piece_numbers()
+    late.extend(join.bonds.filter(bond => numbers[bond.base] == numbers[bond.added]))
   }
 
   late

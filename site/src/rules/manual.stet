@@ -1,6 +1,6 @@
 // Turns a plan into the steps of a workshop manual.
 import ./fragment { Id, are_the_same }
-import ./glue { Bond, Glue, Join }
+import ./glue { Bond, Glue, Join, is_glued_late }
 import ./notes { Notes }
 import ./outline { Mark, opening }
 import ./plan { Plan }
@@ -125,6 +125,16 @@ pub spec fn is_accounted_for(piece: [Id], glue: Glue, steps: [Step]) -> Bool {
   }
 }
 
+// Whether each glued break among these fragments is on a step, unless it was glued late.
+pub spec fn shows_glue(steps: [Step], joins: [Join], fragments: [Id]) -> Bool {
+  every bond: Bond {
+    if Glue { joins }.has_bond(bond) and fragments.has(bond.base) {
+      is_glued_late(bond, joins)
+        or any step in steps { step.join is some(part) and part.bonds.has(bond) }
+    }
+  }
+}
+
 // Each subassembly is glued from top to bottom, and then joins its parent. The joins of any glued
 // pieces on the tray come last.
 pub fn steps_of(plan: Plan) -> List<Step> {
@@ -144,6 +154,10 @@ pub fn steps_of(plan: Plan) -> List<Step> {
     is_accounted_for(plan.piece_at(mark), plan.glue, result)
   }
 
+  claim every mark in plan.outline.marks {
+    shows_glue(result, plan.glue.joins, plan.piece_at(mark))
+  }
+
   (marks, tray) = (plan.outline.marks, plan.outline.tray())
   var steps = List<Step>()
   var built = List<Id>(), parents = List<List<Id>>()
@@ -154,6 +168,7 @@ pub fn steps_of(plan: Plan) -> List<Step> {
     }
 
     invariant every done in marks[..at] { is_accounted_for(plan.piece_at(done), plan.glue, steps) }
+    invariant every done in marks[..at] { shows_glue(steps, plan.glue.joins, plan.piece_at(done)) }
     invariant if at <= tray { built == lying_between(plan, opening(marks, at), at) }
     invariant if at <= tray { parents == set_aside(plan, at) }
 
@@ -195,6 +210,7 @@ fn attach(edit steps: List<Step>, edit built: List<Id>, added: [Id]) {
 // outline's order and not the order of gluing, so a step keeps its number when it's marked.
 fn glued_steps(joins: [Join], fragments: [Id]) -> List<Step> {
   claim every step in result { step.join is some(part) and Glue { joins }.has_join(part) }
+  claim shows_glue(result, joins, fragments)
   claim if is_glued_piece(Glue { joins }, fragments) {
     result.last() is some(step) and step.makes(fragments)
   }
@@ -206,7 +222,10 @@ fn glued_steps(joins: [Join], fragments: [Id]) -> List<Step> {
 
   join = joins[newest].part_on(fragments) else panic("it was just found")
   earlier = Glue { joins: joins[..newest] }
-  if earlier.makes_late(join) {
+  numbers = earlier.piece_numbers()
+
+  // A dry break's glue has no step while older joins hold its fragments together.
+  if join.bonds.all(bond => numbers[bond.base] == numbers[bond.added]) {
     proof if is_glued_piece(Glue { joins }, fragments) {
       whole_without_late_join(joins, fragments, newest, join)
     }
@@ -214,7 +233,6 @@ fn glued_steps(joins: [Join], fragments: [Id]) -> List<Step> {
     return glued_steps(earlier.joins, fragments)
   }
 
-  numbers = earlier.piece_numbers()
   base = fragments.filter(id => join.bonds.any(bond => numbers[bond.base] == numbers[id]))
   added = fragments.filter(id => join.bonds.any(bond => numbers[bond.added] == numbers[id]))
 

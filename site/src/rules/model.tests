@@ -133,7 +133,10 @@ pub fn Model.mark_glued(edit self, step: Step) {
 // The noted breaks between two fragments of one piece, in the order of the alphabet.
 pub fn Model.inner_breaks(self) -> List<Contact> {
   @ids().sorted().flat_map(first => {
-    @piece(first).sorted().filter(second => first < second and @contacts.has((first, second))).map(second => Contact { first, second })
+    @piece(first)
+      .sorted()
+      .filter(second => first < second and @contacts.has((first, second)))
+      .map(second => Contact { first, second })
   })
 }
 
