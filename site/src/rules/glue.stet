@@ -67,6 +67,7 @@ pub fn Glue.piece_numbers(self) -> List<Int> {
   for join in @joins {
     for bond in join.bonds {
       (kept, dropped) = (numbers[bond.base], numbers[bond.added])
+      if kept == dropped { continue }
       numbers = numbers.map(number => if number == dropped { kept } else { number })
     }
   }
