@@ -26,3 +26,17 @@ test "a subassembly can be added to a file that uses the highest number for one"
   work.rearrange(:add_group("Chips"))
   expect work.plan.outline.groups().size == 4
 }
+
+test "a specimen that was saved before dry breaks could be glued opens, and has its own glued" {
+  saved = [
+    `{"title":"Specimen","notes":{"contacts":[{"first":0,"second":1},{"first":0,"second":2},`,
+    `{"first":1,"second":2}],"traps":[]},"fragments":[[0,{"name":"Chip","spot":{"x":125,"y":125}}]`,
+    `,[1,{"name":"Chip","spot":{"x":915,"y":185}}],[2,{"name":"Chip","spot":{"x":515,"y":185}}]],`,
+    `"plan":{"outline":{"marks":[{"start":1},{"fragment":0},{"fragment":1},{"end":1},`,
+    `{"fragment":2},"tray"],"names":[[1,"Group"]]},`,
+    `"glue":{"joins":[{"bonds":[{"base":0,"added":2},{"base":1,"added":2}]}]}}}`,
+  ]
+  var work = read_bench(saved.join("")) else panic("it's a sound file")
+  work.glue_dry_break(work.dry_breaks()[0])
+  expect work.dry_breaks().is_empty() and read_bench(json.encode(work)) == work
+}
