@@ -18,7 +18,7 @@ It runs in the browser, has no server, and is written in Stet. Stet's pages are 
 
 The browser keeps one specimen. You can start your own, with up to 26 fragments, save it as a file, and print its manual. The drawing is always a sketch of a femur, which you reshape by dragging its letters. Warnings come from the notes, and never from the drawing.
 
-**Dry breaks.** A dry break is a noted contact with no glue between two fragments of one piece, in the outline or on the tray. The manual lists them apart from its numbered steps. Marking one glued moves no row, renumbers no step and changes no warning. That glue is then a join like any other, which holds its two fragments until it's dissolved.
+**Dry breaks.** A dry break is a noted contact with no glue between two fragments of one piece, in the outline or on the tray. The manual lists them apart from its numbered steps. Marking one glued moves no row, renumbers no step and changes no warning. That glue is then a join like any other, which holds its two fragments until it's dissolved. It's listed under **Glued afterward** while older joins hold them too, and gets a numbered step once they don't.
 
 **Large steps.** An instruction calls a side of more than eight fragments by its subassembly's name, or else by the step that makes it, or else by its letters. If a step has more than twelve fragments, its diagram closes in on those along its breaks.
 
@@ -32,16 +32,17 @@ These proofs are about the functions in site/src/rules, for calls that return. T
 |-|-|-|
 | Every fragment appears exactly once, in the outline or on the tray. | It holds after every change, undo and load, and each fragment is in just one of the rows that are given to the page. | That the page shows those rows. |
 | A move lands where it was dropped. | A whole piece or subassembly lands just before its target, and the rest stay in the order in which they were seen. A move loses no subassembly, even a hidden one, unless it carries that to the tray. Adding, renaming or ungrouping a subassembly does just that, and moves nothing. | Turning a drag into a target, finding what a subassembly holds, which subassemblies are hidden, that they all keep their names, and where a row goes when it's put in a new one. |
-| Glued pieces move as one until the join is dissolved. | Two fragments share a row just when glue links them, directly or through others. Marking a step of the manual that's ready glues exactly its shared breaks, and joins its two sides and nothing else. Marking any other does nothing. Only dissolving removes glue. It removes no other join, and frees whatever nothing else holds. | That each glued break is on exactly one step, from which it can be dissolved. |
+| Glued pieces move as one until the join is dissolved. | Two fragments share a row just when glue links them, directly or through others. Marking a step of the manual that's ready glues exactly its shared breaks, and joins its two sides and nothing else. Marking any other does nothing. Only dissolving removes glue. It removes no other join, and frees whatever nothing else holds. | That each join can be dissolved from where the manual shows it. |
+| Every noted break inside a piece is in the manual exactly once, as glued or as dry. | The dry breaks are just those with no glue, each listed once. Each glued break is on a step, or among those glued afterward. Marking a dry break glues it alone, and changes no piece. Marking any other does nothing. | That no glued break is shown twice, and that marking a dry one changes no step or warning. |
 | The manual follows the outline. | The steps that are still to be glued are exactly these, in order: each piece or finished subassembly is added to all that's above it in its parent. Each piece that's already glued has a step that makes it. | The sides and order of the steps that are already glued, and that marking one renumbers none. |
 | A warning points to the exact step. | For any list of steps, a lockout is reported at just the first one that leaves a trap's two fragments joined without its piece. A missing break is reported at just those whose sides have no noted contact. | The wording, and the card that it's shown on. |
 | An order with no warnings can be built. | In whichever order its ready steps are marked, with no other change between, no noted piece is shut out. There's always a step to glue, until all that's above the tray is one piece. | That no warning appears along the way. |
 | Fitting notes change only when they're edited. | Moving, undoing, gluing, dissolving and editing a fragment all keep the notes. Adding or removing a contact or a trap changes no other note. Removing a fragment removes just those that name it, and nothing else loses one. | The forms. |
 | Undo restores the order and its warnings, and erases no notes. So does Redo. | Restoring an order leaves the notes, fragments and glue alone. It brings back the earlier outline, less any fragments that have gone, and with any new ones last. Dissolving alone never has it refused, and a refusal changes nothing. If no fragment has been added or removed, it's refused just when a join that has been glued since isn't in the earlier manual, and has a break whose step the move changed. | Keeping the history, taking a removed fragment out of it, and which are refused if a fragment has been added or removed too. |
 
-**The claims in app.stet cover every handler,** including any that's added later. The glue and the notes change only from their own controls, or when another specimen is put on the bench. No specimen, join, contact, trap or fragment goes until a question has been answered with yes, and a check for another tab's changes has passed. It's only tested that the question is the right one, that the check finds such changes, and that each of those controls makes just its own change. The claims don't cover what another tab saves, and they rely on Stet's experimental model of a page.
+**The claims in app.stet cover every handler,** including any that's added later. The glue and the notes change only from their own controls, or when another specimen is put on the bench. No specimen, join, contact, trap, fragment or unreadable work is removed until a question has been answered with yes, and a check for another tab's changes has passed. It's only tested that the question is the right one, that the check finds such changes, and that each of those controls makes just its own change. The claims don't cover what another tab saves, and they rely on Stet's experimental model of a page.
 
-That subassemblies nest properly isn't proved, but is checked on every change. The hints, the verdict's wording, the drawings, saving, and refusing most kinds of damaged file are only tested. Printing has no test, and has only been looked at as a PDF from Chromium.
+That subassemblies nest properly isn't proved, but is checked on every change. The hints, the wording, the drawings, the keys, that letters aren't cut off, saving, keeping and offering unreadable work, and refusing most kinds of damaged file are only tested. In print, only the lists of breaks are tested, and the rest has been looked at as a PDF from Chromium.
 
 sessions.tests makes random changes to the order, the fragments, the notes and the glue, with undo and redo. After each, it compares the bench, its manual and its warnings with a plain model.
 
@@ -51,8 +52,11 @@ sessions.tests makes random changes to the order, the fragments, the notes and t
 - Steps can be glued in any order, once both of their sides are whole. Marking a lockout asks first, since the glue may already be on. A step with no shared break can't be marked.
 - Glued fragments share one row. A subassembly that has been glued into something larger is hidden in that piece's row, moves with it, and comes back if the join is dissolved.
 - Any join can be dissolved, and the others go on holding. If that leaves a later join holding two separate pieces, each part has its own step, and is dissolved by itself.
-- Undo is only for the outline, and lasts until a reload or another tab's change. It's refused while there's glue on a step that the move brought in, unless what's left of that join is a step of the earlier order too. So is Redo. Swapping a step's two sides doesn't make it a different step.
+- Undo is only for the outline, and lasts until a reload or another tab's change. It's refused while there's glue on a step that the move brought in, unless what's left of that join is a step of the earlier order too. So is Redo. Swapping a step's two sides doesn't make it a different step. A break that was glued afterward is never in the way while it has no step.
 - If another tab changes the bench while a question is open, the answer isn't carried out, and the page says so.
+- Each unreadable copy has its own warning, which isn't printed. If there's no room to save the bench beside one, nothing is saved until it's discarded.
+- A close-up also shows any fragment that its step shuts out. If there's none, and its two sides don't meet in the sketch, it draws them side by side.
+- A crowded row cuts its name short, and then its badges. Rows stop indenting after 13 levels, or 8 on a narrow screen. A glued piece's letters get two lines, so a large one can still lose its last letters if it's nested deep or shut out.
 - A trap that's half written is kept until a reload, or until another specimen is opened.
 - A new fragment gets the first free letter. Undoing an earlier move leaves it on the tray, even if that letter was a removed one's.
 - A subassembly that's dropped on the tray is broken up, and so is one that's hidden in a piece that goes there. Glued pieces stay whole there, and their joins come last in the manual.
