@@ -35,17 +35,12 @@ proof fn whole_without_late_join(joins: [Join], fragments: [Id], newest: Size, p
     every bond in join.bonds { fragments.has(bond.base) == fragments.has(bond.added) }
   }
 
-  prove every at in 0..newest {
-    every bond in joins[at].bonds { earlier.holds(bond.base, bond.added) }
-  }
-
   prove every at in 0..joins.size {
     every bond in joins[at].bonds { side.has(bond.base) == side.has(bond.added) }
   }
 
   glue.apart_unless_glued(Glue { joins }, side)
   glue.apart_unless_glued(earlier, fragments)
-  prove side.has(fragments[0])
 }
 
 proof fn newest_join_makes(
