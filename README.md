@@ -13,7 +13,7 @@ It runs in the browser, has no server, and is written in Stet. Stet's pages are 
 
 1. Under **Fitting notes**, record which fragments touch, and which are trapped once two others are joined.
 2. Under **Gluing order**, drag fragments into subassemblies, or onto the loose tray. Alt+Shift and an arrow moves a row too, and so does its ⋯ menu. Ctrl+Z or ⌘Z undoes a move.
-3. Read the verdict at the top. **Hint** looks for one move that helps, and **Dry run** plays the order on the whole bone.
+3. Read the verdict at the top. **Hint** looks for one move that helps, **Find an order** looks for a whole order, and **Dry run** plays the order on the whole bone.
 4. In the **Workshop manual**, press **Mark glued** as you work, and **Dissolve** when you've taken a join apart.
 
 The browser keeps one specimen. You can start your own, with up to 26 fragments, save it as a file, and print its manual. The drawing is always a sketch of a femur, which you reshape by dragging its letters. Warnings come from the notes, and never from the drawing.
@@ -23,6 +23,19 @@ The browser keeps one specimen. You can start your own, with up to 26 fragments,
 **Large steps.** An instruction calls a side of more than eight fragments by its subassembly's name, or else by the step that makes it, or else by its letters. If a step has more than twelve fragments, its diagram closes in on those along its breaks.
 
 **Saved work that can't be read** gets a warning, which offers it as a download, exactly as it was stored. The warning stays until you discard the copy.
+
+## Finding an order
+
+An order works when its manual has no warnings. **Find an order** proposes one that places every piece in the outline, and every loose piece that contacts link to those. With no fragment in the outline, it places the largest linked set, and a tie goes to the earliest letter. Nothing changes until you accept, which is one move. Any change to the bench withdraws the answer.
+
+- **Your subassemblies** keep their names and fragments, and may gain loose ones. It tries them from the top, outer ones first, and breaks one up only if no working order keeps it along with those that it has kept. Empty and hidden ones stay.
+- **The order of the rows.** It fills the outline, and each subassembly, from the bottom up. Each place goes to the lowest row that can be glued there, and the tray counts as below the outline. Only if no row can does it make a new subassembly for that place.
+- **If no order works,** it gives the first reason that applies: the separate sets that nothing links, or traps that can't all be obeyed, or joins to dissolve. None of the traps or joins that it names could be left off the list.
+- **The limit.** With up to twelve fragments it always answers. With more, it gives up after a fixed amount of work, and says that it doesn't know.
+
+## Fitting the sketch
+
+**Fit the sketch** asks first, and then moves the letters so that fragments noted as touching meet, as far as it can. It never leaves fewer of them meeting, and changes nothing else. The map names the contacts that don't meet. Not every bone can be drawn flat: five fragments that all touch each other never can.
 
 ## The rules
 
