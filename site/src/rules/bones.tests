@@ -1,0 +1,55 @@
+// Made-up specimens, drawn at random from a seed.
+import random { Rng }
+import ./bench { Bench }
+import ./fragment { Id }
+import ./notation { add_chip }
+import ./notes { trap_between }
+
+fn chips(count: Int) -> Bench {
+  var work = Bench("Specimen")
+  for id in 0..count { add_chip(edit work, id) }
+  work
+}
+
+// Any two fragments may touch, and any three may make a trap. They're all on the tray.
+pub fn tangle(edit rng: Rng, count: Int, touching: F64, traps: Int) -> Bench {
+  var work = chips(count)
+  for one in 0..count {
+    for other in 0..one {
+      if rng.chance(touching) { work.add_contact(one, other) }
+    }
+  }
+
+  for _ in 0..traps {
+    [piece, one, other] = rng.sample(work.ids(), 3) else break
+    if trap_between(piece, one, other) is some(trap) { work.add_trap(trap) }
+  }
+
+  work
+}
+
+// The fragments lie along a shaft, and each touches the `nearest` few, and at least one that's
+// before it. A third of them have `traps_each` traps between their neighbors.
+pub fn bone(edit rng: Rng, count: Int, nearest: Int, traps_each: Int) -> Bench {
+  var work = chips(count)
+  ids = work.ids()
+  length = 1 + rng.below(6)
+  places = ids.map(_ => [rng.below(100 * length), rng.below(100), rng.below(100)])
+  for id in ids {
+    others =
+      ids.filter(other => other != id).sorted_by(other => distance(places[id], places[other]))
+    for other in others[..nearest] { work.add_contact(id, other) }
+    if others.first_where(other => other < id) is some(other) { work.add_contact(id, other) }
+  }
+
+  for piece in rng.sample(ids, count.ceil_div(3)) {
+    for _ in 0..traps_each {
+      [one, other] = rng.sample(ids.filter(id => work.notes.touches(piece, id)), 2) else break
+      if trap_between(piece, one, other) is some(trap) { work.add_trap(trap) }
+    }
+  }
+
+  work
+}
+
+fn distance(from: [Int], to: [Int]) -> Int { [0, 1, 2].sum(axis => (from[axis] - to[axis]).pow(2)) }

@@ -1,0 +1,78 @@
+// What an order has to obey, boiled down for the search. As in the outline's rows, each piece goes
+// by its first fragment.
+import ./bits { Bits, earliest, has_all, members, only, set_of, without }
+import ./fragment { Id, max_fragments }
+import ./notes { Notes }
+import ./outline { fragments_in }
+import ./plan { Plan }
+
+pub type Puzzle {
+  // From top to bottom, and then along the tray.
+  pub readonly pieces: List<Id>,
+  pub readonly in_outline: Bits,
+  neighbors: List<Bits>,
+  // For each two pieces, those that have to be there by the time that they're joined.
+  needs: List<Bits>,
+}
+
+pub fn Puzzle.new(current: Plan, fitted: Notes) -> Puzzle {
+  rows = current.rows()
+  tray = rows.find(:tray) else panic("an outline has a tray")
+  var puzzle = Puzzle {
+    pieces: fragments_in(rows),
+    in_outline: set_of(fragments_in(rows[..tray])),
+    neighbors: List.filled(max_fragments, u32(0)),
+    needs: List.filled(max_fragments * max_fragments, u32(0)),
+  }
+
+  var piece_of = List<Id>.filled(max_fragments, 0)
+  for first in fragments_in(rows) {
+    for id in current.piece(first) { piece_of[id] = first }
+  }
+
+  for contact in fitted.contacts {
+    (one, other) = (piece_of[contact.first], piece_of[contact.second])
+    puzzle.neighbors[one] |= only(other)
+    puzzle.neighbors[other] |= only(one)
+  }
+
+  for trap in fitted.traps {
+    puzzle.add_need(piece_of[trap.first], piece_of[trap.second], only(piece_of[trap.piece]))
+  }
+
+  puzzle
+}
+
+fn Puzzle.add_need(edit self, one: Id, other: Id, needed: Bits) {
+  @needs[one * max_fragments + other] |= needed
+  @needs[other * max_fragments + one] |= needed
+}
+
+// These pieces, and all that would be shut out if they were joined alone. Those that are `settled`
+// are known to need nothing more, which saves looking at them again.
+pub fn Puzzle.with_needs(self, pieces: Bits, settled: Bits = 0) -> Bits {
+  var all = pieces | settled, done = settled
+  while all != done {
+    next = earliest(without(all, done))
+    done |= only(next)
+    var others = done
+    while others != 0 {
+      all |= @needs[next * max_fragments + earliest(others)]
+      others &= others - 1
+    }
+  }
+
+  all
+}
+
+// All that contacts link to the earliest of these pieces, without going outside `room`.
+pub fn Puzzle.linked_to(self, pieces: Bits, room: Bits) -> Bits {
+  var all = only(earliest(pieces)), done: Bits = 0
+  while all != done {
+    next = earliest(without(all, done))
+    done |= only(next)
+    all |= @neighbors[next] & room
+  }
+
+  all
+}
