@@ -5,11 +5,13 @@ pub type Bits = u32
 
 pub fn only(id: Id) -> Bits { u32(1) << id }
 
-pub fn set_of(ids: [Id]) -> Bits {
-  var set: Bits = 0
-  for id in ids { set |= only(id) }
-  set
+pub fn union(sets: [Bits]) -> Bits {
+  var all: Bits = 0
+  for set in sets { all |= set }
+  all
 }
+
+pub fn set_of(ids: [Id]) -> Bits { union(ids.map(only)) }
 
 pub fn has(set: Bits, id: Id) -> Bool { (set & only(id)) != 0 }
 

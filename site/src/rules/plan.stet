@@ -108,7 +108,7 @@ pub fn Plan.as_seen(self) -> List<Mark> {
 }
 
 // A piece's row stands for its fragments, and for the subassemblies that it has used up.
-fn Plan.marks_in(self, row: Mark) -> List<Mark> {
+pub fn Plan.marks_in(self, row: Mark) -> List<Mark> {
   claim every member: Id { result.has(:fragment(member)) == @row_has(row, member) }
   claim row is :fragment(_) or result == [row]
 

@@ -1,6 +1,6 @@
 // What an order has to obey, boiled down for the search. As in the outline's rows, each piece goes
 // by its first fragment.
-import ./bits { Bits, earliest, has_all, members, only, set_of, without }
+import ./bits { Bits, earliest, members, only, set_of, union, without }
 import ./fragment { Id, max_fragments }
 import ./notes { Notes }
 import ./outline { fragments_in }
@@ -10,6 +10,7 @@ pub type Puzzle {
   // From top to bottom, and then along the tray.
   pub readonly pieces: List<Id>,
   pub readonly in_outline: Bits,
+  contents: List<Bits>,
   neighbors: List<Bits>,
   // For each two pieces, those that have to be there by the time that they're joined.
   needs: List<Bits>,
@@ -21,13 +22,15 @@ pub fn Puzzle.new(current: Plan, fitted: Notes) -> Puzzle {
   var puzzle = Puzzle {
     pieces: fragments_in(rows),
     in_outline: set_of(fragments_in(rows[..tray])),
+    contents: List.filled(max_fragments, u32(0)),
     neighbors: List.filled(max_fragments, u32(0)),
     needs: List.filled(max_fragments * max_fragments, u32(0)),
   }
 
   var piece_of = List<Id>.filled(max_fragments, 0)
   for first in fragments_in(rows) {
-    for id in current.piece(first) { piece_of[id] = first }
+    puzzle.contents[first] = set_of(current.piece(first))
+    for id in members(puzzle.contents[first]) { piece_of[id] = first }
   }
 
   for contact in fitted.contacts {
@@ -46,6 +49,16 @@ pub fn Puzzle.new(current: Plan, fitted: Notes) -> Puzzle {
 fn Puzzle.add_need(edit self, one: Id, other: Id, needed: Bits) {
   @needs[one * max_fragments + other] |= needed
   @needs[other * max_fragments + one] |= needed
+}
+
+// Keeping a subassembly is like a trap for each of its pieces. They all have to be there before any
+// of them is joined to the rest of the outline, though loose pieces can come at any time.
+pub fn Puzzle.keep_together(edit self, subassembly: Bits) {
+  for inside in members(subassembly) {
+    for outside in members(without(@in_outline, subassembly)) {
+      @add_need(inside, outside, subassembly)
+    }
+  }
 }
 
 // These pieces, and all that would be shut out if they were joined alone. Those that are `settled`
@@ -75,4 +88,28 @@ pub fn Puzzle.linked_to(self, pieces: Bits, room: Bits) -> Bits {
   }
 
   all
+}
+
+// The sets of pieces that contacts link, with nothing to link one set to another.
+fn Puzzle.linked_sets(self) -> List<Bits> {
+  var sets = List<Bits>(), left = set_of(@pieces)
+  while left != 0 {
+    linked = @linked_to(left, left)
+    sets.push(linked)
+    left = without(left, linked)
+  }
+
+  sets
+}
+
+fn Puzzle.fragments_of(self, pieces: Bits) -> List<Id> {
+  members(pieces).flat_map(piece => members(@contents[piece])).sorted()
+}
+
+// All that's linked to the outline, or else the largest set, where a tie goes to the earliest
+// letter.
+pub fn Puzzle.to_place(self) -> Bits {
+  sets = @linked_sets()
+  if @in_outline != 0 { return union(sets.filter(set => (set & @in_outline) != 0)) }
+  sets.min_by(set => (-@fragments_of(set).size, @fragments_of(set)[0])) else 0
 }

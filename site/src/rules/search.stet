@@ -31,6 +31,16 @@ pub fn Search.can_build(edit self, pieces: Bits, edit effort: Effort) -> Bool {
   pieces == 0 or @might_join(pieces, pieces, edit effort)
 }
 
+// Finds a last step for these pieces, whose two sides can be built and include those in `chosen`.
+pub fn Search.last_step(
+  edit self,
+  pieces: Bits,
+  chosen: Division,
+  edit effort: Effort,
+) -> Division? {
+  @divide(pieces, pieces, Division {}, chosen, edit effort)
+}
+
 // Returns false only if these pieces can't be joined, even with the help of any others in `room`.
 // It can be too hopeful, since it lets both sides of a step use the same helper. So it's exact when
 // there are no helpers.
