@@ -4,7 +4,7 @@
 // brackets, and all that follows the bar is on the tray. So a move only reorders a list, and can't
 // lose or repeat anything.
 import json { Json }
-import ./fragment { Id }
+import ./fragment { Id, max_fragments }
 
 part proofs/outline
 
@@ -52,6 +52,19 @@ pub spec fn Outline.times_listed(self, id: Id) -> Int {
 
 pub spec fn Outline.has_same_fragments(self, other: Outline) -> Bool {
   every id: Id { @times_listed(id) == other.times_listed(id) }
+}
+
+pub fn Outline.lists_the_same(self, other: Outline) -> Bool {
+  claim result == @has_same_fragments(other)
+
+  for id in 0..max_fragments {
+    listed = Mark.fragment(id)
+    if @marks.count(mark => mark == listed) != other.marks.count(mark => mark == listed) {
+      return false
+    }
+  }
+
+  true
 }
 
 pub fn Outline.new() -> Outline { Outline { marks: [:tray], names: Map() } }

@@ -106,6 +106,11 @@ fn Puzzle.fragments_of(self, pieces: Bits) -> List<Id> {
   members(pieces).flat_map(piece => members(@contents[piece])).sorted()
 }
 
+// The fragments of each linked set that has a piece in the outline.
+pub fn Puzzle.sets_in_outline(self) -> List<List<Id>> {
+  @linked_sets().filter(set => (set & @in_outline) != 0).map(set => @fragments_of(set)).sorted()
+}
+
 // All that's linked to the outline, or else the largest set, where a tie goes to the earliest
 // letter.
 pub fn Puzzle.to_place(self) -> Bits {

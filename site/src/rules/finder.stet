@@ -1,0 +1,109 @@
+// Finds an order that works, or the reason why there's none.
+import ./bench { Bench }
+import ./bits { has_all }
+import ./fragment { Id }
+import ./glue { Join }
+import ./layout { lay_out }
+import ./manual { steps_of }
+import ./notes { Notes, Trap }
+import ./outline { Outline }
+import ./plan { Plan }
+import ./puzzle { Puzzle }
+import ./search { Effort, Search }
+import ./warnings { warnings_for }
+
+const most_always_answered = 12
+const most_effort = 3_000_000
+
+pub type Answer =
+  | already_works
+  | proposal(Outline)
+  | unlinked(sets: List<List<Id>>)
+  | traps_conflict(List<Trap>)
+  | glue_in_the_way(List<Join>)
+  | gave_up
+
+pub fn find_order(work: Bench) -> Answer {
+  claim if result is :proposal(order) {
+    order.has_same_fragments(work.plan.outline)
+      and warnings_for(steps_of(Plan { outline: order, glue: work.plan.glue }), work.notes)
+        .is_empty()
+  }
+
+  claim if result is :already_works { warnings_for(steps_of(work.plan), work.notes).is_empty() }
+
+  var effort = Effort(if work.fragments.size <= most_always_answered { none } else { most_effort })
+  answer_for(work.plan, work.notes, edit effort) catch _ { :gave_up }
+}
+
+fn answer_for(current: Plan, fitted: Notes, edit effort: Effort) -> Answer {
+  puzzle = Puzzle(current, fitted)
+  if has_no_warnings(current, fitted) and has_all(puzzle.in_outline, puzzle.to_place()) {
+    return :already_works
+  }
+
+  if some_order_works(current, fitted, edit effort) {
+    order = lay_out(current, puzzle, edit effort)
+    if not order.lists_the_same(current.outline)
+        or not has_no_warnings(Plan { outline: order, glue: current.glue }, fitted) {
+      panic("the search and the manual disagree")
+    }
+
+    return :proposal(order)
+  }
+
+  unglued = Plan { outline: current.outline }
+  sets = Puzzle(unglued, fitted).sets_in_outline()
+  if sets.size > 1 { return :unlinked(sets) }
+
+  if not some_order_works(unglued, fitted, edit effort) {
+    return :traps_conflict(whittled(fitted.traps, traps => {
+      not some_order_works(unglued, Notes { contacts: fitted.contacts, traps }, edit effort)
+    }))
+  }
+
+  :glue_in_the_way(whittled(joins_in_manual(current), joins => {
+    var freed = copy current
+    freed.glue.dissolve(Join { bonds: joins.flat_map(join => join.bonds) })
+    some_order_works(freed, fitted, edit effort)
+  }))
+}
+
+fn has_no_warnings(current: Plan, fitted: Notes) -> Bool {
+  warnings_for(steps_of(current), fitted).is_empty()
+}
+
+fn some_order_works(current: Plan, fitted: Notes, edit effort: Effort) -> Bool {
+  effort.spend(1000 + 10 * fitted.traps.size + 200 * current.glue.joins.size)
+
+  // No order lifts the warning of a step that's glued, even on the tray.
+  glued = steps_of(current).filter(step => step.join is not none)
+  if not warnings_for(glued, fitted).is_empty() { return false }
+
+  var search = Search(Puzzle(current, fitted))
+  search.can_build(search.puzzle.to_place(), edit effort)
+}
+
+// Each of these has its own Dissolve button.
+fn joins_in_manual(current: Plan) -> List<Join> {
+  steps_of(current).filter_map(step => step.join)
+    + current.glue.late_bonds().map(bond => Join { bonds: [bond] })
+}
+
+// All of the items are enough, and none at all isn't. This drops them, in ever shorter runs, until
+// those that are left are enough, but wouldn't be without any one of them.
+fn whittled<T: Copy + Owned, E>(items: [T], is_enough: fn([T]) -> Bool fails E) -> List<T> {
+  var kept: List<T> = items, run = items.size
+  loop {
+    run = run.ceil_div(2)
+    before = kept.size
+    var at = 0
+    while at < kept.size {
+      fewer = kept[..at] + kept[min(at + run, kept.size)..]
+      if not fewer.is_empty() and is_enough(fewer) { kept = fewer } else { at += run }
+    }
+
+    // Dissolving a join can bring on a warning, so one that was needed may not be any longer.
+    if run <= 1 and kept.size == before { return kept }
+  }
+}
