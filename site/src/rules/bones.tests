@@ -2,6 +2,7 @@
 import random { Rng }
 import ./bench { Bench }
 import ./fragment { Id }
+import ./manual { steps_of }
 import ./notation { add_chip }
 import ./notes { trap_between }
 
@@ -53,3 +54,34 @@ pub fn bone(edit rng: Rng, count: Int, nearest: Int, traps_each: Int) -> Bench {
 }
 
 fn distance(from: [Int], to: [Int]) -> Int { [0, 1, 2].sum(axis => (from[axis] - to[axis]).pow(2)) }
+
+// Moves rows about, puts some in subassemblies, and then glues and dissolves, heedless of warnings.
+pub fn handle(edit rng: Rng, edit work: Bench, groups: Int, jobs: Int) {
+  for _ in 0..groups { work.rearrange(:add_group("Subassembly {rng.below(4)}")) }
+  for row in work.plan.rows() {
+    rows = work.plan.rows()
+    if rng.chance(0.8) {
+      work.rearrange(:move(row, rng.choice(rows[..=work.plan.outline.tray()])))
+    }
+  }
+
+  for _ in 0..jobs {
+    steps = steps_of(work.plan)
+    match rng.below(12) {
+      0 => work.dissolve(rng.choice(steps.filter_map(step => step.join)) else continue)
+      1 | 2 => work.glue_dry_break(rng.choice(work.dry_breaks()) else continue)
+      3 => {
+        contact = rng.choice(work.notes.contacts) else continue
+        work.remove_contact(contact.first, contact.second)
+      }
+      4 => work.add_contact(rng.below(work.fragments.size), rng.below(work.fragments.size))
+      5 | 6 => work.rearrange(
+        :move(rng.choice(work.plan.rows()) else continue, rng.choice(work.plan.rows()))
+      )
+      else => {
+        ready = steps.filter(step => step.is_ready(work.plan.glue))
+        work.mark_glued(rng.choice(ready) else continue)
+      }
+    }
+  }
+}

@@ -1,27 +1,75 @@
 // A slow, plain search, written from README.md. It shares nothing with the real one.
 import ./fragment { Id }
+import ./glue { Bond }
+import ./manual { steps_of }
+import ./model { reached }
 import ./notes { Notes }
+import ./outline { fragments_in }
+import ./plan { Plan }
+import ./warnings { warnings_for }
+
+pub fn in_outline(current: Plan) -> List<Id> {
+  current.outline.fragments().filter(id => not current.outline.loose_fragments().has(id))
+}
+
+pub fn linked_to(from: [Id], current: Plan, fitted: Notes) -> List<Id> {
+  links = fitted.contacts.map(contact => Bond { base: contact.first, added: contact.second })
+  reached(from, links + current.glue.joins.flat_map(join => join.bonds)).sorted()
+}
+
+pub fn to_be_placed(current: Plan, fitted: Notes) -> List<Id> {
+  if not in_outline(current).is_empty() { return linked_to(in_outline(current), current, fitted) }
+  var largest = List<Id>()
+  for id in current.outline.fragments().sorted() {
+    linked = linked_to([id], current, fitted)
+    if linked.size > largest.size { largest = linked }
+  }
+
+  largest
+}
+
+// `kept` has the fragments of each subassembly that the order has to keep.
+pub fn has_working_order(current: Plan, fitted: Notes, kept: [List<Id>] = []) -> Bool {
+  glued = steps_of(current).filter(step => step.join is not none)
+  placed = to_be_placed(current, fitted)
+  pieces = fragments_in(current.rows()).filter(id => placed.has(id)).map(id => current.piece(id))
+  warnings_for(glued, fitted).is_empty()
+    and can_be_built(pieces, fitted, kept: kept, loose: current.outline.loose_fragments())
+}
 
 // Builds up every set of these pieces that can be glued, from each two smaller ones that can. A set
 // is a number, with a bit for each place in `pieces`.
-pub fn can_be_built(pieces: [List<Id>], fitted: Notes) -> Bool {
+pub fn can_be_built(
+  pieces: [List<Id>],
+  fitted: Notes,
+  kept: [List<Id>] = [],
+  loose: [Id] = [],
+) -> Bool {
   var contents: List<List<Id>> = [[]], is_built: List<Bool> = [false]
   for piece in pieces { contents += contents.map(ids => ids + piece) }
   for set in 1..contents.size {
     ids = contents[set]
-    shuts_out = fitted.traps.any(
-      trap => ids.has(trap.first) and ids.has(trap.second) and not ids.has(trap.piece)
-    )
+    is_allowed = not shuts_out(ids, fitted)
+      and kept.all(group => can_nest(ids.filter(id => not loose.has(id)), group))
     var can_be_made = set.count_ones() == 1, base = (set - 1) & set
-    while base > 0 and not can_be_made and not shuts_out {
+    while base > 0 and is_allowed and not can_be_made {
       can_be_made = is_built[base]
         and is_built[set - base]
         and contents[base].any(one => contents[set - base].any(other => fitted.touches(one, other)))
       base = (base - 1) & set
     }
 
-    is_built.push(can_be_made and not shuts_out)
+    is_built.push(is_allowed and can_be_made)
   }
 
   pieces.is_empty() or is_built[contents.size - 1]
+}
+
+fn shuts_out(ids: [Id], fitted: Notes) -> Bool {
+  fitted.traps.any(trap => ids.has(trap.first) and ids.has(trap.second) and not ids.has(trap.piece))
+}
+
+fn can_nest(ids: [Id], group: [Id]) -> Bool {
+  shared = ids.count(id => group.has(id))
+  shared == 0 or shared == ids.size or shared == group.size
 }

@@ -1,6 +1,6 @@
 // What an order has to obey, boiled down for the search. As in the outline's rows, each piece goes
 // by its first fragment.
-import ./bits { Bits, earliest, members, only, set_of, union, without }
+import ./bits { Bits, earliest, has_all, members, only, set_of, union, without }
 import ./fragment { Id, max_fragments }
 import ./notes { Notes }
 import ./outline { fragments_in }
@@ -68,18 +68,47 @@ pub fn Puzzle.with_needs(self, pieces: Bits, settled: Bits = 0) -> Bits {
   while all != done {
     next = earliest(without(all, done))
     done |= only(next)
-    var others = done
-    while others != 0 {
-      all |= @needs[next * max_fragments + earliest(others)]
-      others &= others - 1
-    }
+    all |= @needs_between(next, done)
   }
 
   all
 }
 
+// The pieces that could be joined to this side, with only those that are `free` to draw on.
+pub fn Puzzle.room_for(self, side: Bits, free: Bits) -> Bits {
+  if side == 0 { return free }
+  var usable = free, others = without(free, side)
+  while others != 0 {
+    other = earliest(others)
+    others &= others - 1
+    if not has_all(free, @needs_between(other, side)) { usable ^= only(other) }
+  }
+
+  @linked_to(side, usable)
+}
+
+pub fn Puzzle.touch(self, these: Bits, those: Bits) -> Bool {
+  var left = these
+  while left != 0 {
+    if (@neighbors[earliest(left)] & those) != 0 { return true }
+    left &= left - 1
+  }
+
+  false
+}
+
+fn Puzzle.needs_between(self, piece: Id, others: Bits) -> Bits {
+  var needed: Bits = 0, left = others
+  while left != 0 {
+    needed |= @needs[piece * max_fragments + earliest(left)]
+    left &= left - 1
+  }
+
+  needed
+}
+
 // All that contacts link to the earliest of these pieces, without going outside `room`.
-pub fn Puzzle.linked_to(self, pieces: Bits, room: Bits) -> Bits {
+fn Puzzle.linked_to(self, pieces: Bits, room: Bits) -> Bits {
   var all = only(earliest(pieces)), done: Bits = 0
   while all != done {
     next = earliest(without(all, done))

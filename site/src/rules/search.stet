@@ -11,8 +11,8 @@ import ./puzzle { Puzzle }
 pub data GaveUp {}
 
 // This is shared by all the searches for one answer. It counts work and not time, so a bench gets
-// the same answer on any computer. A knot is only a hint, and is tried again wherever it's used.
-pub type Effort { pub readonly spent: Int = 0, limit: Int?, knots: List<Bits> = [] }
+// the same answer on any computer.
+pub type Effort { spent: Int = 0, limit: Int? }
 
 pub fn Effort.new(limit: Int?) -> Effort { Effort { limit } }
 
@@ -21,7 +21,11 @@ pub fn Effort.spend(edit self, amount: Int) {
   if @limit is some(most) and @spent > most { fail GaveUp {} }
 }
 
-pub type Search { pub readonly puzzle: Puzzle, known: Map<Int, Bool> = Map() }
+pub type Search {
+  pub readonly puzzle: Puzzle,
+  known: Map<Int, Bool> = Map(),
+  knots: List<Bits> = [],
+}
 
 pub fn Search.new(take puzzle: Puzzle) -> Search { Search { puzzle } }
 
@@ -51,7 +55,7 @@ fn Search.might_join(edit self, pieces: Bits, room: Bits, edit effort: Effort) -
 
   // Looking at a knot can lead back to this same question, which then rules nothing out.
   @known[asked] = true
-  (whole, near) = (@puzzle.with_needs(pieces), @puzzle.linked_to(pieces, room))
+  (whole, near) = (@puzzle.with_needs(pieces), @puzzle.room_for(pieces, room))
   answer = if not has_all(near, whole) {
     false
   } else if whole != pieces or near != room {
@@ -69,17 +73,18 @@ fn Search.might_divide(edit self, whole: Bits, room: Bits, edit effort: Effort) 
   if @divide(whole, room, Division {}, chosen, edit effort) is not none { return true }
 
   // This is a knot, unless there's a smaller one inside it.
-  if not @has_stuck_knot(whole, room, edit effort)
+  if not @knots.has(whole)
+      and not @has_stuck_knot(whole, room, edit effort)
       and members(whole).all(id => @might_join(without(whole, only(id)), room, edit effort)) {
-    effort.knots.push(whole)
+    @knots.push(whole)
   }
 
   false
 }
 
 fn Search.has_stuck_knot(edit self, pieces: Bits, room: Bits, edit effort: Effort) -> Bool {
-  effort.spend(effort.knots.size / 16)
-  inside = effort.knots.filter(knot => has_all(pieces, knot))
+  effort.spend(@knots.size / 16)
+  inside = @knots.filter(knot => has_all(pieces, knot))
   inside.any(knot => not @might_join(knot, room, edit effort))
 }
 
@@ -98,9 +103,10 @@ fn Search.divide(
   added = @puzzle.with_needs(chosen.added, settled: settled.added)
   if (base & added) != 0 or base == whole or added == whole { return none }
 
-  base_room = @room_for(base, without(room, added))
-  added_room = @room_for(added, without(room, base))
+  base_room = @puzzle.room_for(base, without(room, added))
+  added_room = @puzzle.room_for(added, without(room, base))
   if not has_all(base_room, base) or not has_all(added_room, added) { return none }
+  if not @puzzle.touch(base_room, added_room) { return none }
 
   // A piece that one side can't reach belongs to the other.
   sides = Division { base, added }
@@ -121,8 +127,4 @@ fn Search.divide(
   found = @divide(whole, room, sides, Division { base: only(next) }, edit effort)
   if found is not none { return found }
   @divide(whole, room, sides, Division { added: only(next) }, edit effort)
-}
-
-fn Search.room_for(self, side: Bits, free: Bits) -> Bits {
-  if side == 0 { free } else { @puzzle.linked_to(side, free) }
 }

@@ -26,7 +26,6 @@ test builds {
   "ABCD", "AB BC AD CD", "ABC CAB" => true
 }
 
-// One effort is kept throughout, so each search starts with knots that came from other specimens.
 test "the search agrees with a plain one" (seed: u32) {
   var rng = random.new(seed), effort = Effort(none)
   for _ in 0..10 {
