@@ -51,6 +51,7 @@ pub type Rearrangement =
   | add_group(name: Text)
   | rename(group: GroupId, name: Text)
   | ungroup(GroupId)
+  | adopt(Outline)
 
 // An earlier order can't come back, since it has no place for this step, which is now glued.
 pub data GluedSince { step: Size }
@@ -186,6 +187,8 @@ pub fn Bench.rearrange(edit self, change: Rearrangement) {
       @plan.outline.marks == earlier.marks and @plan.outline.name_of(group) == name
     :ungroup(group) => @plan.outline.marks
       == earlier.marks.filter(mark => mark != :start(group) and mark != :end(group))
+    :adopt(order) =>
+      identical(@plan.outline, if order.has_same_fragments(earlier) { order } else { earlier })
   }
 
   match change {
@@ -194,6 +197,7 @@ pub fn Bench.rearrange(edit self, change: Rearrangement) {
     :add_group(name) => _ = @plan.outline.add_group(name)
     :rename(group, name) => @plan.outline.rename(group, name)
     :ungroup(group) => @plan.outline.ungroup(group)
+    :adopt(order) => if order.lists_the_same(@plan.outline) { @plan.outline = copy order }
   }
 }
 

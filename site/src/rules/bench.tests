@@ -1,5 +1,5 @@
 import ./fragment { Spot }
-import ./notation { mark, read_join, read_specimen, written, written_steps }
+import ./notation { mark, read_join, read_outline, read_specimen, written, written_steps }
 import ./sample { femur }
 import ./warnings { warnings_for }
 
@@ -155,4 +155,12 @@ test restored {
   // it.
   "ABC|D", "ABCD|", [1, 2], []     => "A=B AB=C"
   "ABC|D", "ABCD|", [1, 2], ["AB"] => "B=C A+BC"
+}
+
+test "an order is adopted only if it has just the bench's fragments" {
+  var work = read_specimen("AB|C", "")
+  for (text, wanted) in [("BA|", "AB|C"), ("BA|CD", "AB|C"), ("C(BA)|", "C(BA)|")] {
+    work.rearrange(:adopt(read_outline(text)))
+    expect written(work.plan.outline.marks) == wanted
+  }
 }

@@ -2,6 +2,7 @@
 import json
 import ../bench_file { read_bench }
 import ./bench { Bench, Rearrangement }
+import ./finder { find_order }
 import ./fragment { Fragment, Id, are_the_same, letters }
 import ./glue { Bond, Glue }
 import ./manual { Step, steps_of }
@@ -28,6 +29,7 @@ type Note =
 type Action =
   | move(u8, u8)
   | rearrange(Move)
+  | accept_order
   | note(Note)
   | glue([u8; 3])
   | glue_any(u8)
@@ -224,6 +226,11 @@ fn Session.act(edit self, chosen: Action) {
   match chosen {
     :move(from, to) => @now.rearrange(:move(from, to))
     :rearrange(move) => @now.rearrange(move)
+    :accept_order => if find_order(@now.work) is :proposal(order) {
+      @now.work.rearrange(:adopt(order))
+      @now.plain.order = copy order.marks
+      @now.plain.names = subassemblies(order)
+    }
     :note(note) => @now.note(note)
     :glue(numbers) => for number in numbers {
       ready = @now.plain.open_steps().filter(step => @now.plain.is_ready(step))
@@ -249,7 +256,7 @@ fn Session.act(edit self, chosen: Action) {
     :undo | :redo => @travel(chosen is :undo)
   }
 
-  if chosen is :move(_, _) | :rearrange(_) and @now.work != before.work {
+  if chosen is :move(_, _) | :rearrange(_) | :accept_order and @now.work != before.work {
     @history.record(before.work)
     @past.push(before.plain)
     @future.clear()
