@@ -38,6 +38,7 @@ h2, h3 { font-family: var(--font-heading); }
 
 .workbench { display: grid; grid-template-columns: minmax(0, 1fr); align-items: start; gap: 1rem; }
 .desk { --gap: 1rem; }
+.review { --gap: 0.5rem; outline: none; }
 .hint { color: var(--muted-foreground); font-size: 0.85rem; }
 
 /* A long name wraps, since its letter is at the end. */
@@ -101,5 +102,5 @@ h2, h3 { font-family: var(--font-heading); }
 @media print {
   html, body { background: none; }
   .page { padding: 0; }
-  .page :is(.outline, .mat, [role=tablist], button:not(.link)) { display: none; }
+  .page :is(.outline, .answer, .mat, [role=tablist], button:not(.link)) { display: none; }
 }

@@ -9,6 +9,7 @@ import ./views/fragment_table
 import ./views/glue_controls
 import ./views/manual_pages { ManualPages }
 import ./views/masthead { Masthead }
+import ./views/order_finder { OrderAnswer }
 import ./views/outline_panel { OutlinePanel }
 import ./views/trap_notes
 import ./views/unreadable_work { UnreadableWork }
@@ -108,7 +109,10 @@ view Page() {
     <Masthead on.opened={show_first_job()} on.print={print_manual()}/>
     <UnreadableWork/>
     <main class="workbench">
-      <Verdict on.show={show_step(value)}/>
+      <div class="stack review" tabindex="-1">
+        <Verdict on.show={show_step(value)}/>
+        <OrderAnswer/>
+      </div>
       <OutlinePanel/>
       <div class="stack desk"><Desk/></div>
     </main>

@@ -1,7 +1,6 @@
 // Made-up specimens, drawn at random from a seed.
 import random { Rng }
 import ./bench { Bench }
-import ./fragment { Id }
 import ./manual { steps_of }
 import ./notation { add_chip }
 import ./notes { trap_between }

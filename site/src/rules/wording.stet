@@ -12,6 +12,12 @@ const most_letters = 8
 
 pub fn fragment_name(work: Bench, id: Id) -> Text { "{work.fragments[id].name} ({letter(id)})" }
 
+// As in "A, B and C".
+pub fn in_words(items: [Text]) -> Text {
+  if items.size < 2 { return items.join("") }
+  "{items[..items.size - 1].join(", ")} and {items[items.size - 1]}"
+}
+
 // Each subassembly's name, and the fragments of the rows that are in it. Outer ones come first.
 fn subassemblies(work: Bench) -> List<(Text, List<Id>)> {
   seen = work.plan.as_seen()
@@ -96,4 +102,36 @@ pub fn suggestion(work: Bench, move: Advice) -> Text {
   }
 
   "Move {row_name(work, move.row)} {place}."
+}
+
+fn loose_rows(work: Bench) -> List<Mark> {
+  loose = work.plan.outline.loose_fragments()
+  work.plan.rows().filter(row => row is :fragment(id) and loose.has(id))
+}
+
+fn subassembly_rows(work: Bench) -> List<Mark> { work.plan.rows().filter(row => row is :start(_)) }
+
+// There's no sentence if there are no rows to name.
+fn sentence(start: Str, work: Bench, rows: [Mark], end: Str = ".") -> List<Text> {
+  if rows.is_empty() {
+    []
+  } else {
+    ["{start} {in_words(rows.map(row => row_name(work, row)))}{end}"]
+  }
+}
+
+pub fn left_on_tray(work: Bench) -> List<Text> {
+  sentence("It leaves", work, loose_rows(work), end: " on the tray, with no contact to the rest.")
+}
+
+// All that a proposed order would do, apart from moving rows.
+pub fn changes(work: Bench, proposed: Bench) -> List<Text> {
+  (before, after) = (subassembly_rows(work), subassembly_rows(proposed))
+  staying = loose_rows(proposed)
+  taken = loose_rows(work).filter(row => not staying.has(row))
+  sentence("It takes", work, taken, end: " from the tray.")
+    + left_on_tray(proposed)
+    + sentence("It keeps", work, before.filter(row => after.has(row)))
+    + sentence("It breaks up", work, before.filter(row => not after.has(row)))
+    + sentence("It adds", proposed, after.filter(row => not before.has(row)))
 }

@@ -1,9 +1,21 @@
 // What the page tests do and read again and again.
-import test_tabs { BrowserTab, css }
+import json
+import test_tabs { BrowserTab, css, open_tab }
+import ../rules/bench { Bench }
+
+pub fn open_on(work: Bench) -> BrowserTab {
+  tab = open_tab("/")
+  tab.store(:unsent, "bench", json.encode(work))
+  tab
+}
 
 // Reads each row of the outline as its letters or its first word, as in "Whole Hip A+B C Loose".
 pub fn rows(tab: BrowserTab) -> Text {
   tab.texts(css(".row-text .name")).map(name => short_name(name)).join(" ")
+}
+
+pub fn proposed_rows(tab: BrowserTab) -> Text {
+  tab.texts(css(".proposed-row .name")).map(name => short_name(name)).join(" ")
 }
 
 fn short_name(name: Str) -> Text {

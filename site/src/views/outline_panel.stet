@@ -109,6 +109,17 @@ view PieceText(id: Id, label: Str) {
     warning.problem is :lockout(trap) and @piece.has(trap.piece)
   })
 
+  <PieceName id={id} label={label}/>
+  if @lockout is some(warning) {
+    <span class="badge danger">
+      <span>"Shut out"<span class="wide-only">" by step {warning.step + 1}"</span></span>
+    </span>
+  }
+}
+
+pub view PieceName(id: Id, label: Str) {
+  live piece = workshop.work.plan.piece(id)
+
   <Thumbnail ids={@piece}/>
   if @piece.size > 1 {
     <span class="name letters" class.many={@piece.size > 16}><span>{label}</span></span>
@@ -116,11 +127,6 @@ view PieceText(id: Id, label: Str) {
   } else if workshop.work.fragments.get(id) is some(known) {
     <span class="name lettered">
       <span>{known.name}</span><span class="letter">" ({letter(id)})"</span>
-    </span>
-  }
-  if @lockout is some(warning) {
-    <span class="badge danger">
-      <span>"Shut out"<span class="wide-only">" by step {warning.step + 1}"</span></span>
     </span>
   }
 }

@@ -19,6 +19,12 @@ p { margin: 0; }
 .findings { font-weight: 600; }
 .link { color: inherit; font: inherit; text-decoration: underline; }
 
+.helpers { display: flex; gap: 0.5rem; }
+
+@media (max-width: 36rem) {
+  .helpers { grid-column: 2 / -1; }
+}
+
 .suggestion {
   display: flex;
   flex-wrap: wrap;

@@ -1,10 +1,11 @@
-// Sums up the plan in a line or two, and offers a hint.
+// Sums up the plan in a line or two, and offers a hint or a whole order.
 import icons { Icon }
 import ../rules/advice { advise }
 import ../rules/plan { Plan }
 import ../rules/warnings { Warning }
 import ../rules/wording
 import ../workshop
+import ./order_finder { FindOrderButton }
 
 live loose_count = workshop.work.plan.outline.loose_fragments().size
 live glued_count = workshop.steps.count(step => step.join is not none)
@@ -23,13 +24,15 @@ pub view Verdict(on.show: Size) {
       }
       if @is_sound { <p>{all_clear()}</p> }
     </div>
-    if @hint_for == workshop.work.plan {
-      <Hint on.taken={@hint_for = none}/>
-    } else if not @is_sound or @loose_count > 0 {
-      <button class="small" on.click={@hint_for = workshop.work.plan}>
-        <Icon name={icons.lightbulb}/>"Hint"
-      </button>
-    }
+    <div class="helpers">
+      if @hint_for != workshop.work.plan and (not @is_sound or @loose_count > 0) {
+        <button class="small" on.click={@hint_for = workshop.work.plan}>
+          <Icon name={icons.lightbulb}/>"Hint"
+        </button>
+      }
+      <FindOrderButton/>
+    </div>
+    if @hint_for == workshop.work.plan { <Hint on.taken={@hint_for = none}/> }
   </section>
 }
 
