@@ -75,9 +75,9 @@ table Tab | title: Str {
 
 var current_tab = Tab.manual
 
-fn show_step(at: Size) {
+fn show_in_manual(id: Str) {
   @current_tab = :manual
-  Window.focus("step-{at + 1}")
+  Window.focus(id)
 }
 
 fn show_first_job() {
@@ -110,8 +110,8 @@ view Page() {
     <UnreadableWork/>
     <main class="workbench">
       <div class="stack review" tabindex="-1">
-        <Verdict on.show={show_step(value)}/>
-        <OrderAnswer/>
+        <Verdict on.show={show_in_manual("step-{value + 1}")}/>
+        <OrderAnswer on.show={show_in_manual(value)}/>
       </div>
       <OutlinePanel/>
       <div class="stack desk"><Desk/></div>

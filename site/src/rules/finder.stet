@@ -1,6 +1,6 @@
 // Finds an order that works, or the reason why there's none.
 import ./bench { Bench }
-import ./bits { has_all }
+import ./bits { has, has_all }
 import ./fragment { Id }
 import ./glue { Join }
 import ./layout { lay_out }
@@ -67,6 +67,11 @@ fn answer_for(current: Plan, fitted: Notes, edit effort: Effort) -> Answer {
     freed.glue.dissolve(Join { bonds: joins.flat_map(join => join.bonds) })
     some_order_works(freed, fitted, edit effort)
   }))
+}
+
+// Whether this fragment would be left on the tray, for want of a contact, if nothing were glued.
+pub fn is_stranded(work: Bench, id: Id) -> Bool {
+  not has(Puzzle(Plan { outline: work.plan.outline }, work.notes).to_place(), id)
 }
 
 fn has_no_warnings(current: Plan, fitted: Notes) -> Bool {

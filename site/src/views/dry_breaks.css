@@ -15,3 +15,4 @@ p, ul { margin: 0; padding: 0; }
 li { display: flex; align-items: center; gap: 0.75rem; margin: 0.5rem 0 0; break-inside: avoid; }
 li > :global(*) { flex: none; }
 li > span { flex: 1; min-width: 0; overflow-wrap: anywhere; }
+li:focus { outline: 3px solid var(--primary); outline-offset: 2px; }

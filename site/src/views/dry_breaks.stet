@@ -1,4 +1,5 @@
 // The breaks inside a piece that no step has: those that are dry, and those glued by themselves.
+import ../rules/glue { Bond }
 import ../rules/notes { Contact }
 import ../rules/wording { contact_name, fragment_name }
 import ../workshop
@@ -7,6 +8,10 @@ import ./shard { Thumbnail }
 
 live dry = workshop.work.dry_breaks()
 live late = workshop.work.plan.glue.late_bonds()
+
+pub fn contact_along(bond: Bond) -> Contact {
+  Contact { first: min(bond.base, bond.added), second: max(bond.base, bond.added) }
+}
 
 pub view DryBreaks() {
   if @dry.is_empty() and @late.is_empty() { return }
@@ -29,10 +34,7 @@ pub view DryBreaks() {
         <h3>"Glued afterward"</h3>
         <ul>
           for bond in @late key (bond.base, bond.added) {
-            contact = Contact {
-              first: min(bond.base, bond.added),
-              second: max(bond.base, bond.added),
-            }
+            contact = contact_along(bond)
             <BreakRow contact={contact}>
               <DissolveBreakButton bond={bond} name={contact_name(contact)}/>
             </BreakRow>
@@ -46,7 +48,7 @@ pub view DryBreaks() {
 view BreakRow(contact: Contact, children: view()) {
   pair = [contact.first, contact.second]
 
-  <li>
+  <li id="break-{contact.first}-{contact.second}" tabindex="-1">
     <Thumbnail ids={pair}/>
     <strong>{contact_name(contact)}</strong>
     <span>{pair.map(id => fragment_name(workshop.work, id)).join(" and ")}</span>

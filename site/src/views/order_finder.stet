@@ -5,6 +5,7 @@ import ../rules/finder { Answer, find_order }
 import ../rules/outline { Outline }
 import ../rules/wording
 import ../workshop
+import ./obstacles { ConflictingTraps, JoinsToDissolve, SeparateSets }
 import ./proposed_order { ProposedOrder }
 
 data Asked { about: Bench, answer: Answer }
@@ -51,7 +52,8 @@ table heading(answer: Answer) -> Str {
   else           => "No order works"
 }
 
-pub view OrderAnswer() {
+// `on.show` is given the id of a place in the manual that the person wants to see.
+pub view OrderAnswer(on.show: Text) {
   Asked { about, answer } = @asked else return
 
   if about != workshop.work { return }
@@ -75,7 +77,14 @@ pub view OrderAnswer() {
       :gave_up => <p>
         "There were too many ways to try, so it gave up. There may still be an order that works."
       </p>
-      else => {}
+      :unlinked(sets) => <SeparateSets sets={sets}/>
+      :traps_conflict(traps) => <ConflictingTraps traps={traps}/>
+      :glue_in_the_way(joins) => <JoinsToDissolve joins={joins} on.show={on.show(value)}/>
+    }
+    if answer is :traps_conflict(_) | :glue_in_the_way(_) and workshop.alerts.is_empty() {
+      <p>
+        "Your order has no warnings so far, but it leaves no way to add all that's linked to it."
+      </p>
     }
   </section>
 }
