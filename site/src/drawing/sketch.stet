@@ -1,6 +1,7 @@
 // Breaks a drawing of a femur into fragments. Each one gets the part of the bone that's nearest to
 // its spot. This is only a picture, and no warning depends on it.
 import ../rules/fragment { Fragment, Id, Spot }
+import ../rules/notes { Contact }
 import ./geometry { Point, edges_of, path_through, point, rounded }
 
 const femur_corners = [
@@ -38,6 +39,14 @@ pub fn Sketch.middle(self, ids: [Id]) -> Point {
 pub fn Sketch.crack(self, id: Id, neighbor: Id) -> List<Point> {
   found = @shapes[id].cracks.first_where(crack => crack.neighbor == neighbor) else return []
   found.points
+}
+
+// The contacts that have no crack to draw, whichever of the two fragments is added to the other.
+pub fn Sketch.unmet(self, contacts: [Contact]) -> List<Contact> {
+  contacts.filter(contact => {
+    @crack(contact.first, contact.second).is_empty()
+      or @crack(contact.second, contact.first).is_empty()
+  })
 }
 
 fn shape_of(id: Id, centers: Map<Id, Point>) -> Shape {

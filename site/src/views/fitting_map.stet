@@ -2,6 +2,7 @@
 import ../drawing/sketch { Sketch }
 import ../drawing/spots { free_spot }
 import ../rules/fragment { Fragment, Id, Spot, letter }
+import ../rules/wording { contact_name }
 import ../workshop
 import ./shard { InkedLetter }
 
@@ -12,6 +13,7 @@ const map_width = 1260.0
 var held: (Id, Spot)? = none
 
 live drawing = Sketch(previewed(workshop.work.fragments, @held))
+live unmet = @drawing.unmet(workshop.work.notes.contacts).sorted_by(it => (it.first, it.second))
 
 fn previewed(take fragments: Map<Id, Fragment>, dragged: (Id, Spot)?) -> Map<Id, Fragment> {
   if dragged is some((id, spot)) and edit fragments.get(id) is some(moved) { moved.spot = spot }
@@ -59,7 +61,7 @@ pub view FittingMap() {
       </g>
       for at, contact in workshop.work.notes.contacts key at {
         (from, to) = (@drawing.shapes[contact.first].center, @drawing.shapes[contact.second].center)
-        <line x1={from.x} y1={from.y} x2={to.x} y2={to.y}/>
+        <line class.unmet={@unmet.has(contact)} x1={from.x} y1={from.y} x2={to.x} y2={to.y}/>
       }
       for id, shape in @drawing.shapes key id {
         <g
@@ -79,7 +81,16 @@ pub view FittingMap() {
       }
     </svg>
     <figcaption>
-      "Lines link the fragments that you've noted as touching. Drag a letter to make the sketch look like your specimen."
+      <span class="caption">
+        "Lines link the fragments that you've noted as touching. Drag a letter to make the sketch look like your specimen."
+      </span>
+      <p class="meeting" class.unmet={not @unmet.is_empty()} role="status">
+        if not @unmet.is_empty() {
+          "Noted as touching, but not meeting in the sketch: {@unmet.map(contact_name).join(", ")}."
+        } else if not workshop.work.notes.contacts.is_empty() {
+          "Every noted contact meets in the sketch."
+        }
+      </p>
     </figcaption>
   </figure>
 }
