@@ -3,7 +3,7 @@ import ../rules/fragment { Fragment, Id, Spot }
 import ./geometry { Point }
 import ./sketch { center_of, silhouette }
 
-const least_gap = 30.0
+pub const least_gap = 30.0
 
 // How far a point is from the nearest letter but this one.
 fn room_at(place: Point, id: Id, fragments: Map<Id, Fragment>) -> F64 {
