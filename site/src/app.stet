@@ -61,6 +61,10 @@ claim before workshop.remove_trap(_) { workshop.check_unchanged returned true }
 claim before workshop.remove_fragment(_) { workshop.check_unchanged returned true }
 claim before workshop.discard_unreadable(_) { workshop.check_unchanged returned true }
 
+// She may have placed the letters by hand, so the same goes for fitting the sketch.
+claim before workshop.fit_sketch() { dialog.confirm returned true }
+claim before workshop.fit_sketch() { workshop.check_unchanged returned true }
+
 type Shortcut = undo | redo
 
 const commands = [

@@ -3,6 +3,7 @@ import storage
 import widgets/dialog
 import widgets/toasts
 import ./bench_file { read_bench }
+import ./drawing/fit { fitted }
 import ./drawing/sketch { Sketch }
 import ./drawing/spots { roomiest_spot }
 import ./rules/bench { Bench, Rearrangement }
@@ -152,6 +153,8 @@ pub fn place_fragment(id: Id, spot: Spot) {
   known = @work.fragments.get(id) else return
   set_fragment(id, Fragment { name: known.name, spot })
 }
+
+pub fn fit_sketch() { save(it => it = fitted(it)) }
 
 fn set_fragment(id: Id, changed: Fragment) { save(it => it.set_fragment(id, changed)) }
 

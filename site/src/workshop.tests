@@ -136,6 +136,7 @@ table Question    | clicks: Str                       | yes: Str {
   add_fragment    | "Fitting notes/New fragment"      | "Add"
   rename_fragment | "Fitting notes/Rename Neck (C)"   | "Rename"
   remove_fragment | "Fitting notes/Remove Neck (C)"   | "Remove"
+  fit_sketch      | "Fitting notes/Fit the sketch"    | "Move the letters"
   remove_contact  | "Fitting notes"                   | "Remove"
   remove_trap     | "Fitting notes/Remove: F can't go in once D and E are joined." | "Remove"
 }

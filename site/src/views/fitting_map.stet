@@ -1,4 +1,6 @@
 // The whole bone with a line for each contact, where dragging a letter reshapes its fragment.
+import icons { Icon }
+import widgets/toasts
 import ../drawing/sketch { Sketch }
 import ../drawing/spots { free_spot }
 import ../rules/fragment { Fragment, Id, Spot, letter }
@@ -45,6 +47,20 @@ fn nudge(id: Id, right: Int, down: Int) {
   let_go()
 }
 
+fn fit() {
+  is_sure = await workshop.confirm(
+    "Fit the sketch to your notes?",
+    detail: "This moves the letters, including any that you've placed by hand, and Undo won't put them back. Nothing else changes.",
+    accept: "Move the letters",
+  )
+  if not is_sure { return }
+  before = copy workshop.work
+  workshop.fit_sketch()
+  if workshop.work == before {
+    toasts.show("No better fit was found, so no letter has moved.")
+  }
+}
+
 pub view FittingMap() {
   <figure class="mat dark fitting-map">
     <svg
@@ -84,6 +100,13 @@ pub view FittingMap() {
       <span class="caption">
         "Lines link the fragments that you've noted as touching. Drag a letter to make the sketch look like your specimen."
       </span>
+      <button
+        class="small"
+        disabled={workshop.work.notes.contacts.is_empty()}
+        on.click={await fit()}
+      >
+        <Icon name={icons.puzzle}/>"Fit the sketch"
+      </button>
       <p class="meeting" class.unmet={not @unmet.is_empty()} role="status">
         if not @unmet.is_empty() {
           "Noted as touching, but not meeting in the sketch: {@unmet.map(contact_name).join(", ")}."
