@@ -120,13 +120,15 @@ fn shaken(places: [Point], links: [Link], edit rng: Rng) -> List<Point>? {
   moved
 }
 
-// Returns the best places that it came upon. If it's gentle, it keeps only changes that help.
+// Returns the best places that it came upon. If it's gentle, it keeps only changes that help, and
+// stops as soon as no crack is faint.
 pub fn anneal(start: [Point], links: [Link], is_gentle: Bool, edit rng: Rng) -> List<Point> {
   // A round takes longer with more links, so there are fewer of them.
   rounds = min(1500 * start.size, 2_000_000 / (links.size + 20)) / if is_gentle { 4 } else { 1 }
   var places: List<Point> = start, cost = cost_of(start, links)
   var best = copy places, least = cost
   for round in 0..rounds {
+    if is_gentle and not links.any(link => is_faint(places, link)) { break }
     tried = shaken(places, links, edit rng) else continue
     heat = if is_gentle { 0.0 } else { first_heat * (1.0 - F64(round) / F64(rounds)) }
     most = cost - heat * (1.0 - rng.float()).ln()

@@ -18,21 +18,33 @@ spec fn differs_only_in_spots(now: Bench, was: Bench) -> Bool {
     and every id: Id { now.fragments.get(id)?.name == was.fragments.get(id)?.name }
 }
 
-// It starts from where she has the letters, and only if that isn't enough does it start afresh.
 pub fn fitted(work: Bench) -> Bench {
   claim unmet_count(result) <= unmet_count(work)
   claim differs_only_in_spots(result, work)
 
-  (present, links) = (places_of(work), links_of(work))
+  links = links_of(work)
   var best = copy work, rng = random.new(1)
-  for attempt in 0..=fresh_starts {
+  for start in starts_for(work) {
     if flaws(best) == (0, 0) { break }
-    start = if attempt == 0 { copy present } else { strung_out(present, links, attempt - 1) }
-    tried = with_places(work, anneal(start, links, attempt == 0, edit rng))
+    tried = with_places(work, anneal(start.places, links, start.is_gentle, edit rng))
     if can_be_dragged(tried) and flaws(tried) < flaws(best) { best = tried }
   }
 
   best
+}
+
+data Start { places: List<Point>, is_gentle: Bool }
+
+// Her own sketch comes first if it's mostly right. Mending one that isn't would fold the bone back
+// on itself, so that it shows breaks which the notes don't have.
+fn starts_for(work: Bench) -> List<Start> {
+  (present, links) = (places_of(work), links_of(work))
+  var starts = List<Start>()
+  if unmet_count(work) * 3 <= links.size { starts.push(Start { places: present, is_gentle: true }) }
+  starts.push(Start { places: strung_out(present, links, 0, 0), is_gentle: true })
+  starts + List.filled_by(fresh_starts, turn => {
+    Start { places: strung_out(present, links, turn, 25), is_gentle: false }
+  })
 }
 
 // The contacts that don't meet matter most, and then those that hardly do.
@@ -74,7 +86,7 @@ fn with_places(work: Bench, places: [Point]) -> Bench {
 
 // Lays the letters in a zigzag down the bone, with linked ones near each other. Each linked set
 // runs from one of its ends to the other, and `turn` varies where the search for that end begins.
-fn strung_out(present: [Point], links: [Link], turn: Size) -> List<Point> {
+fn strung_out(present: [Point], links: [Link], turn: Size, swing: Int) -> List<Point> {
   count = present.size
   var order = List<Size>()
   for offset in 0..count {
@@ -93,8 +105,10 @@ fn strung_out(present: [Point], links: [Link], turn: Size) -> List<Point> {
 
   var places = List.filled(count, Point {})
   for rank, at in order {
-    places[at] =
-      point(125 + 790 * (2 * rank + 1) / (2 * count), if rank % 2 == 0 { 130 } else { 180 })
+    places[at] = point(
+      125 + 790 * (2 * rank + 1) / (2 * count),
+      if rank % 2 == 0 { 155 - swing } else { 155 + swing },
+    )
   }
 
   places

@@ -61,3 +61,11 @@ test "whatever the notes, the letters can still be dragged, and the bench can be
   expect unmet_count(after) <= unmet_count(work) and can_be_dragged(after)
   expect read_bench(json.encode(after)) == after
 }
+
+test "a chain is drawn with no break that its notes don't have" {
+  var rng = random.new(1)
+  work = fitted(strip(each(3..=26), [1], edit rng))
+  for id, shape in Sketch(work.fragments).shapes {
+    expect shape.cracks.all(crack => work.notes.touches(id, crack.neighbor))
+  }
+}
