@@ -13,7 +13,9 @@ import ./search { Effort, Search }
 import ./warnings { warnings_for }
 
 const most_always_answered = 12
-const most_effort = 3_000_000
+
+// This takes about two seconds in a browser.
+const most_effort = 2_000_000
 
 pub type Answer =
   | already_works

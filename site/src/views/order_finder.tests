@@ -1,7 +1,7 @@
 import random
 import test_tabs { BrowserTab, css, open_tab }
 import ../rules/bones { tangle }
-import ../rules/fragment { letter }
+import ../rules/fragment { Fragment, letter }
 import ../rules/manual { steps_of }
 import ../rules/notation { read_notes, read_specimen }
 import ../rules/sample { femur }
@@ -227,4 +227,18 @@ test "it finds the three traps that conflict in the whole alphabet" {
     "M can't go in once N and O are joined.",
     "N can't go in once M and O are joined.",
   ]
+}
+
+test "a proposal fits a phone, and cuts off no letter" {
+  set_time_limit(120s)
+  var named = femur()
+  named.set_fragment(6, Fragment { name: "W".repeat(60), spot: named.fragments[6].spot })
+  named.set_fragment(5, Fragment { name: "W".repeat(60), spot: named.fragments[5].spot })
+  for _ in 0..12 { named.rearrange(:wrap(:fragment(5), "Inner")) }
+  tab = open_on(named)
+  tab.resize(360, 2400)
+  _ = find(tab)
+  expect tab.is_visible(css(".answer .letter", showing: "(F)"))
+  expect not tab.overflows_horizontally(css(".answer *", showing: "(F)"))
+  expect not tab.overflows_horizontally(css("html"))
 }
