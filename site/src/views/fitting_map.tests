@@ -56,8 +56,15 @@ test "after a yes, each step of a chain draws its break" {
 
 test "five fragments that all touch can't be drawn flat, and the map says so" {
   set_time_limit(120s)
-  tab = open_on(read_specimen("ABCDEFGH|", "AB AC AD AE BC BD BE CD CE DE EF FG GH"))
+  tab = open_on(read_specimen("ABCDEFGH|", "AB BC CD DE EF FG GH"))
   tab.click("Fitting notes")
+  fit_it(tab)
+  for pair in "AC AD AE BD BE CE".words() {
+    tab.type("{pair[..1]} touches", "({pair[1..]})")
+    tab.press("enter")
+  }
+
+  expect tab.count(css(".fitting-map line")) == 13
   fit_it(tab)
   expect meeting(tab).starts_with("Noted as touching, but not meeting in the sketch: ")
   expect meeting(tab).split_text("–").list().size == 2 and tab.count(css("line.unmet")) == 1
