@@ -16,7 +16,7 @@ It runs in the browser, has no server, and is written in Stet. Stet's pages are 
 3. Read the verdict at the top. **Hint** looks for one move that helps, **Find an order** looks for a whole order, and **Dry run** plays the order on the whole bone.
 4. In the **Workshop manual**, press **Mark glued** as you work, and **Dissolve** when you've taken a join apart.
 
-The browser keeps one specimen. You can start your own, with up to 26 fragments, save it as a file, and print its manual. The drawing is always a sketch of a femur, which you reshape by dragging its letters. Warnings come from the notes, and never from the drawing.
+The browser keeps one specimen. You can start your own, with up to 26 fragments, save it as a file, and print its manual. The drawing is always a sketch of a femur, which you reshape by dragging its letters, or with **Fit the sketch**. Warnings come from the notes, and never from the drawing.
 
 **Dry breaks.** A dry break is a noted contact with no glue between two fragments of one piece, in the outline or on the tray. The manual lists them apart from its numbered steps. Marking one glued moves no row, renumbers no step and changes no warning. That glue is then a join like any other, which holds its two fragments until it's dissolved. It's listed under **Glued afterward** while older joins hold them too, and gets a numbered step once they don't.
 
@@ -29,17 +29,19 @@ The browser keeps one specimen. You can start your own, with up to 26 fragments,
 An order works when its manual has no warnings. **Find an order** proposes one that places every piece in the outline, and every loose piece that contacts link to those. With no fragment in the outline, it places the largest linked set, and a tie goes to the earliest letter. Nothing changes until you accept, which is one move. Any change to the bench withdraws the answer.
 
 - **Your subassemblies** keep their names and fragments, and may gain loose ones. It tries them from the top, outer ones first, and breaks one up only if no working order keeps it along with those that it has kept. Empty and hidden ones stay.
-- **The order of the rows.** It fills the outline, and each subassembly, from the bottom up. Each place goes to the lowest row that can be glued there, and the tray counts as below the outline. Only if no row can does it make a new subassembly for that place.
+- **The order of the rows.** It fills the outline, and each subassembly, from the bottom up. Each place goes to the lowest row that can be glued there and still leave a way to glue those above, and the tray counts as below the outline. A subassembly brings only the loose pieces that it needs. If no row will do, the place goes to a new subassembly, with no row that it could do without. New ones are called Subassembly 1, 2 and so on, skipping names that are in use.
 - **If no order works,** it gives the first reason that applies: the separate sets that nothing links, or traps that can't all be obeyed, or joins to dissolve. None of the traps or joins that it names could be left off the list.
-- **The limit.** With up to twelve fragments it always answers. With more, it gives up after a fixed amount of work, and says that it doesn't know.
+- **The limit.** With up to twelve fragments it always answers. With more, it gives up after a fixed amount of work, which takes two or three seconds, and says that it doesn't know. The page waits meanwhile. It gave up on none of 4,500 made-up bones of 13 to 26 fragments, each touching a few neighbors. It can give up on dozens of traps among fragments that are far apart, or on hundreds of glued breaks.
 
 ## Fitting the sketch
 
-**Fit the sketch** asks first, and then moves the letters so that fragments noted as touching meet, as far as it can. It never leaves fewer of them meeting, and changes nothing else. The map names the contacts that don't meet. Not every bone can be drawn flat: five fragments that all touch each other never can.
+**Fit the sketch** asks first, and then moves the letters so that fragments noted as touching meet, as far as it can. It never leaves fewer of them meeting, and changes nothing else. The map names the contacts that don't meet, and draws them in red.
+
+**The limit.** The sketch is flat, so some contacts can never all meet, as when five fragments all touch each other, or three each touch the same three. It's also narrow, and the fit is a search of two seconds or so, which can miss. In trials, chains, rings and strips two fragments wide met in full, up to 26 fragments. Wider or much-branched bones sometimes kept a contact or two apart, and those that wrap around the shaft up to five. Fragments with no noted contact may meet too.
 
 ## The rules
 
-These proofs are about the functions in site/src/rules, for calls that return. That the page passes them the right row or step, and draws what they give, is only tested.
+These proofs are about the functions in site/src/rules and drawing/fit.stet, for calls that return. That the page passes them the right row or step, and draws what they give, is only tested.
 
 | Rule | Proved | Only tested |
 |-|-|-|
@@ -52,8 +54,11 @@ These proofs are about the functions in site/src/rules, for calls that return. T
 | An order with no warnings can be built. | In whichever order its ready steps are marked, with no other change between, no noted piece is shut out. There's always a step to glue, until all that's above the tray is one piece. | That no warning appears along the way. |
 | Fitting notes change only when they're edited. | Moving, undoing, gluing, dissolving and editing a fragment all keep the notes. Adding or removing a contact or a trap changes no other note. Removing a fragment removes just those that name it, and nothing else loses one. | The forms. |
 | Undo restores the order and its warnings, and erases no notes. So does Redo. | Restoring an order leaves the notes, fragments and glue alone. It brings back the earlier outline, less any fragments that have gone, and with any new ones last. Dissolving alone never has it refused, and a refusal changes nothing. If no fragment has been added or removed, it's refused just when a join that has been glued since isn't in the earlier manual, and has a break whose step the move changed. | Keeping the history, taking a removed fragment out of it, and which are refused if a fragment has been added or removed too. |
+| A proposed order has no warnings and every fragment exactly once, and one Undo takes it back. | Accepting a proposal gives a bench with no warnings, and changes no glue, note or fragment. That's so because the search's answer is checked on every call. Restoring the earlier order is then never refused, and brings back the whole bench, with its names. An order that's said to work already has no warnings. | Which pieces it places, which subassemblies it keeps and adds, the order of the rows, and that any change withdraws the answer. |
+| It never says that no order works when one does. | Nothing. | This, and that each reason is the first that applies and names nothing needless. answers.tests compares them with a plain search of every subset, on random benches of up to twelve fragments. |
+| Fitting the sketch never leaves fewer contacts meeting, and changes nothing else. | Only the letters' places change. No fewer contacts meet, because that's checked on every call. | That any more of them meet, working out which do, and that the letters can still be dragged and saved. |
 
-**The claims in app.stet cover every handler,** including any that's added later. The glue and the notes change only from their own controls, or when another specimen is put on the bench. No specimen, join, contact, trap, fragment or unreadable work is removed until a question has been answered with yes, and a check for another tab's changes has passed. It's only tested that the question is the right one, that the check finds such changes, and that each of those controls makes just its own change. The claims don't cover what another tab saves, and they rely on Stet's experimental model of a page.
+**The claims in app.stet cover every handler,** including any that's added later. The glue and the notes change only from their own controls, or when another specimen is put on the bench. No specimen, join, contact, trap, fragment or unreadable work is removed, and the sketch isn't fitted, until a question has been answered with yes, and a check for another tab's changes has passed. It's only tested that the question is the right one, that the check finds such changes, and that each of those controls makes just its own change. The claims don't cover what another tab saves, and they rely on Stet's experimental model of a page.
 
 That subassemblies nest properly isn't proved, but is checked on every change. The hints, the wording, the drawings, the keys, that letters aren't cut off, saving, keeping and offering unreadable work, and refusing most kinds of damaged file are only tested. In print, only the lists of breaks are tested, and the rest has been looked at as a PDF from Chromium.
 
@@ -70,16 +75,20 @@ sessions.tests makes random changes to the order, the fragments, the notes and t
 - Each unreadable copy has its own warning, which isn't printed. If there's no room to save the bench beside one, nothing is saved until it's discarded.
 - A close-up also shows any fragment that its step shuts out. If there's none, and its two sides don't meet in the sketch, it draws them side by side.
 - A crowded row cuts its name short, and then its badges. Rows stop indenting after 13 levels, or 8 on a narrow screen. A glued piece's letters get two lines, so a large one can still lose its last letters if it's nested deep or shut out.
+- **Find an order** has to place every linked piece. So it can say that no order works while your own has no warnings, if the rest can't be added. A trap whose piece nothing links to the others is a conflict by itself. A glued piece that stays on the tray can be in the way, since its steps are in the manual.
+- A join is in the way only if the manual can't be cleared with it glued. Dissolving a join from under a later one can lift its warning, and then the later one isn't named. Dissolving any join withdraws the list, so ask again for the rest.
+- **Fit the sketch** leaves a sketch alone unless it finds a better one. If two thirds of the contacts meet already, it first tries to mend the sketch, and otherwise it starts afresh. Undo doesn't put the letters back.
 - A trap that's half written is kept until a reload, or until another specimen is opened.
 - A new fragment gets the first free letter. Undoing an earlier move leaves it on the tray, even if that letter was a removed one's.
 - A subassembly that's dropped on the tray is broken up, and so is one that's hidden in a piece that goes there. Glued pieces stay whole there, and their joins come last in the manual.
 
 ## The code
 
-In site/src, rules/ has the rules, starting from bench.stet, and drawing/ has the geometry. Neither has vars or views. rules/soundness.stet states that an order with no warnings can be built, and rules/proofs/ has the lemmas. workshop.stet is the state, and app.stet and views/ draw it.
+In site/src, rules/ has the rules, starting from bench.stet, and drawing/ has the geometry. Neither has vars or views. rules/finder.stet finds an order, with search.stet and layout.stet, and acceptance.stet states what accepting one does. rules/soundness.stet states that an order with no warnings can be built, and rules/proofs/ has the lemmas. workshop.stet is the state, and app.stet and views/ draw it.
 
-The page uses Stet's look, tree_view, data_table, undo, uploads, icons, dialog, toasts, tabs, menus, tooltips, shortcuts and MultiSelect. It leaves out three parts that might have fitted:
+The page uses Stet's look, tree_view, data_table, undo, uploads, icons, dialog, toasts, tabs, menus, tooltips, shortcuts and MultiSelect. It leaves out four parts that might have fitted:
 
 - extra/sortable is for flat lists, and the outline is a tree.
+- extra/diff_view compares text, and a proposed outline is shown as a tree, like the outline beside it.
 - extra/panes fills a fixed box, and this page scrolls as a whole, stacks on a phone and prints.
 - extra/zoomable would add little, since each diagram is already framed on its own step, and its panning would compete with dragging the letters.
