@@ -95,7 +95,7 @@ test "a fragment that's glued can't be removed" {
 
 test "a letter follows a drag or the keys, stays on the bone, and goes back at Escape" {
   tab = open_notes()
-  (map, link) = (css(".fitting-map svg"), css(".fitting-map line:nth-of-type(2)"))
+  (map, link) = (css(".fitting-map > svg"), css(".fitting-map line:nth-of-type(2)"))
   expect tab.count(css(".fitting-map line")) == 15 and tab.attribute(link, "x2") == "215"
   tab.point_at(map, 215.0, 150.0)
   tab.pointer_down()
