@@ -361,6 +361,8 @@ pub fn Bench.restore_order(edit self, earlier: Bench) {
 
 // Finds a step of `now` that was glued after `earlier`, and that its outline has no place for.
 fn glued_outside_of(earlier: Plan, now: Plan) -> Size? {
+  claim if every join in now.glue.joins { earlier.glue.has_join(join) } { result is none }
+
   planned = steps_of(earlier)
 
   // Dissolving changes steps too. With the same glue, two manuals differ only by what was moved.
