@@ -24,6 +24,14 @@ The browser keeps one specimen. You can start your own, with up to 26 fragments,
 
 **Saved work that can't be read** gets a warning, which offers it as a download, exactly as it was stored. The warning stays until you discard the copy.
 
+## Typing a subassembly
+
+**New subassembly** asks for a name and, if you like, the letters of its **Fragments**. It goes at the bottom of the outline, and holds just those, in the order typed. They come from the outline or the tray, and every other row stays where it is. A subassembly that's left empty stays, with its name. It's all one move, and it's made even if it brings on a warning.
+
+- **Letters** may be in either case, and run together or be separated by spaces, commas or plus signs. With none, the subassembly is empty.
+- **A list is refused** for a letter that no fragment has, a letter that's typed twice, or any other character, even a tab. The dialog stays open and names the first of them, reading from the left. Nothing changes, and there's nothing to undo.
+- **Glued pieces still move as one.** So a list that has only part of a piece is refused too, if nothing else is wrong with it, and the dialog says which letters are missing. A piece that's typed in full takes one row, at the place of whichever of its letters comes first, and keeps its own steps. With A and B glued, "B C A" gives A+B and then C.
+
 ## Finding an order
 
 An order works when its manual has no warnings. **Find an order** proposes one that places every piece in the outline, and every loose piece that contacts link to those. With no fragment in the outline, it places the largest linked set, and a tie goes to the earliest letter. Nothing changes until you accept, which is one move. Any change to the bench withdraws the answer.
