@@ -6,6 +6,7 @@ import ./glue { Bond }
 import ./manual { Step }
 import ./notes { Contact, Trap }
 import ./outline { Mark, fragments_in, span_in }
+import ./typed_list { Mistake }
 import ./warnings { Problem }
 
 const most_letters = 8
@@ -134,4 +135,22 @@ pub fn changes(work: Bench, proposed: Bench) -> List<Text> {
     + sentence("It keeps", work, before.filter(row => after.has(row)))
     + sentence("It breaks up", work, before.filter(row => not after.has(row)))
     + sentence("It adds", proposed, after.filter(row => not before.has(row)))
+}
+
+// Why a list of letters was refused.
+pub fn refusal(mistake: Mistake) -> Text {
+  match mistake {
+    :not_a_letter(typed) => "{quoted(typed)} isn't a letter from A to Z."
+    :unknown(id) => "No fragment has the letter {letter(id)}."
+    :repeated(id) => "{letter(id)} is typed twice."
+    :part_of_piece(id, missing) => {
+      others = in_words(missing.sorted().map(letter))
+      "{letter(id)} is glued to {others}. Type the whole piece, or dissolve the join first."
+    }
+  }
+}
+
+// An unusual character gets its code too, since it may be invisible or look just like a letter.
+fn quoted(typed: Char) -> Text {
+  if typed is '!'..='~' { "“{typed}”" } else { "“{typed}” (U+{Int(typed).hex(4).upper_ascii()})" }
 }
