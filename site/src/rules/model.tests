@@ -100,6 +100,15 @@ pub fn Model.wrap(edit self, row: Mark, name: Str) {
   @move(row, :end(group))
 }
 
+// She used to make an empty subassembly, and drag the rows into it one by one.
+pub fn Model.gather(edit self, name: Str, typed: [Id]) {
+  group = @add_group(name)
+  for at, id in typed {
+    piece = @piece(id)
+    if not typed[..at].any(other => piece.has(other)) { @move(:fragment(piece[0]), :end(group)) }
+  }
+}
+
 pub fn Model.remove_fragment(edit self, id: Id) {
   if @piece(id).size > 1 { return }
   @order.retain(mark => mark != :fragment(id))

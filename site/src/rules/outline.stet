@@ -184,6 +184,19 @@ pub fn Outline.add_group(edit self, name: Str) -> GroupId {
   group
 }
 
+// Adds a subassembly at the bottom of the outline, and moves the `carried` marks into it, in the
+// order given.
+pub fn Outline.gather(edit self, name: Str, carried: [Mark]) {
+  group = @free_group()
+  tray = @tray()
+  above = @marks[..tray].filter(mark => not carried.has(mark))
+  loose = @marks[tray..].filter(mark => not carried.has(mark))
+
+  // allow(slow-guard): An outline has only a few dozen marks.
+  @marks = above + [Mark.start(group)] + carried + [Mark.end(group)] + loose
+  @names[group] = name
+}
+
 // Removes a subassembly, and leaves what it held in its place.
 pub fn Outline.ungroup(edit self, group: GroupId) {
   claim @has_same_fragments(old self)

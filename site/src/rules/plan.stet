@@ -171,3 +171,23 @@ pub fn Plan.wrap(edit self, row: Mark, name: Str) {
   if not is_loose { @move(:start(group), row) }
   @move(row, :end(group))
 }
+
+// All that moves with these fragments. Each piece comes once, where it's first named.
+fn Plan.carried_with(self, ids: [Id]) -> List<Mark> {
+  var carried = List<Mark>()
+  for id in ids {
+    if not carried.has(:fragment(id)) { carried.append(@marks_in(:fragment(id))) }
+  }
+
+  carried
+}
+
+// Adds a subassembly at the bottom of the outline, with these fragments' pieces in this order.
+pub fn Plan.gather(edit self, name: Str, ids: [Id]) {
+  carried = @carried_with(ids)
+
+  // As for any move, the outline is made to match what's seen. Otherwise a subassembly that's
+  // emptied could be left with a fragment that's glued elsewhere, and be hidden in that piece.
+  if not ids.is_empty() { @outline.lay_out(@as_seen()) }
+  @outline.gather(name, carried)
+}

@@ -1,4 +1,4 @@
-import ./notation { mark, read_plan, spelled, written }
+import ./notation { ids, mark, read_plan, spelled, written }
 
 test "fragments that are glued through another are one piece, with one row" {
   glued = read_plan("ABCD|", joins: ["AB", "BC"])
@@ -41,4 +41,23 @@ test "a piece keeps the subassemblies that it hides, unless it's put on the tray
   expect written(glued.outline.marks) == "EF((AB)(CD))|"
   glued.move(mark("A"), none)
   expect written(glued.outline.marks) == "EF()|ABCD"
+}
+
+// Returns the rows after a subassembly is made from these fragments, and then all of the marks.
+fn gathered(order: Str, joins: [Str], typed: Str) -> Text {
+  var changed = read_plan(order, joins: joins)
+  changed.gather("New", ids(typed))
+  "{written(changed.rows())} {written(changed.outline.marks)}"
+}
+
+test gathered {
+  "A(B(C))D|EF", [], "FCA"                   => "(B())D(FCA)|E (B())D(FCA)|E"
+  // A glued piece goes where it's first named, and brings the subassemblies that it hides.
+  "ABC|", ["AB"], "BCA"                      => "(AC)| (ABC)|"
+  "C|AB", ["AB"], "CBA"                      => "(CA)| (CAB)|"
+  "((AB)(CD))E|", ["AB", "CD", "BC"], "DCBA" => "()E(A)| ()E((AB)(CD))|"
+  // B is seen in A's row, so its subassembly is left empty, and doesn't vanish into that piece.
+  "A(BC)|", ["AB"], "C"                      => "A()(C)| AB()(C)|"
+  // With no fragments, nothing moves.
+  "A(BC)|", ["AB"], ""                       => "A(C)()| A(BC)()|"
 }

@@ -3,7 +3,7 @@ import json
 import ../bench_file { read_bench }
 import ./bench { Bench, Rearrangement }
 import ./finder { find_order }
-import ./fragment { Fragment, Id, are_the_same, letters }
+import ./fragment { Fragment, Id, are_the_same, letter, letters }
 import ./glue { Bond, Glue }
 import ./manual { Step, steps_of }
 import ./model { Model, contact_of, reached }
@@ -13,6 +13,7 @@ import ./notes { Contact, Trap }
 import ./outline { GroupId, Outline, fragments_in }
 import ./plan { Plan }
 import ./sample { femur }
+import ./typed_list { read_letters }
 import ./warnings { Warning, warnings_for }
 import ./wording
 
@@ -29,6 +30,7 @@ type Note =
 type Action =
   | move(u8, u8)
   | rearrange(Move)
+  | type_letters([u8; 4], finishes_pieces: Bool)
   | accept_order
   | note(Note)
   | glue([u8; 3])
@@ -103,6 +105,30 @@ fn State.rearrange(edit self, chosen: Move) {
       @plain.order.retain(mark => mark != :start(group) and mark != :end(group))
     }
   }
+}
+
+// Types up to four letters, and then perhaps the rest of their pieces.
+fn State.type_letters(edit self, numbers: [u8], finishes_pieces: Bool) {
+  picked = numbers[..Int(numbers[0]) % 5].filter_map(number => pick(@plain.ids(), number))
+  whole = Set.of(picked + picked.flat_map(id => @plain.piece(id))).keys()
+  typed = if finishes_pieces { whole } else { Set.of(picked).keys() }
+  text = typed.map(letter).join(" ")
+  if typed != whole {
+    expect read_letters(text, @work) fails :part_of_piece(_, _)
+    return
+  }
+
+  (made, rows) = (subassemblies(@work.plan.outline), @work.plan.rows())
+  @work.rearrange(:gather("Typed", read_letters(text, @work)))
+  @plain.gather("Typed", typed)
+
+  // It holds just what was typed, and every other row is still seen, in the order that it had.
+  order = @work.plan.outline
+  [added] = order.groups().filter(group => not made.has(group)) else panic("one is added")
+  expect are_the_same(order.contents(added), typed)
+  expect made.all((group, name) => order.name_of(group) == name)
+  expect @work.plan.rows().filter(row => not order.span(added).has(row))
+    == rows.filter(row => not typed.any(id => row == :fragment(id)))
 }
 
 fn State.note(edit self, chosen: Note) {
@@ -226,6 +252,7 @@ fn Session.act(edit self, chosen: Action) {
   match chosen {
     :move(from, to) => @now.rearrange(:move(from, to))
     :rearrange(move) => @now.rearrange(move)
+    :type_letters(numbers, finishes_pieces) => @now.type_letters(numbers, finishes_pieces)
     :accept_order => if find_order(@now.work) is :proposal(order) {
       @now.work.rearrange(:adopt(order))
       @now.plain.order = copy order.marks
@@ -256,7 +283,8 @@ fn Session.act(edit self, chosen: Action) {
     :undo | :redo => @travel(chosen is :undo)
   }
 
-  if chosen is :move(_, _) | :rearrange(_) | :accept_order and @now.work != before.work {
+  is_move = chosen is :move(_, _) | :rearrange(_) | :type_letters(_, _) | :accept_order
+  if is_move and @now.work != before.work {
     @history.record(before.work)
     @past.push(before.plain)
     @future.clear()
