@@ -5,8 +5,9 @@ import extra/tree_view/movable { Movable, Move }
 import widgets/floating { Anchor }
 import ../rules/fragment { Id, letter }
 import ../workshop
+import ./new_subassembly { NewSubassembly }
 import ./outline_tree { find_row, rearrangement_for, tree_of }
-import ./row_menu { RowMenu, SubassemblyNamer, start_subassembly }
+import ./row_menu { RowMenu, SubassemblyNamer }
 import ./shard { Thumbnail }
 
 live rows = workshop.work.plan.rows()
@@ -28,6 +29,7 @@ action drop_beside_top_rows(move: Move) {
 
 pub view OutlinePanel() {
   var menu: (tree_view.Row, Anchor)? = none
+  var is_adding = false
   live tree = tree_view.tree(@content)
 
   // The menu opens at the button's bottom left corner.
@@ -69,7 +71,7 @@ pub view OutlinePanel() {
         }
       }
     </Movable>
-    <button on.click={start_subassembly()}><Icon name={icons.plus}/>"New subassembly"</button>
+    <button on.click={@is_adding = true}><Icon name={icons.plus}/>"New subassembly"</button>
     if @menu is some((row, anchor)) and find_row(@rows, row.id) is some(mark) {
       <RowMenu
         content={@content}
@@ -79,6 +81,7 @@ pub view OutlinePanel() {
         on.close={@menu = none}
       />
     }
+    if @is_adding { <NewSubassembly on.close={@is_adding = false}/> }
     <SubassemblyNamer/>
   </section>
 }

@@ -9,7 +9,7 @@ import ./name_dialog { NameDialog }
 import ./outline_tree { rearrangement_for, row_id }
 
 // A subassembly that's waiting for its name.
-type Naming = empty | around(Mark) | existing(GroupId)
+type Naming = around(Mark) | existing(GroupId)
 
 var naming: Naming? = none
 
@@ -43,13 +43,10 @@ pub view RowMenu(content: trees.Tree, row: Mark, depth: Size, anchor: Anchor, on
   </ContextMenu>
 }
 
-pub fn start_subassembly() { @naming = :empty }
-
 pub view SubassemblyNamer() {
   fn finish(name: Text) {
     named = @naming else return
     rearrange(match named {
-      :empty => :add_group(name)
       :around(row) => :wrap(row, name)
       :existing(group) => :rename(group, name)
     })
@@ -63,7 +60,7 @@ pub view SubassemblyNamer() {
       on.name={finish(value)}
       on.close={@naming = none}
     />
-    some(_) => <NameDialog
+    some(:around(_)) => <NameDialog
       title="Name the subassembly"
       current=""
       accept="Add"
