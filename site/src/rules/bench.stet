@@ -184,7 +184,7 @@ pub fn Bench.rearrange(edit self, change: Rearrangement) {
     :move(row, before) => @plan.has_moved(row, before, old @plan)
     :wrap(_, _) => true  // Where a wrapped row ends up is only tested.
     :add_group(name) => any group: GroupId { @plan.outline.has_added(group, name, earlier) }
-    :gather(_, _) => true
+    :gather(name, ids) => any group: GroupId { @plan.has_gathered(group, name, ids, old @plan) }
     :rename(group, name) =>
       @plan.outline.marks == earlier.marks and @plan.outline.name_of(group) == name
     :ungroup(group) => @plan.outline.marks
@@ -197,7 +197,7 @@ pub fn Bench.rearrange(edit self, change: Rearrangement) {
     :move(row, before) => @plan.move(row, before)
     :wrap(row, name) => @plan.wrap(row, name)
     :add_group(name) => _ = @plan.outline.add_group(name)
-    :gather(name, ids) => @plan.gather(name, ids)
+    :gather(name, ids) => _ = @plan.gather(name, ids)
     :rename(group, name) => @plan.outline.rename(group, name)
     :ungroup(group) => @plan.outline.ungroup(group)
     :adopt(order) => if order.lists_the_same(@plan.outline) { @plan.outline = copy order }

@@ -165,6 +165,8 @@ pub spec fn Outline.has_added(self, group: GroupId, name: Str, earlier: Outline)
 }
 
 fn Outline.free_group(self) -> GroupId {
+  claim not @marks.has(:start(result))
+
   var group: GroupId = 1
   while @marks.has(:start(group)) { group += 1 }
   group
@@ -184,9 +186,25 @@ pub fn Outline.add_group(edit self, name: Str) -> GroupId {
   group
 }
 
+// Whether this is `was`, with the carried marks lifted out and set down in a new subassembly, which
+// is just above the tray.
+pub spec fn Outline.has_gathered(self, group: GroupId, carried: [Mark], was: [Mark]) -> Bool {
+  tray = was.find(:tray) else return false
+  above = was[..tray].filter(mark => not carried.has(mark))
+  loose = was[tray..].filter(mark => not carried.has(mark))
+  not was.has(:start(group))
+    and @marks == above + [Mark.start(group)] + carried + [Mark.end(group)] + loose
+}
+
 // Adds a subassembly at the bottom of the outline, and moves the `carried` marks into it, in the
 // order given.
-pub fn Outline.gather(edit self, name: Str, carried: [Mark]) {
+pub fn Outline.gather(edit self, name: Str, carried: [Mark]) -> GroupId {
+  proved require every mark in carried { @marks.has(mark) }
+  claim @has_same_fragments(old self)
+  claim @has_gathered(result, carried, old @marks) and @name_of(result) == name
+  claim every group in old @groups() { @name_of(group) == old @name_of(group) }
+
+  spec was = self
   group = @free_group()
   tray = @tray()
   above = @marks[..tray].filter(mark => not carried.has(mark))
@@ -195,6 +213,12 @@ pub fn Outline.gather(edit self, name: Str, carried: [Mark]) {
   // allow(slow-guard): An outline has only a few dozen marks.
   @marks = above + [Mark.start(group)] + carried + [Mark.end(group)] + loose
   @names[group] = name
+
+  // Neither outline repeats a fragment, so it's enough that they have the same ones.
+  proof has_no_repeats(was)
+  proof has_no_repeats(self)
+  prove every id: Id { @marks.has(:fragment(id)) == was.marks.has(:fragment(id)) }
+  group
 }
 
 // Removes a subassembly, and leaves what it held in its place.

@@ -172,18 +172,50 @@ pub fn Plan.wrap(edit self, row: Mark, name: Str) {
   @move(row, :end(group))
 }
 
+// Whether none of these fragments is glued to one that isn't among them.
+pub spec fn Plan.are_whole_pieces(self, ids: [Id]) -> Bool {
+  every id in ids {
+    every other in @piece(id) { ids.has(other) }
+  }
+}
+
 // All that moves with these fragments. Each piece comes once, where it's first named.
-fn Plan.carried_with(self, ids: [Id]) -> List<Mark> {
+pub fn Plan.carried_with(self, ids: [Id]) -> List<Mark> {
+  claim every mark in result { @outline.marks.has(mark) }
+  claim every member: Id {
+    result.has(:fragment(member)) == any id in ids { @piece(id).has(member) }
+  }
+
+  spec are_single = every id in ids { @piece(id) == [id] and ids.count_of(id) == 1 }
+  claim if are_single { result == ids.map(id => Mark.fragment(id)) }
+
   var carried = List<Mark>()
-  for id in ids {
+  for at, id in ids {
+    invariant if are_single { carried == ids[..at].map(done => Mark.fragment(done)) }
+
+    proof if are_single { moves_alone(self, id) }
     if not carried.has(:fragment(id)) { carried.append(@marks_in(:fragment(id))) }
   }
 
   carried
 }
 
+// Whether this is what was seen `earlier`, with these fragments' pieces in a new subassembly. All
+// the other subassemblies keep their names.
+pub spec fn Plan.has_gathered(self, group: GroupId, name: Str, ids: [Id], earlier: Plan) -> Bool {
+  was = if ids.is_empty() { earlier.outline.marks } else { earlier.as_seen() }
+  @outline.has_gathered(group, earlier.carried_with(ids), was)
+    and @outline.name_of(group) == name
+    and every other in earlier.outline.groups() {
+      @outline.name_of(other) == earlier.outline.name_of(other)
+    }
+}
+
 // Adds a subassembly at the bottom of the outline, with these fragments' pieces in this order.
-pub fn Plan.gather(edit self, name: Str, ids: [Id]) {
+pub fn Plan.gather(edit self, name: Str, ids: [Id]) -> GroupId {
+  claim @outline.has_same_fragments(old @outline) and identical(@glue, old @glue)
+  claim @has_gathered(result, name, ids, old self)
+
   carried = @carried_with(ids)
 
   // As for any move, the outline is made to match what's seen. Otherwise a subassembly that's

@@ -46,7 +46,7 @@ test "a piece keeps the subassemblies that it hides, unless it's put on the tray
 // Returns the rows after a subassembly is made from these fragments, and then all of the marks.
 fn gathered(order: Str, joins: [Str], typed: Str) -> Text {
   var changed = read_plan(order, joins: joins)
-  changed.gather("New", ids(typed))
+  _ = changed.gather("New", ids(typed))
   "{written(changed.rows())} {written(changed.outline.marks)}"
 }
 

@@ -92,3 +92,14 @@ proof fn row_shows_itself(plan: Plan, row: Mark) {
   prove plan.outline.times_listed(id) == 1 and plan.row_has(row, id)
   prove plan.marks_in(row).count(mark => mark == :fragment(id)) == 1
 }
+
+proof fn moves_alone(plan: Plan, id: Id) {
+  require plan.piece(id) == [id]
+  claim plan.marks_in(:fragment(id)) == [Mark.fragment(id)]
+
+  outline.has_no_repeats(plan.outline)
+  prove plan.piece(id).has(id)
+  prove plan.outline.times_listed(id) == 1
+  prove every mark in plan.marks_in(:fragment(id)) { mark == :fragment(id) }
+  prove plan.marks_in(:fragment(id)).count(mark => mark == :fragment(id)) == 1
+}
