@@ -1,4 +1,5 @@
 import test_tabs { BrowserTab, css, open_tab }
+import ../rules/manual { steps_of }
 import ../rules/notation { read_specimen }
 import ./hands { choose, open_on, record_dissolved, rows }
 
@@ -144,4 +145,19 @@ test "putting a row in a new subassembly still asks only for a name" {
   tab = open_tab("/")
   choose(tab, "E", "Put in a new subassembly…")
   expect tab.texts(css("dialog label")) == ["Name"]
+}
+
+test "all 26 letters are taken from a long list, with half of them glued" {
+  alphabet = "ABCDEFGHIJKLMNOPQRSTUVWXYZ"
+  chain = List.filled_by(25, at => alphabet[at..at + 2]).join(" ")
+  var work = read_specimen("(ABCDEFGHIJKLM)(NOPQRS)|TUVWXYZ", chain)
+  for step in steps_of(work.plan)[..12] { work.mark_glued(step) }
+  tab = open_on(work)
+  before = rows(tab)
+  make(tab, "All", alphabet.char_list().reversed().map(it => "{it}").join(", ".repeat(200)))
+  expect rows(tab)
+    == "Whole Group Group All Z Y X W V U T S R Q P O N A+B+C+D+E+F+G+H+I+J+K+L+M Loose"
+  expect findings(tab).is_empty()
+  tab.click("Undo")
+  expect rows(tab) == before
 }
