@@ -12,7 +12,7 @@ It runs in the browser, has no server, and is written in Stet. Stet's pages are 
 ## Using it
 
 1. Under **Fitting notes**, record which fragments touch, and which are trapped once two others are joined.
-2. Under **Gluing order**, drag fragments into subassemblies, or onto the loose tray. Alt+Shift and an arrow moves a row too, and so does its ⋯ menu. Ctrl+Z or ⌘Z undoes a move.
+2. Under **Gluing order**, drag fragments into subassemblies, or onto the loose tray, or type their letters in **New subassembly**. Alt+Shift and an arrow moves a row too, and so does its ⋯ menu. Ctrl+Z or ⌘Z undoes a move.
 3. Read the verdict at the top. **Hint** looks for one move that helps, **Find an order** looks for a whole order, and **Dry run** plays the order on the whole bone.
 4. In the **Workshop manual**, press **Mark glued** as you work, and **Dissolve** when you've taken a join apart.
 
@@ -55,6 +55,7 @@ These proofs are about the functions in site/src/rules and drawing/fit.stet, for
 |-|-|-|
 | Every fragment appears exactly once, in the outline or on the tray. | It holds after every change, undo and load, and each fragment is in just one of the rows that are given to the page. | That the page shows those rows. |
 | A move lands where it was dropped. | A whole piece or subassembly lands just before its target, and the rest stay in the order in which they were seen. A move loses no subassembly, even a hidden one, unless it carries that to the tray. Adding, renaming or ungrouping a subassembly does just that, and moves nothing. | Turning a drag into a target, finding what a subassembly holds, which subassemblies are hidden, that they all keep their names, and where a row goes when it's put in a new one. |
+| A typed subassembly holds just what was typed, in that order, and one Undo takes it back. | A list is accepted just when it has no wrong character and no part of a piece. If it has wrong characters, it's refused for the first. The subassembly goes at the bottom, with its name and exactly those fragments, which are in the order typed if none of them is glued. The other fragments stay in the order in which they were seen, and the other subassemblies keep their names. Restoring the earlier order is then never refused, and brings back the whole bench. | The order when some are glued, which missing letters are named, that an emptied subassembly still shows, that it's one move in the history, and that a refused or cancelled list changes nothing. |
 | Glued pieces move as one until the join is dissolved. | Two fragments share a row just when glue links them, directly or through others. Marking a step of the manual that's ready glues exactly its shared breaks, and joins its two sides and nothing else. Marking any other does nothing. Only dissolving removes glue. It removes no other join, and frees whatever nothing else holds. | That each join can be dissolved from where the manual shows it. |
 | Every noted break inside a piece is in the manual exactly once, as glued or as dry. | The dry breaks are just those with no glue, each listed once. Each glued break is on a step, or among those glued afterward. Marking a dry break glues it alone, and changes no piece. Marking any other does nothing. | That no glued break is shown twice, and that marking a dry one changes no step or warning. |
 | The manual follows the outline. | The steps that are still to be glued are exactly these, in order: each piece or finished subassembly is added to all that's above it in its parent. Each piece that's already glued has a step that makes it. | The sides and order of the steps that are already glued, and that marking one renumbers none. |
@@ -92,7 +93,7 @@ sessions.tests makes random changes to the order, the fragments, the notes and t
 
 ## The code
 
-In site/src, rules/ has the rules, starting from bench.stet, and drawing/ has the geometry. Neither has vars or views. rules/finder.stet finds an order, with search.stet and layout.stet, and acceptance.stet states what accepting one does. rules/soundness.stet states that an order with no warnings can be built, and rules/proofs/ has the lemmas. workshop.stet is the state, and app.stet and views/ draw it.
+In site/src, rules/ has the rules, starting from bench.stet, and drawing/ has the geometry. Neither has vars or views. rules/finder.stet finds an order, with search.stet and layout.stet, and acceptance.stet states what accepting one does. rules/typed_list.stet reads typed letters, and typing.stet states what a list does. rules/soundness.stet states that an order with no warnings can be built, and rules/proofs/ has the lemmas. workshop.stet is the state, and app.stet and views/ draw it.
 
 The page uses Stet's look, tree_view, data_table, undo, uploads, icons, dialog, toasts, tabs, menus, tooltips, shortcuts and MultiSelect. It leaves out four parts that might have fitted:
 
