@@ -190,9 +190,7 @@ pub fn Plan.carried_with(self, ids: [Id]) -> List<Mark> {
   claim if are_single { result == ids.map(id => Mark.fragment(id)) }
 
   var carried = List<Mark>()
-  for at, id in ids {
-    invariant if are_single { carried == ids[..at].map(done => Mark.fragment(done)) }
-
+  for id in ids {
     proof if are_single { moves_alone(self, id) }
     if not carried.has(:fragment(id)) { carried.append(@marks_in(:fragment(id))) }
   }

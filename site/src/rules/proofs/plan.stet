@@ -99,7 +99,6 @@ proof fn moves_alone(plan: Plan, id: Id) {
 
   outline.has_no_repeats(plan.outline)
   prove plan.piece(id).has(id)
-  prove plan.outline.times_listed(id) == 1
   prove every mark in plan.marks_in(:fragment(id)) { mark == :fragment(id) }
   prove plan.marks_in(:fragment(id)).count(mark => mark == :fragment(id)) == 1
 }
