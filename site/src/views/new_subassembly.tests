@@ -154,7 +154,10 @@ test "all 26 letters are taken from a long list, with half of them glued" {
   for step in steps_of(work.plan)[..12] { work.mark_glued(step) }
   tab = open_on(work)
   before = rows(tab)
-  make(tab, "All", alphabet.char_list().reversed().map(it => "{it}").join(", ".repeat(200)))
+  tab.click("New subassembly")
+  tab.type("Name", "All")
+  tab.paste("Fragments", alphabet.char_list().reversed().map(it => "{it}").join(", ".repeat(200)))
+  tab.click("Add")
   expect rows(tab)
     == "Whole Group Group All Z Y X W V U T S R Q P O N A+B+C+D+E+F+G+H+I+J+K+L+M Loose"
   expect findings(tab).is_empty()
