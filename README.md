@@ -49,27 +49,36 @@ An order works when its manual has no warnings. **Find an order** proposes one t
 
 ## The rules
 
-These proofs are about the functions in site/src/rules and drawing/fit.stet, for calls that return. That the page passes them the right row or step, and draws what they give, is only tested.
+The proofs are about the functions in site/src/rules and drawing/fit.stet, for calls that return. Several rules share these gaps:
+
+- **The page.** It's only tested that its drags, forms and buttons pass on the right row, step or note, and that it shows the answers in the right words and places.
+- **Steps that are already glued.** Their sides and their order are only tested, and their warnings depend on those. One case is known to be wrong: dissolving an earlier join can make a later one report a lockout, although the trapped piece is still in place. **Find an order** then names that join to dissolve. REVIEWS.md has an example.
+- **The history of moves.** What's proved about Undo and Redo is what happens when an earlier order is restored. Keeping those orders, up to 200 of them, is only tested.
 
 | Rule | Proved | Only tested |
 |-|-|-|
-| Every fragment appears exactly once, in the outline or on the tray. | It holds after every change, undo and load, and each fragment is in just one of the rows that are given to the page. | That the page shows those rows. |
-| A move lands where it was dropped. | A whole piece or subassembly lands just before its target, and the rest stay in the order in which they were seen. A move loses no subassembly, even a hidden one, unless it carries that to the tray. Adding, renaming or ungrouping a subassembly does just that, and moves nothing. | Turning a drag into a target, finding what a subassembly holds, which subassemblies are hidden, that they all keep their names, and where a row goes when it's put in a new one. |
-| A typed subassembly holds just what was typed, in that order, and one Undo takes it back. | A list is accepted just when it has no wrong character and no part of a piece. If it has wrong characters, it's refused for the first. The subassembly goes at the bottom, with its name and exactly those fragments, which are in the order typed if none of them is glued. The other fragments stay in the order in which they were seen, and the other subassemblies keep their names. Restoring the earlier order is then never refused, and brings back the whole bench. | The order when some are glued, which missing letters are named, that an emptied subassembly still shows, that it's one move in the history, and that a refused or cancelled list changes nothing. |
-| Glued pieces move as one until the join is dissolved. | Two fragments share a row just when glue links them, directly or through others. Marking a step of the manual that's ready glues exactly its shared breaks, and joins its two sides and nothing else. Marking any other does nothing. Only dissolving removes glue. It removes no other join, and frees whatever nothing else holds. | That each join can be dissolved from where the manual shows it. |
-| Every noted break inside a piece is in the manual exactly once, as glued or as dry. | The dry breaks are just those with no glue, each listed once. Each glued break is on a step, or among those glued afterward. Marking a dry break glues it alone, and changes no piece. Marking any other does nothing. | That no glued break is shown twice, and that marking a dry one changes no step or warning. |
-| The manual follows the outline. | The steps that are still to be glued are exactly these, in order: each piece or finished subassembly is added to all that's above it in its parent. Each piece that's already glued has a step that makes it. | The sides and order of the steps that are already glued, and that marking one renumbers none. |
-| A warning points to the exact step. | For any list of steps, a lockout is reported at just the first one that leaves a trap's two fragments joined without its piece. A missing break is reported at just those whose sides have no noted contact. | The wording, and the card that it's shown on. |
-| An order with no warnings can be built. | In whichever order its ready steps are marked, with no other change between, no noted piece is shut out. There's always a step to glue, until all that's above the tray is one piece. | That no warning appears along the way. |
-| Fitting notes change only when they're edited. | Moving, undoing, gluing, dissolving and editing a fragment all keep the notes. Adding or removing a contact or a trap changes no other note. Removing a fragment removes just those that name it, and nothing else loses one. | The forms. |
-| Undo restores the order and its warnings, and erases no notes. So does Redo. | Restoring an order leaves the notes, fragments and glue alone. It brings back the earlier outline, less any fragments that have gone, and with any new ones last. Dissolving alone never has it refused, and a refusal changes nothing. If no fragment has been added or removed, it's refused just when a join that has been glued since isn't in the earlier manual, and has a break whose step the move changed. | Keeping the history, taking a removed fragment out of it, and which are refused if a fragment has been added or removed too. |
-| A proposed order has no warnings and every fragment exactly once, and one Undo takes it back. | Accepting a proposal gives a bench with no warnings, and changes no glue, note or fragment. That's so because the search's answer is checked on every call. Restoring the earlier order is then never refused, and brings back the whole bench, with its names. An order that's said to work already has no warnings. | Which pieces it places, which subassemblies it keeps and adds, the order of the rows, and that any change withdraws the answer. |
-| It never says that no order works when one does. | Nothing. | This, and that each reason is the first that applies and names nothing needless. answers.tests compares them with a plain search of every subset, on random benches of up to twelve fragments. |
+| Every fragment appears exactly once, in the outline or on the tray. | It holds after every change, undo and load, and each fragment is in just one row. | |
+| A move lands where it was dropped. | A whole piece or subassembly lands just before its target, and the other rows keep their order. A move loses no subassembly, even a hidden one, unless it carries that to the tray. Adding, renaming or ungrouping a subassembly moves nothing. | Finding what a subassembly holds, which subassemblies are hidden, that they all keep their names, and where **Put in a new subassembly…** puts a row. |
+| A typed subassembly holds just what was typed, in that order, and one Undo takes it back. | A list is refused just when it has a wrong character or only part of a glued piece, and the first wrong character is the one reported. The subassembly goes at the bottom, with its name and exactly the typed fragments. If none is glued, they're in the order typed. The other fragments keep their order, and the other subassemblies their names. Undo, straight afterward, brings back the whole bench. | The order when some are glued, which missing letters are named, that an emptied subassembly still shows, and that a refused or cancelled list changes nothing. |
+| Glued pieces move as one until the join is dissolved. | Two fragments share a row just when glue links them, directly or through others. Marking a step that's ready glues exactly its shared breaks, and joins its two sides and nothing else. Marking any other step does nothing. Only dissolving removes glue. It leaves the other joins alone, and frees whatever they don't hold. | That each join can be dissolved from where the manual shows it. |
+| Every noted break inside a piece is in the manual exactly once, as glued or as dry. | The dry breaks are just those with no glue, each listed once. Each glued break is on a step, or among those glued afterward. Marking a dry break glues it alone, and changes no piece. Marking any other break does nothing. | That no glued break is shown twice, and that marking a dry one changes no step or warning. |
+| The manual follows the outline. | The steps that are still to be glued follow it exactly: from the top down, each piece or finished subassembly is added to all that's above it in its parent. Each piece that's already glued has a step that makes it. | That marking a step glued renumbers none. |
+| A warning points to the exact step. | Each trap's lockout is reported at the first step that leaves its two fragments joined without its piece, and nowhere else. A missing break is reported at just those steps whose sides have no noted contact. | |
+| An order with no warnings can be built. | Its ready steps can be glued in any order, and no trapped piece is shut out, so long as nothing else is changed meanwhile. There's always a step to glue, until the outline is one piece. **This doesn't promise that what's on the tray can still be added,** so ask **Find an order** before gluing with fragments there. | That no warning appears along the way. |
+| Fitting notes change only when they're edited. | Moving, undoing, gluing, dissolving and editing a fragment all keep the notes. Adding or removing a contact or a trap changes no other note. Removing a fragment removes just the notes that name it. | |
+| Undo restores the order and its warnings, and erases no notes. So does Redo. | The earlier outline comes back, less any fragments that have gone, and with any new ones last on the tray. The notes, fragments and glue stay as they are now. While the fragments are the same, it's refused just when new glue is on a step that the move brought in, and that join isn't a step of the earlier order too. Dissolving alone never causes a refusal, and a refusal changes nothing. | If a fragment has been added or removed since: when new glue is in the way, that the subassemblies get their names back, and that a new fragment isn't taken for a removed one. |
+| A proposed order has no warnings and every fragment exactly once, and one Undo takes it back. | An accepted proposal has no warnings and every fragment once, because that's checked on every call. It changes no glue, note or fragment. Undo, straight afterward, brings back the whole bench. An order that's said to work already has no warnings. | Which pieces it places, which subassemblies it keeps and adds, the order of the rows, and that any change withdraws the answer. |
+| **Find an order** never says that no order works when one does. | Nothing. | This, and that each reason is the first that applies and names nothing needless. answers.tests compares them with a plain search, on random benches of up to twelve fragments. |
 | Fitting the sketch never leaves fewer contacts meeting, and changes nothing else. | Only the letters' places change. No fewer contacts meet, because that's checked on every call. | That any more of them meet, working out which do, and that the letters can still be dragged and saved. |
 
-**The claims in app.stet cover every handler,** including any that's added later. The glue and the notes change only from their own controls, or when another specimen is put on the bench. No specimen, join, contact, trap, fragment or unreadable work is removed, and the sketch isn't fitted, until a question has been answered with yes, and a check for another tab's changes has passed. It's only tested that the question is the right one, that the check finds such changes, and that each of those controls makes just its own change. The claims don't cover what another tab saves, and they rely on Stet's experimental model of a page.
+**Nothing goes without a yes.** The claims in app.stet prove two things about this tab, on Stet's experimental model of a page:
 
-That subassemblies nest properly isn't proved, but is checked on every change. The hints, the wording, the drawings, the keys, that letters aren't cut off, saving, keeping and offering unreadable work, and refusing most kinds of damaged file are only tested. In print, only the lists of breaks are tested, and the rest has been looked at as a PDF from Chromium.
+- The glue and the notes change only from their own controls, or when another specimen is put on the bench. That covers any control that's added later.
+- The controls that clear the bench, dissolve a join, remove a contact, trap or fragment, discard unreadable work or fit the sketch all wait for a yes, and check for another tab's changes first.
+
+It's only tested that the question is the right one, that the check finds such changes, and that each control makes just its own change. The claims wouldn't stop a control that's added later from fitting the sketch, or removing a fragment that has no notes, without asking.
+
+That subassemblies nest properly isn't proved, but is checked on every change. The hints, the drawings, the keys, that letters aren't cut off, saving, keeping and offering unreadable work, and refusing most kinds of damaged file are only tested. In print, only the lists of breaks are tested, and the rest has been looked at as a PDF from Chromium.
 
 sessions.tests makes random changes to the order, the fragments, the notes and the glue, with undo and redo. After each, it compares the bench, its manual and its warnings with a plain model.
 
