@@ -29,3 +29,32 @@ Each of these was seen, and may be what you want.
 - **Undo goes back only 200 moves.** After 201, the first can't be undone. README.md gave no limit.
 - **A half-written trap outlasts another tab's opening another specimen.** Its letters stay chosen, and now mean the new specimen's fragments. README.md says that it's kept until another specimen is opened.
 - **A glued piece's row can lose most of its letters.** On a phone, 25 fragments that are five levels deep and shut out show as "A+B+C+D…". README.md says that it can lose its last letters.
+
+## 2027-01-08, again, at 9b52053
+
+The code is the same as for the review above, so its bug and its questions still stand.
+
+**Tried,** on the built page in Chromium: printing the sample and 26 fragments, also in dark mode, killing the browser just after a change, blocked storage, going Back to a page that another tab had changed, double clicks, noting contacts and traps by keyboard, odd names, dragging letters by finger and off the map, Ctrl+Z during a drag, saving a copy and opening it, and leaving a hint unanswered. No saved work was lost, and blocked storage got a notice.
+
+About 2,400 random actions on 75 benches of four to eight fragments moved, glued, dissolved, undid and reloaded. After each, a separate script checked the rows against the glue, and the warnings against the steps shown, and found nothing wrong. It took those steps as given, so it couldn't find the bug above. The 92 tests that `stet test --js` runs passed too. No other browser was tried.
+
+### One small bug: an old hint comes back and takes the focus, so a second Undo makes a new move
+
+**Input.** Start from the sample.
+1. In K's ⋯ menu, choose Move up.
+2. Press Hint, and don't take its advice.
+3. In G's ⋯ menu, choose Add to the outline. The hint goes away.
+4. Shift+Tab to the Undo button, and press Enter twice.
+
+**The right answer** is the sample again, with both moves there to redo, since SPEC.md says that undoing a move restores the order and its warnings. That's what happens without step 2.
+
+**What it did.** The first Enter undid G's move. The old hint then came back unasked, and its Make this move button took the focus. The second Enter moved F above E, left K's move in place, and turned the verdict green. Redo was disabled, so G's move couldn't be brought back. The unwanted move can be undone, and no notes or glue are lost.
+
+The hint also comes back after moving a row up and down again with Alt+Shift, and the next arrow then does nothing. At a phone's width, pressing Hint, gluing step 7 and dissolving it throws the page from that step to the very top.
+
+### For the owner to decide
+
+Each of these was seen, and may be what you want.
+
+- **A contact that's removed as a mistake goes on holding.** In the sample, glue steps 1 and 2, and remove the contact A–C. The question doesn't mention glue, and step 2 still says "Along A–C, B–C", with no warning. Dissolve step 1. By her notes A is now free, but the page says "A later join still holds those fragments together", and keeps A+B+C in one row. To free A, she has to record the sound B–C join as dissolved too. Should removing a glued contact say so, or take its glue with it?
+- **Two subassemblies can have one name, and a large step then names neither.** With a chain of 20 fragments, make Shaft from A to J, and another Shaft from K to T. Step 19 says "Glue Shaft to Shaft." Only its diagram and "Along J–K" tell them apart.
