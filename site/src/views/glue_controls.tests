@@ -1,5 +1,6 @@
 import test_tabs { BrowserTab, css, open_tab }
-import ./hands { drag_into, move_up, record_dissolved, rows }
+import ../rules/notation { read_specimen }
+import ./hands { drag_into, find, move_up, open_on, record_dissolved, rows }
 
 with test_tabs
 
@@ -89,4 +90,55 @@ test "a step is headed by the subassembly that its rows are shown in" {
   expect rows(tab).starts_with("Whole Hip A+B C+D+E+F+H Knee")
   expect tab.texts(css("#step-6 .instruction")) == ["Glue C+D+E+F+H to A+B."]
   expect tab.texts(css("#step-6 .section")) == ["Hip end"]
+}
+
+fn verdict(tab: BrowserTab) -> List<Text> { tab.texts(css(".findings p")) }
+
+fn expect_green_with_one_to_add(tab: BrowserTab, name: Str) {
+  expect verdict(tab) == ["The order works so far, with 1 fragment still on the tray."]
+  expect tab.count(css(".verdict.sound")) == 1
+  expect tab.count(css(".warned, .badge.danger, .shut-out")) == 0
+  expect find(tab).has("It takes {name} from the tray.")
+}
+
+// A–B has been dissolved to clean it, and D still holds A in its place.
+fn open_cleaned_ring() -> BrowserTab {
+  tab = open_on(read_specimen("ABCD|E", "AB BC CD AD DE", traps: "ABC"))
+  for number in 1..=3 { tab.click("Mark glued: step {number}") }
+  record_dissolved(tab, 1)
+  tab
+}
+
+test "cleaning a break doesn't shut out a fragment that stays in its place" {
+  tab = open_cleaned_ring()
+  expect tab.texts(css(".dry-breaks strong")) == ["A–B"]
+  expect_green_with_one_to_add(tab, "Chip (E)")
+  tab.click("Mark glued: A–B")
+  tab.reload()
+  expect_green_with_one_to_add(tab, "Chip (E)")
+  record_dissolved(tab, 2)
+  expect rows(tab) == "Whole A+B+C D Loose E"
+  expect_green_with_one_to_add(tab, "Chip (E)")
+}
+
+test "a fragment that comes free of a cleaned break is shut out" {
+  tab = open_cleaned_ring()
+  record_dissolved(tab, 2)
+  expect rows(tab) == "Whole A B+C D Loose E"
+  expect verdict(tab) == ["Step 1 has shut out Chip (A)."]
+  expect find(tab)[2..] == ["Step 1 holds C to B."]
+}
+
+test "a lockout that was glued anyway ends while its fragment is glued in" {
+  tab = open_tab("/")
+  tab.click("Mark glued: step 3")
+  expect tab.texts(css("dialog h2")) == ["This shuts out Butterfly wedge (F)"]
+  tab.click("It's glued anyway")
+  expect tab.count(css("dialog")) == 0
+  expect verdict(tab) == ["Step 3 has shut out Butterfly wedge (F)."]
+  tab.click("Mark glued: step 4")
+  expect tab.count(css("dialog")) == 0
+  expect_green_with_one_to_add(tab, "Outer flake (G)")
+  record_dissolved(tab, 4)
+  expect verdict(tab) == ["Step 3 has shut out Butterfly wedge (F)."]
 }

@@ -62,6 +62,12 @@ pub fn record_dissolved(tab: BrowserTab, number: Int) {
   tab.click("It's dissolved")
 }
 
+// Returns the answer's heading, and then its sentences and the items of its list.
+pub fn find(tab: BrowserTab) -> List<Text> {
+  tab.click("Find an order")
+  tab.texts(css(".answer :is(h2, p:not(.hint), li)"))
+}
+
 pub fn add_fragment(tab: BrowserTab, name: Str) {
   tab.click("New fragment")
   tab.type("Name", name)

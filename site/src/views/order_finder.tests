@@ -5,17 +5,11 @@ import ../rules/fragment { Fragment, letter }
 import ../rules/manual { steps_of }
 import ../rules/notation { read_notes, read_specimen }
 import ../rules/sample { femur }
-import ./hands { move_up, open_on, proposed_rows, rows }
+import ./hands { find, move_up, open_on, proposed_rows, rows }
 
 with test_tabs
 
 const sample_rows = "Whole Hip A B C Shaft D E F H Knee I J K Loose G"
-
-// Returns the answer's heading, and then its sentences and the items of its list.
-fn find(tab: BrowserTab) -> List<Text> {
-  tab.click("Find an order")
-  tab.texts(css(".answer :is(h2, p:not(.hint), li)"))
-}
 
 fn accept_order(tab: BrowserTab, steps: Int) {
   tab.click("Accept")
