@@ -334,7 +334,11 @@ fn State.follow_manual(self) {
   expect heap.flat_map(piece => piece).sorted() == @work.ids()
 
   steps = steps_of(@work.plan)
-  var trouble = List<Warning>(), open_traps = copy @plain.traps
+  var trouble = List<Warning>()
+  var open_traps = @plain.traps.filter(trap => {
+    not [trap.first, trap.second].all(id => @plain.piece(trap.piece).has(id))
+  })
+
   for at, step in steps {
     if step.join is none {
       before = heap.size
@@ -354,7 +358,13 @@ fn State.follow_manual(self) {
   }
 
   expect warnings_for(steps, @work.notes) == trouble
-  expect not open_traps.any(trap => shuts_out(@plain.piece(trap.first), trap))
+
+  // A glued step is blamed for just the fragments that are shut out of a piece as it is now.
+  for trap in @plain.traps {
+    blamed = trouble.first_where(warning => warning.problem == :lockout(trap))
+    expect (blamed is some(warning) and steps[warning.step].join is not none)
+      == shuts_out(@plain.piece(trap.first), trap)
+  }
 
   tray = rows.find(:tray) else panic("no tray")
   expect heap.size == min(fragments_in(rows[..tray]).size, 1) + fragments_in(rows[tray..]).size

@@ -20,6 +20,29 @@ spec fn shuts_nothing_out(used: Glue, fitted: Notes) -> Bool {
   every trap in fitted.traps { not is_shut_out(used, trap) }
 }
 
+// Whatever the outline, and in whatever order the glue went on or came off, the warnings agree with
+// the pieces that she has in her hands.
+pub proof fn lockouts_match_the_glue(plan: Plan, fitted: Notes, trap: Trap) {
+  require plan.is_valid() and fitted.traps.has(trap)
+
+  spec is_reported = any warning in warnings_for(steps_of(plan), fitted) {
+    warning.problem == :lockout(trap)
+  }
+
+  claim if is_shut_out(plan.glue, trap) { is_reported }
+  claim if plan.glue.holds(trap.piece, trap.first) and plan.glue.holds(trap.piece, trap.second) {
+    not is_reported
+  }
+
+  if is_shut_out(plan.glue, trap) {
+    some_step_is_to_blame(plan, trap)
+    if steps_of(plan).find_where(step => leaves_out(step, trap)) is some(step) {
+      prove warnings_for(steps_of(plan), fitted)
+        .has(warnings.Warning { step, problem: :lockout(trap) })
+    }
+  }
+}
+
 // Whether the step's two sides were apart and are now one piece, and nothing else has stuck.
 spec fn joins_just(step: Step, before: Glue, after: Glue) -> Bool {
   every one: Id {
