@@ -52,7 +52,7 @@ An order works when its manual has no warnings. **Find an order** proposes one t
 The proofs are about the functions in site/src/rules and drawing/fit.stet, for calls that return. Several rules share these gaps:
 
 - **The page.** It's only tested that its drags, forms and buttons pass on the right row, step or note, and that it shows the answers in the right words and places.
-- **Steps that are already glued.** Their sides and their order are only tested, and their warnings depend on those. One case is known to be wrong: dissolving an earlier join can make a later one report a lockout, although the trapped piece is still in place. **Find an order** then names that join to dissolve. REVIEWS.md has an example.
+- **Steps that are already glued.** Their sides and their order are only tested. Which of them gets the blame for a lockout depends on those, and so does a missing break.
 - **The history of moves.** What's proved about Undo and Redo is what happens when an earlier order is restored. Keeping those orders, up to 200 of them, is only tested.
 
 | Rule | Proved | Only tested |
@@ -63,7 +63,8 @@ The proofs are about the functions in site/src/rules and drawing/fit.stet, for c
 | Glued pieces move as one until the join is dissolved. | Two fragments share a row just when glue links them, directly or through others. Marking a step that's ready glues exactly its shared breaks, and joins its two sides and nothing else. Marking any other step does nothing. Only dissolving removes glue. It leaves the other joins alone, and frees whatever they don't hold. | That each join can be dissolved from where the manual shows it. |
 | Every noted break inside a piece is in the manual exactly once, as glued or as dry. | The dry breaks are just those with no glue, each listed once. Each glued break is on a step, or among those glued afterward. Marking a dry break glues it alone, and changes no piece. Marking any other break does nothing. | That no glued break is shown twice, and that marking a dry one changes no step or warning. |
 | The manual follows the outline. | The steps that are still to be glued follow it exactly: from the top down, each piece or finished subassembly is added to all that's above it in its parent. Each piece that's already glued has a step that makes it. | That marking a step glued renumbers none. |
-| A warning points to the exact step. | Each trap's lockout is reported at the first step that leaves its two fragments joined without its piece, and nowhere else. A missing break is reported at just those steps whose sides have no noted contact. | |
+| A warning points to the exact step. | Unless a trap's piece is in place, its lockout is reported at the first step that leaves its two fragments joined without it, and nowhere else. A missing break is reported at just those steps whose sides have no noted contact. | |
+| A fragment that's in place is never reported as shut out, and one that's shut out always is. | Both halves, for any outline and any glue, in whatever order that went on or came off. | That a glued step is blamed only while glue really shuts the fragment out. |
 | An order with no warnings can be built. | Its ready steps can be glued in any order, and no trapped piece is shut out, so long as nothing else is changed meanwhile. There's always a step to glue, until the outline is one piece. **This doesn't promise that what's on the tray can still be added,** so ask **Find an order** before gluing with fragments there. | That no warning appears along the way. |
 | Fitting notes change only when they're edited. | Moving, undoing, gluing, dissolving and editing a fragment all keep the notes. Adding or removing a contact or a trap changes no other note. Removing a fragment removes just the notes that name it. | |
 | Undo restores the order and its warnings, and erases no notes. So does Redo. | The earlier outline comes back, less any fragments that have gone, and with any new ones last on the tray. The notes, fragments and glue stay as they are now. While the fragments are the same, it's refused just when new glue is on a step that the move brought in, and that join isn't a step of the earlier order too. Dissolving alone never causes a refusal, and a refusal changes nothing. | If a fragment has been added or removed since: when new glue is in the way, that the subassemblies get their names back, and that a new fragment isn't taken for a removed one. |
@@ -85,6 +86,7 @@ sessions.tests makes random changes to the order, the fragments, the notes and t
 ## Where the brief was silent
 
 - Two fragments count as joined once they're in one piece, even if that's through others. A trapped piece is safe if it's already attached to either of them by then. One that's on the tray can be shut out.
+- A fragment that's in one glued piece with both of its trap's fragments is in place, however it got there. So a step that was glued despite its lockout loses that warning once the fragment is marked glued in, and gets it back if the fragment comes free.
 - Steps can be glued in any order, once both of their sides are whole. Marking a lockout asks first, since the glue may already be on. A step with no shared break can't be marked.
 - Glued fragments share one row. A subassembly that has been glued into something larger is hidden in that piece's row, moves with it, and comes back if the join is dissolved.
 - Any join can be dissolved, and the others go on holding. If that leaves a later join holding two separate pieces, each part has its own step, and is dissolved by itself.
@@ -94,7 +96,7 @@ sessions.tests makes random changes to the order, the fragments, the notes and t
 - A close-up also shows any fragment that its step shuts out. If there's none, and its two sides don't meet in the sketch, it draws them side by side.
 - A crowded row cuts its name short, and then its badges. Rows stop indenting after 13 levels, or 8 on a narrow screen. A glued piece's letters get two lines, so a large one can still lose its last letters if it's nested deep or shut out.
 - **Find an order** has to place every linked piece. So it can say that no order works while your own has no warnings, if the rest can't be added. A trap whose piece nothing links to the others is a conflict by itself. A glued piece that stays on the tray can be in the way, since its steps are in the manual.
-- A join is in the way only if the manual can't be cleared with it glued. Dissolving a join from under a later one can lift its warning, and then the later one isn't named. Dissolving any join withdraws the list, so ask again for the rest.
+- A join is in the way only if the manual can't be cleared with it glued. Dissolving a join from under a later one can lift its warning, and then the later one isn't named. It can also free a fragment that was in place, and then the join that would shut that out is named too. Dissolving any join withdraws the list, so ask again for the rest.
 - **Fit the sketch** leaves a sketch alone unless it finds a better one. If two thirds of the contacts meet already, it first tries to mend the sketch, and otherwise it starts afresh. Undo doesn't put the letters back.
 - A trap that's half written is kept until a reload, or until another specimen is opened.
 - A new fragment gets the first free letter. Undoing an earlier move leaves it on the tray, even if that letter was a removed one's.

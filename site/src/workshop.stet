@@ -28,7 +28,7 @@ live saved = storage.slot(
 pub live work = @saved.value
 pub live is_stand_in = @saved.found is none
 pub live steps = steps_of(@work.plan)
-pub live alerts = warnings_for(@steps, @work.notes)
+pub live alerts = warnings_for(@steps, @work.notes, @work.plan.glue)
 pub live drawing = Sketch(@work.fragments)
 pub live can_undo = @history.can_undo()
 pub live can_redo = @history.can_redo()

@@ -13,7 +13,7 @@ import ./plan { Plan }
 import ./warnings { warnings_for }
 
 fn works(current: Plan, fitted: Notes) -> Bool {
-  warnings_for(steps_of(current), fitted).is_empty()
+  warnings_for(steps_of(current), fitted, current.glue).is_empty()
 }
 
 fn seen_in(current: Plan, group: GroupId) -> List<Id> {

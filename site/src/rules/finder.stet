@@ -28,11 +28,16 @@ pub type Answer =
 pub fn find_order(work: Bench) -> Answer {
   claim if result is :proposal(order) {
     order.has_same_fragments(work.plan.outline)
-      and warnings_for(steps_of(Plan { outline: order, glue: work.plan.glue }), work.notes)
-        .is_empty()
+      and warnings_for(
+        steps_of(Plan { outline: order, glue: work.plan.glue }),
+        work.notes,
+        work.plan.glue,
+      ).is_empty()
   }
 
-  claim if result is :already_works { warnings_for(steps_of(work.plan), work.notes).is_empty() }
+  claim if result is :already_works {
+    warnings_for(steps_of(work.plan), work.notes, work.plan.glue).is_empty()
+  }
 
   var effort = Effort(if work.fragments.size <= most_always_answered { none } else { most_effort })
   answer_for(work.plan, work.notes, edit effort) catch _ { :gave_up }
@@ -77,7 +82,7 @@ pub fn is_stranded(work: Bench, id: Id) -> Bool {
 }
 
 fn has_no_warnings(current: Plan, fitted: Notes) -> Bool {
-  warnings_for(steps_of(current), fitted).is_empty()
+  warnings_for(steps_of(current), fitted, current.glue).is_empty()
 }
 
 fn some_order_works(current: Plan, fitted: Notes, edit effort: Effort) -> Bool {
@@ -85,7 +90,7 @@ fn some_order_works(current: Plan, fitted: Notes, edit effort: Effort) -> Bool {
 
   // No order lifts the warning of a step that's glued, even on the tray.
   glued = steps_of(current).filter(step => step.join is not none)
-  if not warnings_for(glued, fitted).is_empty() { return false }
+  if not warnings_for(glued, fitted, current.glue).is_empty() { return false }
 
   var search = Search(Puzzle(current, fitted))
   search.can_build(search.puzzle.to_place(), edit effort)

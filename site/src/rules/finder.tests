@@ -66,6 +66,11 @@ test "a break that was glued afterward is named if it would go on holding" {
   expect answer_to("ABCD|", "AB BC AC CD", traps: "DBC DAC", joins: joins) == "joins BC AC"
 }
 
+test "a join that's glued around a fragment in its place isn't in the way" {
+  joins: List<Str> = ["BC", "AB AC"]
+  expect answer_to("ABC|D", "AB BC AC CD", traps: "ABC", joins: joins) == "ABCD|"
+}
+
 test "glue that lets an order work isn't in the way, though none would work without it" {
   (contacts, traps) = ("AB BC AC CD", "ABC BAC CAB")
   expect answer_to("ABC|D", contacts, traps: traps) == "traps ABC BAC CAB"

@@ -33,7 +33,7 @@ pub fn has_working_order(current: Plan, fitted: Notes, kept: [List<Id>] = []) ->
   glued = steps_of(current).filter(step => step.join is not none)
   placed = to_be_placed(current, fitted)
   pieces = fragments_in(current.rows()).filter(id => placed.has(id)).map(id => current.piece(id))
-  warnings_for(glued, fitted).is_empty()
+  warnings_for(glued, fitted, current.glue).is_empty()
     and can_be_built(pieces, fitted, kept: kept, loose: current.outline.loose_fragments())
 }
 

@@ -187,11 +187,11 @@ fn State.mark_glued(edit self, step: Step) {
 
 fn State.glue_dry_break(edit self, contact: Contact) {
   (rows, steps) = (@work.plan.rows(), steps_of(@work.plan))
-  warned = warnings_for(steps, @work.notes)
+  warned = warnings_for(steps, @work.notes, @work.plan.glue)
   @work.glue_dry_break(contact)
   @plain.glue_dry_break(contact)
   expect @work.plan.rows() == rows and steps_of(@work.plan) == steps
-  expect warnings_for(steps, @work.notes) == warned
+  expect warnings_for(steps, @work.notes, @work.plan.glue) == warned
 }
 
 fn lacks(steps: [Step], step: Step) -> Bool {
@@ -357,7 +357,7 @@ fn State.follow_manual(self) {
     }
   }
 
-  expect warnings_for(steps, @work.notes) == trouble
+  expect warnings_for(steps, @work.notes, @work.plan.glue) == trouble
 
   // A glued step is blamed for just the fragments that are shut out of a piece as it is now.
   for trap in @plain.traps {

@@ -7,7 +7,7 @@ import ./manual { Sides, Step, called_for, lying_between, sides_at, steps_of, st
 import ./notes { Notes, Trap }
 import ./outline { Mark, opening }
 import ./plan { Plan, members_agree }
-import ./warnings { has_shared_break, leaves_out, warnings_for }
+import ./warnings { has_shared_break, is_in_place, leaves_out, warnings_for }
 
 part proofs/soundness
 
@@ -25,7 +25,7 @@ spec fn shuts_nothing_out(used: Glue, fitted: Notes) -> Bool {
 pub proof fn lockouts_match_the_glue(plan: Plan, fitted: Notes, trap: Trap) {
   require plan.is_valid() and fitted.traps.has(trap)
 
-  spec is_reported = any warning in warnings_for(steps_of(plan), fitted) {
+  spec is_reported = any warning in warnings_for(steps_of(plan), fitted, plan.glue) {
     warning.problem == :lockout(trap)
   }
 
@@ -37,7 +37,7 @@ pub proof fn lockouts_match_the_glue(plan: Plan, fitted: Notes, trap: Trap) {
   if is_shut_out(plan.glue, trap) {
     some_step_is_to_blame(plan, trap)
     if steps_of(plan).find_where(step => leaves_out(step, trap)) is some(step) {
-      prove warnings_for(steps_of(plan), fitted)
+      prove warnings_for(steps_of(plan), fitted, plan.glue)
         .has(warnings.Warning { step, problem: :lockout(trap) })
     }
   }
@@ -72,8 +72,8 @@ pub fn after_gluing(start: Bench, step: Step) -> Bench {
 pub fn after_gluing_in_any_order(start: Bench, choices: [Step]) -> Bench {
   proved require start.plan.is_valid()
   proved require steps_of(start.plan) returns _
-  proved require warnings_for(steps_of(start.plan), start.notes) returns _
-  proved require warnings_for(steps_of(start.plan), start.notes).is_empty()
+  proved require warnings_for(steps_of(start.plan), start.notes, start.plan.glue) returns _
+  proved require warnings_for(steps_of(start.plan), start.notes, start.plan.glue).is_empty()
   claim shuts_nothing_out(result.plan.glue, start.notes)
 
   // There's always a step to glue, until all that's above the tray is one piece.

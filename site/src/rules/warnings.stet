@@ -1,4 +1,5 @@
 // Checks the steps of a manual against the fitting notes.
+import ./glue { Glue }
 import ./manual { Step }
 import ./notes { Notes, Trap }
 
@@ -19,12 +20,36 @@ pub spec fn has_shared_break(step: Step, notes: Notes) -> Bool {
   }
 }
 
-spec fn is_deserved(warning: Warning, steps: [Step], notes: Notes) -> Bool {
+// A fragment that's in one piece with both of its trap's fragments isn't shut out, however it got
+// there.
+pub spec fn is_in_place(trap: Trap, glue: Glue) -> Bool {
+  glue.holds(trap.piece, trap.first) and glue.holds(trap.piece, trap.second)
+}
+
+// The traps whose fragments have yet to go in.
+pub fn open_traps(notes: Notes, glue: Glue) -> List<Trap> {
+  claim every trap: Trap {
+    result.has(trap) == (notes.traps.has(trap) and not is_in_place(trap, glue))
+  }
+
+  numbers = glue.piece_numbers()
+  notes.traps.filter(trap => {
+    numbers[trap.piece] != numbers[trap.first] or numbers[trap.piece] != numbers[trap.second]
+  })
+}
+
+spec fn is_first_to_leave_out(at: Size, steps: [Step], trap: Trap) -> Bool {
+  at < steps.size
+    and leaves_out(steps[at], trap)
+    and every earlier in 0..at { not leaves_out(steps[earlier], trap) }
+}
+
+spec fn is_deserved(warning: Warning, steps: [Step], notes: Notes, glue: Glue) -> Bool {
   warning.step < steps.size and match warning.problem {
     :no_shared_break => not has_shared_break(steps[warning.step], notes)
     :lockout(trap) => notes.traps.has(trap)
-      and leaves_out(steps[warning.step], trap)
-      and every at in 0..warning.step { not leaves_out(steps[at], trap) }
+      and not is_in_place(trap, glue)
+      and is_first_to_leave_out(warning.step, steps, trap)
   }
 }
 
@@ -35,12 +60,15 @@ fn closing_step(steps: [Step], trap: Trap) -> Size? {
   )
 }
 
-fn lockouts(steps: [Step], notes: Notes) -> List<Warning> {
+fn lockouts(steps: [Step], traps: [Trap]) -> List<Warning> {
   claim every warning: Warning {
-    result.has(warning) == (warning.problem is :lockout(_) and is_deserved(warning, steps, notes))
+    result.has(warning)
+      == (warning.problem is :lockout(trap)
+        and traps.has(trap)
+        and is_first_to_leave_out(warning.step, steps, trap))
   }
 
-  notes.traps.filter_map(trap => some(Warning {
+  traps.filter_map(trap => some(Warning {
     step: try closing_step(steps, trap),
     problem: :lockout(trap),
   }))
@@ -62,7 +90,9 @@ pub proof fn breaks_are_shared(step: Step, notes: Notes) {
 fn missing_breaks(steps: [Step], notes: Notes) -> List<Warning> {
   claim every warning: Warning {
     result.has(warning)
-      == (warning.problem is :no_shared_break and is_deserved(warning, steps, notes))
+      == (warning.problem is :no_shared_break
+        and warning.step < steps.size
+        and not has_shared_break(steps[warning.step], notes))
   }
 
   var found = List<Warning>()
@@ -73,11 +103,15 @@ fn missing_breaks(steps: [Step], notes: Notes) -> List<Warning> {
   found
 }
 
-pub fn warnings_for(steps: [Step], notes: Notes) -> List<Warning> {
-  claim every warning: Warning { result.has(warning) == is_deserved(warning, steps, notes) }
+pub fn warnings_for(steps: [Step], notes: Notes, glue: Glue) -> List<Warning> {
+  claim every warning: Warning {
+    result.has(warning) == is_deserved(warning, steps, notes, glue)
+  }
+
   claim every at in 1..result.size { result[at - 1].step <= result[at].step }
 
-  (lockouts(steps, notes) + missing_breaks(steps, notes)).sorted_by(warning => warning.step)
+  found = lockouts(steps, open_traps(notes, glue)) + missing_breaks(steps, notes)
+  found.sorted_by(warning => warning.step)
 }
 
 // Whether this is the step that brings a trapped piece to a gap that has already closed.
@@ -87,12 +121,12 @@ pub fn comes_too_late(step: Step, trap: Trap) -> Bool {
 }
 
 // Someone who follows the manual, and stops at its first warning, never shuts a piece out.
-pub proof fn warns_in_time(steps: [Step], notes: Notes, done: Size, trap: Trap) {
-  require done < steps.size and notes.traps.has(trap)
-  require every warning in warnings_for(steps, notes) { warning.step > done }
+pub proof fn warns_in_time(steps: [Step], notes: Notes, glue: Glue, done: Size, trap: Trap) {
+  require done < steps.size and notes.traps.has(trap) and not is_in_place(trap, glue)
+  require every warning in warnings_for(steps, notes, glue) { warning.step > done }
   claim not leaves_out(steps[done], trap)
 
   if closing_step(steps, trap) is some(step) {
-    prove warnings_for(steps, notes).has(Warning { step, problem: :lockout(trap) })
+    prove warnings_for(steps, notes, glue).has(Warning { step, problem: :lockout(trap) })
   }
 }

@@ -97,7 +97,7 @@ fn verdict(tab: BrowserTab) -> List<Text> { tab.texts(css(".findings p")) }
 fn expect_green_with_one_to_add(tab: BrowserTab, name: Str) {
   expect verdict(tab) == ["The order works so far, with 1 fragment still on the tray."]
   expect tab.count(css(".verdict.sound")) == 1
-  expect tab.count(css(".warned, .badge.danger, .shut-out")) == 0
+  expect tab.count(css(".warned, .badge.danger, .shut-out text")) == 0
   expect find(tab).has("It takes {name} from the tray.")
 }
 

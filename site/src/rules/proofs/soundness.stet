@@ -201,21 +201,36 @@ proof fn place_is_first(plan: Plan, id: Id) {
   }
 }
 
+proof fn takes_whole_pieces(plan: Plan, step: Step, one: Id, other: Id) {
+  require plan.is_valid() and steps_of(plan).has(step) and step.join is none
+  require plan.glue.holds(one, other)
+  claim if step.has(one) { step.has(other) }
+
+  step_ends_somewhere(plan, step)
+  if step.has(one) { places_are_pieces(plan, one) }
+}
+
 proof fn starts_sound(plan: Plan, fitted: Notes) {
-  require plan.is_valid() and warnings_for(steps_of(plan), fitted).is_empty()
+  require plan.is_valid() and warnings_for(steps_of(plan), fitted, plan.glue).is_empty()
   claim is_sound(plan, fitted)
 
   steps = steps_of(plan)
-  prove every at in 0..steps.size { is_safe(steps[at], fitted) } by {
-    prove not warnings_for(steps, fitted)
+  prove every at in 0..steps.size { steps[at].join is not none or is_safe(steps[at], fitted) } by {
+    prove not warnings_for(steps, fitted, plan.glue)
       .has(warnings.Warning { step: at, problem: :no_shared_break })
-    prove every trap in fitted.traps { not leaves_out(steps[at], trap) } by {
-      warnings.warns_in_time(steps, fitted, at, trap)
+    prove every trap in fitted.traps {
+      steps[at].join is not none or not leaves_out(steps[at], trap)
+    } by {
+      if not is_in_place(trap, plan.glue) {
+        warnings.warns_in_time(steps, fitted, plan.glue, at, trap)
+      } else if steps[at].join is none {
+        takes_whole_pieces(plan, steps[at], trap.first, trap.piece)
+      }
     }
   }
 
   prove every trap in fitted.traps { not is_shut_out(plan.glue, trap) } by {
-    some_step_is_to_blame(plan, trap)
+    lockouts_match_the_glue(plan, fitted, trap)
   }
 }
 
