@@ -71,6 +71,17 @@ test "a join that's glued around a fragment in its place isn't in the way" {
   expect answer_to("ABC|D", "AB BC AC CD", traps: "ABC", joins: joins) == "ABCD|"
 }
 
+test "two joins that are sound only together are both left alone" {
+  // Either of A–B and B–C would shut a fragment out without the other. Only D–E is in the way.
+  (contacts, traps) = ("AB BC AC CD DE DF EF", "ABC CAB FDE")
+  outline = each("ABCDEF|", "DEFABC|")
+  expect answer_to(outline, contacts, traps: traps, joins: ["AB", "BC", "DE"]) == "joins DE"
+
+  // Their steps come either side of that one.
+  joins: List<Str> = ["AB", "DE", "CD", "BC"]
+  expect answer_to(outline, contacts, traps: traps, joins: joins) == "joins DE"
+}
+
 test "glue that lets an order work isn't in the way, though none would work without it" {
   (contacts, traps) = ("AB BC AC CD", "ABC BAC CAB")
   expect answer_to("ABC|D", contacts, traps: traps) == "traps ABC BAC CAB"
