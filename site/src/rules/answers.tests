@@ -1,7 +1,7 @@
 // Asks for an order on random benches, and holds each answer to README.md with a plain search.
 import random
 import ./bench { Bench }
-import ./bones { bone, handle, tangle }
+import ./bones { bone, glue_pairs, handle, puzzle_box, tangle }
 import ./finder { Answer, find_order }
 import ./fragment { Id }
 import ./glue { Join }
@@ -56,6 +56,13 @@ fn works_without(work: Bench, joins: [Join]) -> Bool {
   has_working_order(freed.plan, freed.notes)
 }
 
+// Every way to leave out one or more of these.
+fn shorter_lists(joins: [Join]) -> List<List<Join>> {
+  var lists: List<List<Join>> = [[]]
+  for join in joins { lists += lists.map(list => list + [join]) }
+  lists[..lists.size - 1]
+}
+
 fn check_reason(work: Bench, answer: Answer) {
   expect not has_working_order(work.plan, work.notes)
   unglued = Plan { outline: work.plan.outline }
@@ -69,7 +76,7 @@ fn check_reason(work: Bench, answer: Answer) {
   } else {
     :glue_in_the_way(joins) = answer else panic("glue is in the way")
     expect works_without(work, joins)
-    expect joins.all(join => not works_without(work, joins.filter(other => other != join)))
+    expect shorter_lists(joins).all(fewer => not works_without(work, fewer))
     expect joins.all(join => {
       steps_of(work.plan).any(step => step.join == join)
         or join.bonds is [bond] and work.plan.glue.late_bonds().has(bond)
@@ -95,6 +102,17 @@ test "each answer about a small tangle is right" (seed: u32) {
     count = rng.between(1, 8)
     var work = tangle(edit rng, count, 0.3 + rng.float() * 0.6, rng.below(count * 2))
     handle(edit rng, edit work, rng.below(5), rng.below(4).pow(3))
+    check_answer(work)
+  }
+}
+
+test "each answer about a bench with many traps and much glue is right" (seed: u32) {
+  var rng = random.new(seed)
+  for _ in 0..10 {
+    count = rng.between(4, 8)
+    var work = puzzle_box(edit rng, count)
+    glue_pairs(edit rng, edit work, rng.between(count / 2, count * 2))
+    handle(edit rng, edit work, 0, rng.below(4).pow(2))
     check_answer(work)
   }
 }

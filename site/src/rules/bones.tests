@@ -52,16 +52,41 @@ pub fn bone(edit rng: Rng, count: Int, nearest: Int, traps_each: Int) -> Bench {
   work
 }
 
+// The traps are many, but the letters' own order obeys them all, so it's glue that gets in the way.
+pub fn puzzle_box(edit rng: Rng, count: Int) -> Bench {
+  var work = tangle(edit rng, count, 0.2 + rng.float() * 0.7, 0)
+  for id in 1..count { work.add_contact(id, rng.below(id)) }
+  for _ in 0..rng.between(count, count * 4) {
+    [piece, one, other] = rng.sample(work.ids(), 3) else break
+    trap = trap_between(piece, one, other) else continue
+    if piece < trap.second { work.add_trap(trap) }
+  }
+
+  work
+}
+
 fn distance(from: [Int], to: [Int]) -> Int { [0, 1, 2].sum(axis => (from[axis] - to[axis]).pow(2)) }
+
+// Joins pairs of pieces that touch, heedless of warnings, and leaves them in the outline.
+pub fn glue_pairs(edit rng: Rng, edit work: Bench, tries: Int) {
+  for _ in 0..tries {
+    contact = rng.choice(work.notes.contacts) else return
+    for id in [contact.first, contact.second] {
+      work.rearrange(:move(:fragment(work.plan.piece(id)[0]), work.plan.rows()[0]))
+    }
+
+    step = steps_of(work.plan).first_where(it => it.join is none) else continue
+    work.mark_glued(step)
+  }
+}
 
 // Moves rows about, puts some in subassemblies, and then glues and dissolves, heedless of warnings.
 pub fn handle(edit rng: Rng, edit work: Bench, groups: Int, jobs: Int) {
   for _ in 0..groups { work.rearrange(:add_group("Subassembly {rng.below(4)}")) }
   for row in work.plan.rows() {
     rows = work.plan.rows()
-    if rng.chance(0.8) {
-      work.rearrange(:move(row, rng.choice(rows[..=work.plan.outline.tray()])))
-    }
+    tray = rows.find(:tray) else panic("an outline has a tray")
+    if rng.chance(0.8) { work.rearrange(:move(row, rng.choice(rows[..=tray]))) }
   }
 
   for _ in 0..jobs {
