@@ -38,8 +38,8 @@ An order works when its manual has no warnings. **Find an order** proposes one t
 
 - **Your subassemblies** keep their names and fragments, and may gain loose ones. It tries them from the top, outer ones first, and breaks one up only if no working order keeps it along with those that it has kept. Empty and hidden ones stay.
 - **The order of the rows.** It fills the outline, and each subassembly, from the bottom up. Each place goes to the lowest row that can be glued there and still leave a way to glue those above, and the tray counts as below the outline. A subassembly brings only the loose pieces that it needs. If no row will do, the place goes to a new subassembly, with no row that it could do without. New ones are called Subassembly 1, 2 and so on, skipping names that are in use.
-- **If no order works,** it gives the first reason that applies: the separate sets that nothing links, or traps that can't all be obeyed, or joins to dissolve. None of the traps or joins that it names could be left off the list.
-- **The limit.** With up to twelve fragments it always answers. With more, it gives up after a fixed amount of work, which takes two or three seconds, and says that it doesn't know. The page waits meanwhile. It gave up on none of 4,500 made-up bones of 13 to 26 fragments, each touching a few neighbors. It can give up on dozens of traps among fragments that are far apart, or on hundreds of glued breaks.
+- **If no order works,** it gives the first reason that applies: the separate sets that nothing links, or traps that can't all be obeyed, or joins to dissolve. None of the traps or joins that it names could be left off the list, singly or together.
+- **The limit.** With up to twelve fragments it always answers. With more, it gives up after a fixed amount of work, which takes two or three seconds, and says that it doesn't know. The page waits meanwhile. It gave up on none of 4,500 made-up bones of 13 to 26 fragments, each touching a few neighbors. It can give up on dozens of traps among fragments that are far apart, or on hundreds of glued breaks, or on a dozen joins that were all glued against their traps.
 
 ## Fitting the sketch
 

@@ -10,7 +10,7 @@ import ./outline { Outline }
 import ./plan { Plan }
 import ./puzzle { Puzzle }
 import ./search { Effort, Search }
-import ./warnings { warnings_for }
+import ./warnings { open_traps, sides_touch, warnings_for }
 
 const most_always_answered = 12
 
@@ -69,11 +69,11 @@ fn answer_for(current: Plan, fitted: Notes, edit effort: Effort) -> Answer {
     }))
   }
 
-  :glue_in_the_way(whittled(joins_in_manual(current), joins => {
-    var freed = copy current
-    freed.glue.dissolve(Join { bonds: joins.flat_map(join => join.bonds) })
-    some_order_works(freed, fitted, edit effort)
-  }))
+  enough = whittled(joins_in_manual(current), joins => {
+    some_order_works(freed_of(current, joins), fitted, edit effort)
+  })
+
+  :glue_in_the_way(needed_among(enough, current, fitted, edit effort) else panic("all are enough"))
 }
 
 // Whether this fragment would be left on the tray, for want of a contact, if nothing were glued.
@@ -100,6 +100,58 @@ fn some_order_works(current: Plan, fitted: Notes, edit effort: Effort) -> Bool {
 fn joins_in_manual(current: Plan) -> List<Join> {
   steps_of(current).filter_map(step => step.join)
     + current.glue.late_bonds().map(bond => Join { bonds: [bond] })
+}
+
+fn freed_of(current: Plan, joins: [Join]) -> Plan {
+  var freed = copy current
+  for join in joins { freed.glue.dissolve(join) }
+  freed
+}
+
+// Two joins can each hold the other's trapped fragment in place, so that both can stay though
+// neither can alone. This spares each join that some choice among the later ones lets it spare, and
+// returns the rest. It returns none if no choice lets an order work.
+fn needed_among(joins: [Join], current: Plan, fitted: Notes, edit effort: Effort) -> List<Join>? {
+  if joins.is_empty() {
+    return if some_order_works(current, fitted, edit effort) { some([]) } else { none }
+  }
+
+  var going = joins.filter(join => {
+    least = freed_of(current, joins.filter(other => other != join))
+    not might_work(current, least, fitted, edit effort)
+  })
+
+  if going.is_empty() {
+    if needed_among(joins[1..], current, fitted, edit effort) is some(needed) { return needed }
+    going.push(joins[0])
+  }
+
+  undecided = joins.filter(join => not going.has(join))
+  needed = try needed_among(undecided, freed_of(current, going), fitted, edit effort)
+  joins.filter(join => going.has(join) or needed.has(join))
+}
+
+// Returns false only if no order works with any glue from that of `least` up to that of `most`.
+fn might_work(most: Plan, least: Plan, fitted: Notes, edit effort: Effort) -> Bool {
+  effort.spend(1000)
+
+  // Dissolving other joins gives no shared break to a whole join that lacks one.
+  staying = most.glue.joins.filter(join => least.glue.joins.has(join))
+  for step in steps_of(most) {
+    if step.join is some(join) and staying.has(join) and not sides_touch(step, fitted) {
+      return false
+    }
+  }
+
+  // At best, the other glue stands in for a contact, and holds a trapped fragment in place.
+  var hopeful = Notes { contacts: fitted.contacts, traps: open_traps(fitted, most.glue) }
+  for bond in most.glue.joins.flat_map(join => join.bonds) {
+    hopeful.set_touching(bond.base, bond.added, true)
+  }
+
+  // That's no guide if it changes which pieces have to be placed.
+  Puzzle(least, hopeful).to_place() != Puzzle(least, fitted).to_place()
+    or some_order_works(least, hopeful, edit effort)
 }
 
 // All of the items are enough, and none at all isn't. This drops them, in ever shorter runs, until

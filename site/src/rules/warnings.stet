@@ -74,7 +74,7 @@ fn lockouts(steps: [Step], traps: [Trap]) -> List<Warning> {
   }))
 }
 
-fn sides_touch(step: Step, notes: Notes) -> Bool {
+pub fn sides_touch(step: Step, notes: Notes) -> Bool {
   claim result == has_shared_break(step, notes)
 
   step.base.any(one => step.added.any(other => notes.touches(one, other)))
