@@ -1,6 +1,8 @@
+import json
 import test_tabs { BrowserTab, css, open_tab }
+import ../rules/manual { steps_of }
 import ../rules/notation { read_specimen }
-import ./hands { drag_into, find, move_up, open_on, record_dissolved, rows }
+import ./hands { drag_into, find, move_up, open_on, record_dissolved, rows, sample_with }
 
 with test_tabs
 
@@ -141,4 +143,60 @@ test "a lockout that was glued anyway ends while its fragment is glued in" {
   expect_green_with_one_to_add(tab, "Outer flake (G)")
   record_dissolved(tab, 4)
   expect verdict(tab) == ["Step 3 has shut out Butterfly wedge (F)."]
+}
+
+const dead_end_question = "This glue leaves no way to finish"
+const dead_end_verdict = "The glue leaves no way to finish the bone."
+
+fn question_on_marking(tab: BrowserTab, number: Int) -> Text? {
+  tab.click("Mark glued: step {number}")
+  tab.texts(css("dialog h2")).first()
+}
+
+test "a step with no warning asks first if it leaves no way to add the loose fragments" {
+  set_time_limit(120s)
+  tab = open_on(read_specimen("AB|CD", "AB AC BD", traps: "CAD DBC"))
+  unglued = tab.stored(:unsent, "bench")
+  expect question_on_marking(tab, 1) == dead_end_question
+  tab.click("Cancel")
+  expect tab.stored(:unsent, "bench") == unglued and tab.count(css(".verdict.sound")) == 1
+
+  expect question_on_marking(tab, 1) == dead_end_question
+  tab.click("It's glued anyway")
+  for is_reloaded in [false, true] {
+    if is_reloaded { tab.reload() }
+    expect rows(tab) == "Whole A+B Loose C D" and tab.count(css(".verdict.sound")) == 0
+    expect verdict(tab) == [dead_end_verdict] and tab.has_text(css(".findings"), "Find an order")
+  }
+
+  expect find(tab)[2] == "Step 1 holds B to A."
+  record_dissolved(tab, 1)
+  expect tab.count(css(".verdict.sound")) == 1
+  _ = find(tab)
+  tab.click("Accept")
+  for number in 1..=3 { expect question_on_marking(tab, number) is none }
+  expect verdict(tab) == ["Every join is glued. The bone is whole again."]
+}
+
+test "only the mark that takes away the last working order asks" {
+  var work = sample_with("DAC BCD")
+  tab = open_on(work)
+  expect question_on_marking(tab, 7) is none
+  expect tab.texts(css(".step.glued .breaks")) == ["Along I–J"]
+  expect tab.is_visible(css("#step-1:not(.warned)"))
+  expect question_on_marking(tab, 1) == dead_end_question
+  tab.click("Cancel")
+
+  // Now no order works, whatever is glued.
+  work = sample_with("DAC BCD DEF EDF")
+  work.mark_glued(steps_of(work.plan)[6])
+  tab.store(:unsent, "bench", json.encode(work))
+  expect question_on_marking(tab, 1) is none
+  expect tab.texts(css(".step.glued .breaks")) == ["Along A–B", "Along I–J"]
+}
+
+test "a mark is judged by the newest notes, though this tab hasn't heard of them" {
+  tab = open_tab("/")
+  tab.store(:unsent, "bench", json.encode(sample_with("DAC BCD")), is_heard: false)
+  expect question_on_marking(tab, 1) == dead_end_question
 }

@@ -2,11 +2,19 @@
 import json
 import test_tabs { BrowserTab, css, open_tab }
 import ../rules/bench { Bench }
+import ../rules/notation { read_notes }
+import ../rules/sample { femur }
 
 pub fn open_on(work: Bench) -> BrowserTab {
   tab = open_tab("/")
   tab.store(:unsent, "bench", json.encode(work))
   tab
+}
+
+pub fn sample_with(traps: Str) -> Bench {
+  var work = femur()
+  for trap in read_notes("", traps: traps).traps { work.add_trap(trap) }
+  work
 }
 
 // Reads each row of the outline as its letters or its first word, as in "Whole Hip A+B C Loose".

@@ -3,9 +3,9 @@ import test_tabs { BrowserTab, css, open_tab }
 import ../rules/bones { tangle }
 import ../rules/fragment { Fragment, letter }
 import ../rules/manual { steps_of }
-import ../rules/notation { read_notes, read_specimen }
+import ../rules/notation { read_specimen }
 import ../rules/sample { femur }
-import ./hands { find, move_up, open_on, proposed_rows, rows }
+import ./hands { find, move_up, open_on, proposed_rows, rows, sample_with }
 
 with test_tabs
 
@@ -93,12 +93,6 @@ test "it says that it doesn't know when a large tangle is too much for it" {
   tab = open_on(tangle(edit rng, 26, 0.12 + rng.float() * 0.2, rng.between(9, 60)))
   expect find(tab)[0] == "It doesn't know whether an order works"
   expect not tab.is_visible("Accept")
-}
-
-fn sample_with(traps: Str) -> Bench {
-  var work = femur()
-  for trap in read_notes("", traps: traps).traps { work.add_trap(trap) }
-  work
 }
 
 const one_join = "Glue is in the way. An order works once you've dissolved this join:"
