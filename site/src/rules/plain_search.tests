@@ -1,7 +1,8 @@
 // A slow, plain search, written from README.md. It shares nothing with the real one.
+import ./bench { Bench }
 import ./fragment { Id }
 import ./glue { Bond }
-import ./manual { steps_of }
+import ./manual { Step, steps_of }
 import ./model { reached }
 import ./notes { Notes }
 import ./outline { fragments_in }
@@ -35,6 +36,17 @@ pub fn has_working_order(current: Plan, fitted: Notes, kept: [List<Id>] = []) ->
   pieces = fragments_in(current.rows()).filter(id => placed.has(id)).map(id => current.piece(id))
   warnings_for(glued, fitted, current.glue).is_empty()
     and can_be_built(pieces, fitted, kept: kept, loose: current.outline.loose_fragments())
+}
+
+pub fn loses_last_order(work: Bench, step: Step) -> Bool {
+  var glued = copy work
+  glued.mark_glued(step)
+  has_working_order(work.plan, work.notes) and not has_working_order(glued.plan, glued.notes)
+}
+
+pub fn has_glue_in_the_way(current: Plan, fitted: Notes) -> Bool {
+  has_working_order(Plan { outline: current.outline }, fitted)
+    and not has_working_order(current, fitted)
 }
 
 // Builds up every set of these pieces that can be glued, from each two smaller ones that can. A set
