@@ -41,6 +41,14 @@ An order works when its manual has no warnings. **Find an order** proposes one t
 - **If no order works,** it gives the first reason that applies: the separate sets that nothing links, or traps that can't all be obeyed, or joins to dissolve. None of the traps or joins that it names could be left off the list, singly or together.
 - **The limit.** With up to twelve fragments it always answers. With more, it gives up after a fixed amount of work, which takes two or three seconds, and says that it doesn't know. The page waits meanwhile. It gave up on none of 4,500 made-up bones of 13 to 26 fragments, each touching a few neighbors. It can give up on dozens of traps among fragments that are far apart, or on hundreds of glued breaks, or on a dozen joins that were all glued against their traps.
 
+## Glue that leaves no way to finish
+
+**Mark glued** asks first if its step has a lockout, or if an order works without that glue and none works with it, as **Find an order** would judge. No other mark asks. You can still say that it's glued anyway. If the manual has no warnings but glue is in the way, the verdict says so and isn't green, and **Find an order** names the joins to dissolve.
+
+**The limit.** With up to twelve fragments, both checks always answer. With more, each gives up after a fixed amount of work, about a twentieth of a second, so that no move or mark lags. The page then goes by the manual's warnings alone, so ask **Find an order** before gluing a large bone.
+
+The verdict blames the glue only when **Find an order** does. So if the traps conflict even with no glue on, and the manual has no warnings, it still says that the order works so far.
+
 ## Fitting the sketch
 
 **Fit the sketch** asks first, and then moves the letters so that fragments noted as touching meet, as far as it can. It never leaves fewer of them meeting, and changes nothing else. The map names the contacts that don't meet, and draws them in red.
@@ -65,7 +73,8 @@ The proofs are about the functions in site/src/rules and drawing/fit.stet, for c
 | The manual follows the outline. | The steps that are still to be glued follow it exactly: from the top down, each piece or finished subassembly is added to all that's above it in its parent. Each piece that's already glued has a step that makes it. | That marking a step glued renumbers none. |
 | A warning points to the exact step. | Unless a trap's piece is in place, its lockout is reported at the first step that leaves its two fragments joined without it, and nowhere else. A missing break is reported at just those steps whose sides have no noted contact. | |
 | A fragment that's in place is never reported as shut out, and one that's shut out always is. | Both halves, for any outline and any glue, in whatever order that went on or came off. | That a glued step is blamed only while glue really shuts the fragment out. |
-| An order with no warnings can be built. | Its ready steps can be glued in any order, and no trapped piece is shut out, so long as nothing else is changed meanwhile. There's always a step to glue, until the outline is one piece. **This doesn't promise that what's on the tray can still be added,** so ask **Find an order** before gluing with fragments there. | That no warning appears along the way. |
+| An order with no warnings can be built. | Its ready steps can be glued in any order, and no trapped piece is shut out, so long as nothing else is changed meanwhile. There's always a step to glue, until the outline is one piece. **This doesn't promise that what's on the tray can still be added,** which is the next rule's job. | That no warning appears along the way. |
+| With up to twelve fragments, no mark takes away the last working order until you've said yes. | No step is marked without a yes, unless the check for this has passed that step. | That the check is right, that no other mark asks, that a dry break's glue loses no order, and the verdict. answers.tests and dead_ends.tests compare them with a plain search. |
 | Fitting notes change only when they're edited. | Moving, undoing, gluing, dissolving and editing a fragment all keep the notes. Adding or removing a contact or a trap changes no other note. Removing a fragment removes just the notes that name it. | |
 | Undo restores the order and its warnings, and erases no notes. So does Redo. | The earlier outline comes back, less any fragments that have gone, and with any new ones last on the tray. The notes, fragments and glue stay as they are now. While the fragments are the same, it's refused just when new glue is on a step that the move brought in, and that join isn't a step of the earlier order too. Dissolving alone never causes a refusal, and a refusal changes nothing. | If a fragment has been added or removed since: when new glue is in the way, that the subassemblies get their names back, and that a new fragment isn't taken for a removed one. |
 | A proposed order has no warnings and every fragment exactly once, and one Undo takes it back. | An accepted proposal has no warnings and every fragment once, because that's checked on every call. It changes no glue, note or fragment. Undo, straight afterward, brings back the whole bench. An order that's said to work already has no warnings. | Which pieces it places, which subassemblies it keeps and adds, the order of the rows, and that any change withdraws the answer. |
@@ -87,7 +96,7 @@ sessions.tests makes random changes to the order, the fragments, the notes and t
 
 - Two fragments count as joined once they're in one piece, even if that's through others. A trapped piece is safe if it's already attached to either of them by then. One that's on the tray can be shut out.
 - A fragment that's in one glued piece with both of its trap's fragments is in place, however it got there. So a step that was glued despite its lockout loses that warning once the fragment is marked glued in, and gets it back if the fragment comes free.
-- Steps can be glued in any order, once both of their sides are whole. Marking a lockout asks first, since the glue may already be on. A step with no shared break can't be marked.
+- Steps can be glued in any order, once both of their sides are whole. A lockout or a dead end can be marked after a question, since the glue may already be on. A step with no shared break can't be marked.
 - Glued fragments share one row. A subassembly that has been glued into something larger is hidden in that piece's row, moves with it, and comes back if the join is dissolved.
 - Any join can be dissolved, and the others go on holding. If that leaves a later join holding two separate pieces, each part has its own step, and is dissolved by itself.
 - Undo is only for the outline, and lasts until a reload or another tab's change. It's refused while there's glue on a step that the move brought in, unless what's left of that join is a step of the earlier order too. So is Redo. Swapping a step's two sides doesn't make it a different step. A break that was glued afterward is never in the way while it has no step.

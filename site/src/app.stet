@@ -61,6 +61,11 @@ claim before workshop.remove_trap(_) { workshop.check_unchanged returned true }
 claim before workshop.remove_fragment(_) { workshop.check_unchanged returned true }
 claim before workshop.discard_unreadable(_) { workshop.check_unchanged returned true }
 
+// No step is marked without a yes, unless it has passed the check for losing the last order.
+claim before workshop.mark_glued(step) {
+  workshop.loses_last_order(step) returned false or dialog.confirm returned true
+}
+
 // She may have placed the letters by hand, so the same goes for fitting the sketch.
 claim before workshop.fit_sketch() { dialog.confirm returned true }
 claim before workshop.fit_sketch() { workshop.check_unchanged returned true }

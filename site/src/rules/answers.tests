@@ -84,8 +84,24 @@ fn check_reason(work: Bench, answer: Answer) {
   }
 }
 
+// The two checks that come with every move or mark.
+fn check_in_passing(work: Bench, answer: Answer) {
+  expect finder.has_glue_in_the_way(work) == (answer is :glue_in_the_way(_))
+  for step in steps_of(work.plan).filter(step => step.is_ready(work.plan.glue)) {
+    expect finder.loses_last_order(work, step) == plain_search.loses_last_order(work, step)
+  }
+
+  // Marking a dry break asks nothing.
+  for contact in work.dry_breaks() {
+    var glued = copy work
+    glued.glue_dry_break(contact)
+    expect has_working_order(glued.plan, glued.notes) == (answer is :already_works | :proposal(_))
+  }
+}
+
 fn check_answer(work: Bench) {
   answer = find_order(work)
+  check_in_passing(work, answer)
   is_done = works(work.plan, work.notes)
     and in_outline(work.plan).sorted() == to_be_placed(work.plan, work.notes)
   expect (answer == :already_works) == is_done
@@ -133,6 +149,17 @@ fn large_bone(seed: u32) -> Bench {
 
 test "it doesn't give up on a real bone of any size" (seed: u32) {
   expect find_order(large_bone(seed)) != :gave_up
+}
+
+test "a check in passing raises no false alarm about a large bone" (seed: u32) {
+  work = large_bone(seed)
+  expect not finder.has_glue_in_the_way(work) or find_order(work) is :glue_in_the_way(_)
+  for step in steps_of(work.plan).filter(step => finder.loses_last_order(work, step)) {
+    var glued = copy work
+    glued.mark_glued(step)
+    expect find_order(work) is :already_works | :proposal(_)
+    expect find_order(glued) is :glue_in_the_way(_) | :traps_conflict(_)
+  }
 }
 
 test "it doesn't give up on subassemblies whose fragments lie far apart" {

@@ -4,7 +4,7 @@ import ./bits { has, has_all }
 import ./fragment { Id }
 import ./glue { Join }
 import ./layout { lay_out }
-import ./manual { steps_of }
+import ./manual { Step, steps_of }
 import ./notes { Notes, Trap }
 import ./outline { Outline }
 import ./plan { Plan }
@@ -16,6 +16,9 @@ const most_always_answered = 12
 
 // This takes about two seconds in a browser.
 const most_effort = 2_000_000
+
+// A check that comes with every move or mark gets about a twentieth of a second.
+const most_effort_in_passing = 50_000
 
 pub type Answer =
   | already_works
@@ -39,8 +42,34 @@ pub fn find_order(work: Bench) -> Answer {
     warnings_for(steps_of(work.plan), work.notes, work.plan.glue).is_empty()
   }
 
-  var effort = Effort(if work.fragments.size <= most_always_answered { none } else { most_effort })
+  var effort = effort_for(work, most_effort)
   answer_for(work.plan, work.notes, edit effort) catch _ { :gave_up }
+}
+
+// Whether an order works now, and none would with this step glued. It's false if the search gives
+// up.
+pub fn loses_last_order(work: Bench, step: Step) -> Bool {
+  var glued = copy work
+  glued.mark_glued(step)
+  works_only_before(work, work.plan, glued.plan)
+}
+
+// Whether `find_order` would name joins to dissolve. It's false if the search gives up.
+pub fn has_glue_in_the_way(work: Bench) -> Bool {
+  works_only_before(work, Plan { outline: work.plan.outline }, work.plan)
+}
+
+fn works_only_before(work: Bench, before: Plan, after: Plan) -> Bool {
+  if before.glue == after.glue { return false }
+  var effort = effort_for(work, most_effort_in_passing)
+  (not some_order_works(after, work.notes, edit effort)
+      and some_order_works(before, work.notes, edit effort)) catch _ {
+    false
+  }
+}
+
+fn effort_for(work: Bench, most: Int) -> Effort {
+  Effort(if work.fragments.size <= most_always_answered { none } else { most })
 }
 
 fn answer_for(current: Plan, fitted: Notes, edit effort: Effort) -> Answer {

@@ -8,17 +8,27 @@ import ../rules/notes { Contact }
 import ../rules/wording { contact_name, fragment_name }
 import ../workshop
 
-// A lockout doesn't forbid the mark, since the glue may already be on the bone.
+// Nothing forbids the mark, since the glue may already be on the bone.
 fn mark_glued(step: Step, shut_out: List<Id>) {
-  names = shut_out.map(id => fragment_name(workshop.work, id)).join(" and ")
-  is_sure = shut_out.is_empty()
-    or await workshop.confirm(
-      "This shuts out {names}",
-      detail: "Your fitting notes say that you'd have to dissolve this join again to finish the bone.",
-      accept: "It's glued anyway",
-      is_destructive: true,
-    )
+  is_sure = if not shut_out.is_empty() {
+    names = shut_out.map(id => fragment_name(workshop.work, id)).join(" and ")
+    await is_glued_anyway("This shuts out {names}")
+  } else if workshop.loses_last_order(step) {
+    await is_glued_anyway("This glue leaves no way to finish")
+  } else {
+    true
+  }
+
   if is_sure { workshop.mark_glued(step) }
+}
+
+fn is_glued_anyway(warning: Text) -> Bool {
+  await workshop.confirm(
+    warning,
+    detail: "Your fitting notes say that you'd have to dissolve this join again to finish the bone.",
+    accept: "It's glued anyway",
+    is_destructive: true,
+  )
 }
 
 // Returns whether she said that it's dissolved.

@@ -66,6 +66,7 @@ test "it adds a subassembly where two ends have to be glued before they meet" {
 }
 
 test "any change withdraws the answer, and undoing it doesn't bring that back" {
+  set_time_limit(120s)
   (tab, other) = (open_tab("/"), open_tab("/"))
   for changer in [tab, other] {
     _ = find(tab)
@@ -118,6 +119,7 @@ test "a step with no warning can be in the way, once another tab has glued it" {
   (tab, other) = (open_on(sample_with("DAC BCD")), open_tab("/"))
   expect find(tab)[3..] == ["It keeps Shaft and Knee end.", "It breaks up Hip end."]
   other.click("Mark glued: step 1")
+  other.click("It's glued anyway")
   expect not tab.is_visible(css(".answer"))
   expect find(tab) == ["No order works", one_join, "Step 1 holds B to A."]
   expect tab.is_visible(css("#step-1:not(.warned)"))

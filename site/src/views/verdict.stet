@@ -1,6 +1,7 @@
 // Sums up the plan in a line or two, and offers a hint or a whole order.
 import icons { Icon }
 import ../rules/advice { advise }
+import ../rules/finder { has_glue_in_the_way }
 import ../rules/plan { Plan }
 import ../rules/warnings { Warning }
 import ../rules/wording
@@ -10,17 +11,27 @@ import ./order_finder { FindOrderButton }
 live loose_count = workshop.work.plan.outline.loose_fragments().size
 live glued_count = workshop.steps.count(step => step.join is not none)
 
+// With no warnings, all that's in the outline can be glued. So only loose fragments can be stuck.
+live is_dead_end =
+  workshop.alerts.is_empty() and @loose_count > 0 and has_glue_in_the_way(workshop.work)
+
 // `on.show` is given the index of a step that the person wants to see.
 pub view Verdict(on.show: Size) {
   // A hint is put away as soon as the plan changes.
   var hint_for: Plan? = none
-  live is_sound = workshop.alerts.is_empty()
+  live is_sound = workshop.alerts.is_empty() and not @is_dead_end
 
   <section class="verdict" class.sound={@is_sound} aria-label="Verdict" tabindex="-1">
     <Icon name={if @is_sound { icons.circle_check } else { icons.triangle_alert }}/>
     <div class="findings" role="status">
       for at, warning in workshop.alerts key at {
         <div class="finding"><Finding warning={warning} on.show={on.show(warning.step)}/></div>
+      }
+      if @is_dead_end {
+        <div class="finding">
+          <p>"The glue leaves no way to finish the bone."</p>
+          <span class="reason">"Press Find an order to see what to dissolve."</span>
+        </div>
       }
       if @is_sound { <p>{all_clear()}</p> }
     </div>
