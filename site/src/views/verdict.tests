@@ -82,3 +82,30 @@ test "whichever join is dissolved, the manual or the verdict still names each of
     tab.reload()
   }
 }
+
+fn has_hint(tab: BrowserTab) -> Bool { tab.count(css(".suggestion")) > 0 }
+
+test "Undo doesn't bring back a hint, and keeps the focus" {
+  tab = open_tab("/")
+  sample = rows(tab)
+  choose(tab, "K", "Move up")
+  tab.click("Hint")
+  expect has_hint(tab) and tab.is_focused("Make this move")
+  choose(tab, "G", "Add to the outline")
+  moved = rows(tab)
+  expect not has_hint(tab)
+  tab.press_in("Undo", "enter")
+  expect not has_hint(tab) and tab.is_focused("Undo")
+  tab.press("enter")
+  expect rows(tab) == sample
+  for _ in 0..2 { tab.click("Redo") }
+  expect rows(tab) == moved and not has_hint(tab)
+
+  for _ in 0..2 { tab.click("Undo") }
+  tab.click("Hint")
+  tab.click("Mark glued: step 7")
+  hands.record_dissolved(tab, 7)
+  expect not has_hint(tab)
+  tab.click("Hint")
+  expect has_hint(tab) and tab.is_focused("Make this move")
+}
