@@ -107,6 +107,7 @@ sessions.tests makes random changes to the order, the fragments, the notes and t
 - **Find an order** has to place every linked piece. So it can say that no order works while your own has no warnings, if the rest can't be added. A trap whose piece nothing links to the others is a conflict by itself. A glued piece that stays on the tray can be in the way, since its steps are in the manual.
 - A join is in the way only if the manual can't be cleared with it glued. Dissolving a join from under a later one can lift its warning, and then the later one isn't named. It can also free a fragment that was in place, and then the join that would shut that out is named too. Dissolving any join withdraws the list, so ask again for the rest.
 - **Fit the sketch** leaves a sketch alone unless it finds a better one. If two thirds of the contacts meet already, it first tries to mend the sketch, and otherwise it starts afresh. Undo doesn't put the letters back.
+- A hint goes when the order or the glue changes, and stays away until **Hint** is pressed again. While it shows, it follows the notes. Only that press gives it the focus.
 - A trap that's half written is kept until a reload, or until another specimen is opened.
 - A new fragment gets the first free letter. Undoing an earlier move leaves it on the tray, even if that letter was a removed one's.
 - A subassembly that's dropped on the tray is broken up, and so is one that's hidden in a piece that goes there. Glued pieces stay whole there, and their joins come last in the manual.

@@ -54,7 +54,7 @@ test "no hint or answer comes back after a change and its opposite" {
     offer.open(tab)
     move_up(tab, "K")
     tab.press("alt+shift+down")
-    expect not offer.is_shown(tab) and tab.is_focused(css("[role=treeitem]:has([data-row=K])"))
+    expect not offer.is_shown(tab) and tab.is_focused(css("[role=tree]"))
 
     offer.open(tab)
     tab.click("Undo")
@@ -73,6 +73,7 @@ test "an open hint follows the notes without taking the focus" {
   tab = hands.open_on(read_specimen("AB|C", "AB"))
   tab.click("Hint")
   expect tab.has_text(css(".suggestion"), "There's no single move")
+  expect tab.is_focused(css(".verdict"))
   tab.focus("Find an order")
   replace_bench(tab, read_specimen("AB|C", "AB BC"))
   expect tab.is_visible("Make this move") and tab.is_focused("Find an order")

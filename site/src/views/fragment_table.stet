@@ -43,6 +43,12 @@ pub view FragmentTable() {
   ]
   live table = data_table.table(@entries, entry => letter(entry.id), @columns, is_paged: false)
 
+  task stop_renaming_removed {
+    run while @renaming is some(id) and not workshop.work.fragments.has(id)
+
+    @renaming = none
+  }
+
   <data_table.Table table={@table} label="Fragments" empty="Add each fragment that you have.">
     view cell(entry, field) {
       match field {

@@ -32,6 +32,12 @@ pub view OutlinePanel() {
   var is_adding = false
   live tree = tree_view.tree(@content)
 
+  task close_orphaned_menu {
+    run while @menu is some((row, _)) and find_row(@rows, row.id) is none
+
+    @menu = none
+  }
+
   // The menu opens at the button's bottom left corner.
   fn open_menu(row: tree_view.Row, click: PointerEvent) {
     @menu = (row, :point(click.client_x - click.x, click.client_y - click.y + click.height))

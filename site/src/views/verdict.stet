@@ -17,9 +17,20 @@ live is_dead_end =
 
 // `on.show` is given the index of a step that the person wants to see.
 pub view Verdict(on.show: Size) {
-  // A hint is put away as soon as the plan changes.
   var hint_for: Plan? = none
   live is_sound = workshop.alerts.is_empty() and not @is_dead_end
+
+  // A hint is put away as soon as the plan changes, and doesn't come back if that's undone.
+  task withdraw_hint {
+    restart on workshop.work.plan
+
+    @hint_for = none
+  }
+
+  fn ask_for_hint() {
+    @hint_for = workshop.work.plan
+    Window.focus("follow-hint")
+  }
 
   <section class="verdict" class.sound={@is_sound} aria-label="Verdict" tabindex="-1">
     <Icon name={if @is_sound { icons.circle_check } else { icons.triangle_alert }}/>
@@ -37,7 +48,7 @@ pub view Verdict(on.show: Size) {
     </div>
     <div class="helpers">
       if @hint_for != workshop.work.plan and (not @is_sound or @loose_count > 0) {
-        <button class="small" on.click={@hint_for = workshop.work.plan}>
+        <button class="small" on.click={ask_for_hint()}>
           <Icon name={icons.lightbulb}/>"Hint"
         </button>
       }
@@ -91,7 +102,12 @@ view Hint(on.taken) {
   <div class="suggestion">
     if @found is some(move) {
       <p id="suggestion">{wording.suggestion(workshop.work, move)}</p>
-      <button class="small primary" autofocus aria-describedby="suggestion" on.click={follow()}>
+      <button
+        id="follow-hint"
+        class="small primary"
+        aria-describedby="suggestion"
+        on.click={follow()}
+      >
         "Make this move"
       </button>
     } else {
