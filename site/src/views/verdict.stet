@@ -27,11 +27,6 @@ pub view Verdict(on.show: Size) {
     @hint_for = none
   }
 
-  fn ask_for_hint() {
-    @hint_for = workshop.work.plan
-    Window.focus("follow-hint")
-  }
-
   <section class="verdict" class.sound={@is_sound} aria-label="Verdict" tabindex="-1">
     <Icon name={if @is_sound { icons.circle_check } else { icons.triangle_alert }}/>
     <div class="findings" role="status">
@@ -48,7 +43,7 @@ pub view Verdict(on.show: Size) {
     </div>
     <div class="helpers">
       if @hint_for != workshop.work.plan and (not @is_sound or @loose_count > 0) {
-        <button class="small" on.click={ask_for_hint()}>
+        <button class="small" on.click={@hint_for = workshop.work.plan}>
           <Icon name={icons.lightbulb}/>"Hint"
         </button>
       }
@@ -92,6 +87,11 @@ view Finding(warning: Warning, on.show) {
 
 view Hint(on.taken) {
   live found = advise(workshop.work.plan, workshop.work.notes)
+
+  // This runs only as the hint appears, and not when a new note gives it a move to suggest.
+  task take_focus {
+    if @found is not none { Window.focus("follow-hint") }
+  }
 
   fn follow() {
     move = @found else return
