@@ -181,3 +181,23 @@ test "Backspace asks before it removes a contact, and Cancel changes nothing" {
   expect neighbors(tab, "E") == "DFGH" and tab.stored(:unsent, "bench") is none
   expect tab.is_focused("E touches")
 }
+
+fn ask_to_remove(tab: BrowserTab, one: Str, other: Str) -> List<Text> {
+  tab.click(css("{chips(one)} [aria-label$='({other})']"))
+  tab.texts(css("dialog :is(h2, p)"))
+}
+
+const still_holds = "Their break is recorded as glued, and will hold until its join is dissolved. Undo won't bring the contact back."
+
+test "removing a glued contact says that its glue goes on holding" {
+  set_time_limit(120s)
+  tab = open_tab("/")
+  for number in 1..=2 { tab.click("Mark glued: step {number}") }
+  tab.click("Fitting notes")
+  expect ask_to_remove(tab, "A", "C")
+    == ["Remove the contact between Femoral head (A) and Neck (C)?", still_holds]
+  tab.click("Remove")
+  expect neighbors(tab, "A") == "B" and rows(tab).starts_with("Whole Hip A+B+C Shaft")
+  expect ask_to_remove(tab, "C", "D")
+    == ["Remove the contact between Neck (C) and Upper shaft (D)?", "Undo won't bring it back."]
+}
