@@ -1,4 +1,7 @@
 import test_tabs { BrowserTab, css, open_tab }
+import ../rules/fragment { letter }
+import ../rules/manual { steps_of }
+import ../rules/notation { mark, read_specimen }
 import ./hands { move_up, rows }
 
 with test_tabs
@@ -200,4 +203,31 @@ test "removing a glued contact says that its glue goes on holding" {
   expect neighbors(tab, "A") == "B" and rows(tab).starts_with("Whole Hip A+B+C Shaft")
   expect ask_to_remove(tab, "C", "D")
     == ["Remove the contact between Neck (C) and Upper shaft (D)?", "Undo won't bring it back."]
+}
+
+test "from either end, the question speaks of glue just when the manual shows that break as glued" {
+  set_time_limit(120s)
+
+  // B–A is dissolved and dry, A–D is glued afterward, E+F is on the tray, and D–E has no glue.
+  var work = read_specimen("(BACD)(EF)|", "AB AC BC CD DE EF")
+  for at in 0..4 { work.mark_glued(steps_of(work.plan)[at]) }
+  work.add_contact(0, 3)
+  work.glue_dry_break(work.dry_breaks()[0])
+  work.dissolve(work.plan.glue.joins[0])
+  work.rearrange(:move(mark("E"), none))
+
+  tab = hands.open_on(work)
+  tab.resize(1400, 1600)
+  glued = tab.texts(css(".step.glued .breaks, .late-joins strong")).join(" ")
+  expect glued == "A–D Along B–C, A–C Along C–D Along E–F"
+  tab.click("Fitting notes")
+  for contact in work.notes.contacts {
+    (first, second) = (letter(contact.first), letter(contact.second))
+    is_glued = glued.contains("{first}–{second}") or glued.contains("{second}–{first}")
+    for (one, other) in [(first, second), (second, first)] {
+      expect ask_to_remove(tab, one, other)[1]
+        == if is_glued { still_holds } else { "Undo won't bring it back." }
+      tab.click("Cancel")
+    }
+  }
 }
