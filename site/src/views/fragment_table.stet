@@ -116,9 +116,15 @@ fn is_found(choice: Option, search: Str) -> Bool {
 
 fn remove_contact(one: Id, other: Id) {
   pair = "{fragment_name(workshop.work, one)} and {fragment_name(workshop.work, other)}"
+  detail = if workshop.work.plan.glue.is_between(one, other) {
+    "Their break is recorded as glued, and will hold until its join is dissolved. Undo won't bring the contact back."
+  } else {
+    "Undo won't bring it back."
+  }
+
   if await workshop.confirm(
     "Remove the contact between {pair}?",
-    detail: "Undo won't bring it back.",
+    detail: detail,
     accept: "Remove",
     is_destructive: true,
   ) {
