@@ -231,3 +231,22 @@ test "from either end, the question speaks of glue just when the manual shows th
     }
   }
 }
+
+// Everything that's said about a removal, including what only a screen reader gets.
+fn removals(tab: BrowserTab) -> List<Text> {
+  tab.texts(css("[role=status], [role=alert], [aria-live]"))
+    .filter(text => text.contains("Removed"))
+}
+
+test "a contact that's kept isn't said to be removed" {
+  set_time_limit(120s)
+  tab = open_notes()
+  tab.press_in("A touches", "backspace")
+  tab.click("Cancel")
+  expect neighbors(tab, "A") == "BC" and tab.is_focused("A touches")
+  expect removals(tab).is_empty() and not tab.screen().contains("Removed")
+  tab.press("backspace")
+  tab.click("Remove")
+  expect neighbors(tab, "A") == "B" and tab.is_focused("A touches")
+  expect removals(tab) == ["Removed: Neck (C)"]
+}
