@@ -1,7 +1,9 @@
+import json
 import test_tabs { BrowserTab, css, open_tab }
 import ../rules/fragment { letter }
 import ../rules/manual { steps_of }
 import ../rules/notation { mark, read_specimen }
+import ../rules/sample { femur }
 import ./hands { move_up, rows }
 
 with test_tabs
@@ -249,4 +251,51 @@ test "a contact that's kept isn't said to be removed" {
   tab.click("Remove")
   expect neighbors(tab, "A") == "B" and tab.is_focused("A touches")
   expect removals(tab) == ["Removed: Neck (C)"]
+}
+
+type Asking = backspace | cross | key_on_chip
+type Keeping = cancel | escape | yes_too_late
+
+test "however a removal is asked for and dropped, the field says nothing of it, and still works" {
+  set_time_limit(120s)
+  tab = open_notes()
+  for asking in Asking.all {
+    for keeping in Keeping.all {
+      match asking {
+        :backspace => tab.press_in("E touches", "backspace")
+        :cross => {
+          tab.type("E touches", "knee")
+          _ = ask_to_remove(tab, "E", "F")
+        }
+        :key_on_chip => {
+          tab.press_in("E touches", "left")
+          tab.press("delete")
+        }
+      }
+
+      if keeping == :yes_too_late {
+        var renamed = femur()
+        renamed.title = asking.name
+        tab.store(:unsent, "bench", json.encode(renamed))
+      }
+
+      // The page behind a question can't be read, but it mustn't say so for a moment afterward.
+      always(
+        () => tab.count(css("dialog")) > 0 or removals(tab).is_empty(),
+        () => match keeping {
+          :cancel => tab.click("Cancel")
+          :escape => tab.press("escape")
+          :yes_too_late => tab.click("Remove")
+        },
+      )
+
+      expect tab.count(css("dialog")) == 0 and removals(tab).is_empty()
+      expect neighbors(tab, "E") == "DFGH" and tab.is_focused("E touches")
+
+      // Its list matches whatever text it now has.
+      tab.press("down")
+      expect tab.count(css("[role=option]")) == if tab.value("E touches") == "" { 6 } else { 1 }
+      tab.type("E touches", "")
+    }
+  }
 }
