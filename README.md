@@ -99,7 +99,7 @@ sessions.tests makes random changes to the order, the fragments, the notes and t
 - Steps can be glued in any order, once both of their sides are whole. A lockout or a dead end can be marked after a question, since the glue may already be on. A step with no shared break can't be marked.
 - Glued fragments share one row. A subassembly that has been glued into something larger is hidden in that piece's row, moves with it, and comes back if the join is dissolved.
 - Any join can be dissolved, and the others go on holding. If that leaves a later join holding two separate pieces, each part has its own step, and is dissolved by itself.
-- Removing a contact leaves any glue on its break, which holds until its join is dissolved. The question says so.
+- Removing a contact leaves any glue on its break, which holds until its join is dissolved. The question says so. If the contact is kept, its field starts afresh, without any letters that were typed there.
 - Undo is only for the outline, and lasts until a reload or another tab's change. It's refused while there's glue on a step that the move brought in, unless what's left of that join is a step of the earlier order too. So is Redo. Swapping a step's two sides doesn't make it a different step. A break that was glued afterward is never in the way while it has no step.
 - If another tab changes the bench while a question is open, the answer isn't carried out, and the page says so.
 - Each unreadable copy has its own warning, which isn't printed. If there's no room to save the bench beside one, nothing is saved until it's discarded.

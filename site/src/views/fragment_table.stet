@@ -134,6 +134,7 @@ fn remove_contact(one: Id, other: Id) {
 
 view Neighbors(id: Id) {
   var search = ""
+  var restarts = 0
   live others = workshop.work.ids().filter(other => other != id)
   live touching = @others.filter(other => workshop.work.notes.touches(id, other))
 
@@ -143,9 +144,19 @@ view Neighbors(id: Id) {
     dropped = @touching.filter(other => not wanted.has(other))
     for other in added { workshop.add_contact(id, other) }
     for other in dropped { await remove_contact(id, other) }
+    if dropped.any(other => @touching.has(other)) { start_over() }
+  }
+
+  // The field's status says "Removed" before she has answered, and only a new field clears that.
+  fn start_over() {
+    @restarts += 1
+    @search = ""
+    Window.focus("touches-{id}")
   }
 
   <MultiSelect
+    key={@restarts}
+    id="touches-{id}"
     aria-label="{letter(id)} touches"
     placeholder="Add…"
     chosen={@touching.map(other => option(other))}
