@@ -81,14 +81,14 @@ The proofs are about the functions in site/src/rules and drawing/fit.stet, for c
 | **Find an order** never says that no order works when one does. | Nothing. | This, and that each reason is the first that applies and names nothing needless. answers.tests compares them with a plain search, on random benches of up to twelve fragments. |
 | Fitting the sketch never leaves fewer contacts meeting, and changes nothing else. | Only the letters' places change. No fewer contacts meet, because that's checked on every call. | That any more of them meet, working out which do, and that the letters can still be dragged and saved. |
 
-**Nothing goes without a yes.** The claims in app.stet prove two things about this tab, on Stet's experimental model of a page:
+**Nothing goes without a yes.** The claims in app.stet prove two more things about this tab, on Stet's experimental model of a page:
 
 - The glue and the notes change only from their own controls, or when another specimen is put on the bench. That covers any control that's added later.
 - The controls that clear the bench, dissolve a join, remove a contact, trap or fragment, discard unreadable work or fit the sketch all wait for a yes, and check for another tab's changes first.
 
 It's only tested that the question is the right one, that the check finds such changes, and that each control makes just its own change. The claims wouldn't stop a control that's added later from fitting the sketch, or removing a fragment that has no notes, without asking.
 
-That subassemblies nest properly isn't proved, but is checked on every change. The hints, the drawings, the keys, that letters aren't cut off, saving, keeping and offering unreadable work, and refusing most kinds of damaged file are only tested. In print, only the lists of breaks are tested, and the rest has been looked at as a PDF from Chromium.
+That subassemblies nest properly isn't proved, but is checked on every change. The hints, the focus, what a screen reader is told, the drawings, the keys, that letters aren't cut off, saving, keeping and offering unreadable work, and refusing most kinds of damaged file are only tested. In print, only the lists of breaks are tested, and the rest has been looked at as a PDF from Chromium.
 
 sessions.tests makes random changes to the order, the fragments, the notes and the glue, with undo and redo. After each, it compares the bench, its manual and its warnings with a plain model.
 
@@ -100,22 +100,23 @@ sessions.tests makes random changes to the order, the fragments, the notes and t
 - Glued fragments share one row. A subassembly that has been glued into something larger is hidden in that piece's row, moves with it, and comes back if the join is dissolved.
 - Any join can be dissolved, and the others go on holding. If that leaves a later join holding two separate pieces, each part has its own step, and is dissolved by itself.
 - Removing a contact leaves any glue on its break, which holds until its join is dissolved. The question says so. If the contact is kept, its field starts afresh, without any letters that were typed there.
-- Undo is only for the outline, and lasts until a reload or another tab's change. It's refused while there's glue on a step that the move brought in, unless what's left of that join is a step of the earlier order too. So is Redo. Swapping a step's two sides doesn't make it a different step. A break that was glued afterward is never in the way while it has no step.
+- Undo is only for the outline, goes back at most 200 moves, and lasts until a reload or another tab's change. It's refused while there's glue on a step that the move brought in, unless what's left of that join is a step of the earlier order too. So is Redo. Swapping a step's two sides doesn't make it a different step. A break that was glued afterward is never in the way while it has no step.
 - If another tab changes the bench while a question is open, the answer isn't carried out, and the page says so.
 - Each unreadable copy has its own warning, which isn't printed. If there's no room to save the bench beside one, nothing is saved until it's discarded.
 - A close-up also shows any fragment that its step shuts out. If there's none, and its two sides don't meet in the sketch, it draws them side by side.
-- A crowded row cuts its name short, and then its badges. Rows stop indenting after 13 levels, or 8 on a narrow screen. A glued piece's letters get two lines, so a large one can still lose its last letters if it's nested deep or shut out.
+- A crowded row cuts its name short, and then its badges. Rows stop indenting after 13 levels, or 8 on a narrow screen. A glued piece's letters get two lines, so a large one can lose most of them if it's nested deep or shut out. On a phone, a piece of 25 that's five levels deep and shut out shows only its first four.
 - **Find an order** has to place every linked piece. So it can say that no order works while your own has no warnings, if the rest can't be added. A trap whose piece nothing links to the others is a conflict by itself. A glued piece that stays on the tray can be in the way, since its steps are in the manual.
 - A join is in the way only if the manual can't be cleared with it glued. Dissolving a join from under a later one can lift its warning, and then the later one isn't named. It can also free a fragment that was in place, and then the join that would shut that out is named too. Dissolving any join withdraws the list, so ask again for the rest.
 - **Fit the sketch** leaves a sketch alone unless it finds a better one. If two thirds of the contacts meet already, it first tries to mend the sketch, and otherwise it starts afresh. Undo doesn't put the letters back.
 - A hint goes when the order or the glue changes, and stays away until **Hint** is pressed again. While it shows, it follows the notes. Only that press gives it the focus.
-- A trap that's half written is kept until a reload, or until another specimen is opened.
+- A trap that's half written is kept until a reload, or until this tab opens another specimen. If another tab opens one, its letters stay chosen, and then mean the new specimen's fragments.
 - A new fragment gets the first free letter. Undoing an earlier move leaves it on the tray, even if that letter was a removed one's.
-- A subassembly that's dropped on the tray is broken up, and so is one that's hidden in a piece that goes there. Glued pieces stay whole there, and their joins come last in the manual.
+- Two subassemblies can have the same name. A large step between them then reads "Glue Shaft to Shaft", and only its diagram and its breaks tell them apart.
+- A subassembly that's dropped on the tray is broken up, and so is one that's hidden in a piece that goes there. Nothing asks or says so, and dissolving the piece doesn't bring it back. Glued pieces stay whole there, and their joins come last in the manual.
 
 ## The code
 
-In site/src, rules/ has the rules, starting from bench.stet, and drawing/ has the geometry. Neither has vars or views. rules/finder.stet finds an order, with search.stet and layout.stet, and acceptance.stet states what accepting one does. rules/typed_list.stet reads typed letters, and typing.stet states what a list does. rules/soundness.stet states that an order with no warnings can be built, and rules/proofs/ has the lemmas. workshop.stet is the state, and app.stet and views/ draw it.
+In site/src, rules/ has the rules, starting from bench.stet, and drawing/ has the geometry. Neither has vars or views. rules/finder.stet finds an order or a dead end, with search.stet and layout.stet, and acceptance.stet states what accepting one does. rules/typed_list.stet reads typed letters, and typing.stet states what a list does. rules/soundness.stet states that the lockouts match the glue and that an order with no warnings can be built, and rules/proofs/ has the lemmas. workshop.stet is the state, and app.stet and views/ draw it.
 
 The page uses Stet's look, tree_view, data_table, undo, uploads, icons, dialog, toasts, tabs, menus, tooltips, shortcuts and MultiSelect. It leaves out four parts that might have fitted:
 
