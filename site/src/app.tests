@@ -1,11 +1,9 @@
-import json
 import test_tabs { css, open_blank_tab, open_tab, wait }
-import ./drawing/spots { roomiest_spot }
 import ./rules/fragment { Fragment }
 import ./rules/manual { steps_of }
 import ./rules/notation { read_specimen }
 import ./rules/sample { femur }
-import ./views/hands { drag_above, row, rows }
+import ./views/hands { chipped_femur, drag_above, open_on, row, rows, store_bench }
 
 with test_tabs
 
@@ -33,8 +31,7 @@ test "nothing on the page cuts off a letter, however long its name or deep its r
   named.set_fragment(5, Fragment { name, spot: named.fragments[5].spot })
   for _ in 0..depth { named.rearrange(:wrap(:fragment(5), "Inner")) }
 
-  tab = open_tab("/")
-  tab.store(:unsent, "bench", json.encode(named))
+  tab = open_on(named)
   around_letter = css(
     ":is(.rows, .verdict, .step, .fragment, [role=listbox]) *, .fragment, [role=listbox]",
     showing: "(F)",
@@ -66,7 +63,7 @@ test "a glued piece's row shows all of its letters, whatever its size" {
     chain.add_contact(id - 1, id)
     chain.mark_glued(steps_of(chain.plan)[id - 1])
     if id + 1 is not 3 | 16 | 26 { continue }
-    tab.store(:unsent, "bench", json.encode(chain))
+    store_bench(tab, chain)
     for width in [1400, 360] {
       tab.resize(width, 1000)
       expect not tab.overflows_horizontally(css(".rows *", showing: "A+B+C"))
@@ -86,19 +83,10 @@ test "a warning leads to its step from the fitting notes too" {
 }
 
 test "the largest specimen gets all of its steps and a hint, and its last rows can be dragged" {
-  var shattered = femur()
-  for id in 11..26 {
-    shattered.set_fragment(id, Fragment {
-      name: "Chip",
-      spot: roomiest_spot(id, shattered.fragments),
-    })
+  var shattered = chipped_femur(all_touching: 0)
+  for id in 11..26 { shattered.rearrange(:wrap(:fragment(id), "Chips")) }
 
-    shattered.add_contact(id, 0)
-    shattered.rearrange(:wrap(:fragment(id), "Chips"))
-  }
-
-  tab = open_tab("/")
-  tab.store(:unsent, "bench", json.encode(shattered))
+  tab = open_on(shattered)
   expect tab.count(css(".step")) == 24
   tab.click("Hint")
   expect tab.is_visible("Move Butterfly wedge (F) just above Mid shaft (E).")

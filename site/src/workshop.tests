@@ -1,33 +1,32 @@
-import test_tabs { BrowserTab, css, open_tab }
-import ./views/hands { choose, move_up, record_dissolved, rows }
+import test_tabs { css, open_tab }
+import ./views/hands { choose, move_up, record_dissolved, rows, store_text, stored_text, verdict }
 
 with test_tabs
 
-fn findings(tab: BrowserTab) -> List<Text> { tab.texts(css(".finding p")) }
-
 test "Undo and Redo go back and forth through each order and its warnings" {
   tab = open_tab("/")
-  var seen: List<(Text, List<Text>)> = [(rows(tab), findings(tab))]
+  var seen: List<(Text, List<Text>)> = [(rows(tab), verdict(tab))]
   for id in ["F", "C", "H"] {
     move_up(tab, id)
-    seen.push((rows(tab), findings(tab)))
+    seen.push((rows(tab), verdict(tab)))
   }
 
-  expect seen.map(order => order.1.size) == [1, 0, 1, 2] and tab.is_disabled("Redo")
+  expect seen.map(order => order.1.count(line => line.starts_with("Step "))) == [1, 0, 1, 2]
+  expect tab.is_disabled("Redo")
   for order in reverse seen[..3] {
     tab.click("Undo")
-    expect (rows(tab), findings(tab)) == order
+    expect (rows(tab), verdict(tab)) == order
   }
 
   expect tab.is_disabled("Undo")
   for order in seen[1..] {
     tab.click("Redo")
-    expect (rows(tab), findings(tab)) == order
+    expect (rows(tab), verdict(tab)) == order
   }
 
   expect tab.is_disabled("Redo")
   tab.reload()
-  expect (rows(tab), findings(tab)) == seen[3] and tab.is_disabled("Undo")
+  expect (rows(tab), verdict(tab)) == seen[3] and tab.is_disabled("Undo")
 }
 
 test "a new move, here or in another tab, leaves nothing to redo" {
@@ -49,9 +48,7 @@ test "Redo keeps the notes, fragments and glue as they've been changed since" {
   tab.click("Fitting notes")
   tab.click("Remove: F can't go in once D and E are joined.")
   tab.click("Remove")
-  tab.click("New fragment")
-  tab.type("Name", "Chip")
-  tab.click("Add")
+  hands.add_fragment(tab, "Chip")
   tab.type("A touches", "l")
   tab.press("enter")
   tab.click("Redo")
@@ -112,7 +109,7 @@ test "Undo leaves a new fragment on the tray, though it has a removed one's lett
   hands.add_fragment(tab, "Chip")
   tab.click("Undo")
   expect rows(tab) == "Whole Hip A C Shaft D E F H Knee I J K Loose G B"
-  expect findings(tab) == ["Step 2 shuts out Butterfly wedge (F)."]
+  expect verdict(tab) == ["Step 2 shuts out Butterfly wedge (F)."]
 }
 
 test "a yes doesn't remove the fragment that another tab has since given that letter" {
@@ -150,10 +147,10 @@ test "no answer touches a specimen that another tab has opened since the questio
   if question == :remove_contact { tab.press_in("E touches", "backspace") }
   if tab.count(css("dialog input")) > 0 { tab.type("Name", "Changed") }
 
-  twin = (tab.stored(:unsent, "bench") else panic("it was saved")).replace("Left", "Right")
-  tab.store(:unsent, "bench", twin)
+  twin = (stored_text(tab) else panic("it was saved")).replace("Left", "Right")
+  store_text(tab, twin)
   tab.click(css("dialog button", text: question.yes))
-  expect tab.stored(:unsent, "bench") == twin
+  expect stored_text(tab) == twin
   expect tab.has_text(css(".toast"), "Another tab has changed the bench")
 }
 

@@ -4,9 +4,9 @@ import ../bench_file { read_bench }
 import ./bench { Bench, Rearrangement }
 import ./finder { find_order }
 import ./fragment { Fragment, Id, are_the_same, letter, letters }
-import ./glue { Bond, Glue }
+import ./glue { Glue }
 import ./manual { Step, steps_of }
-import ./model { Model, contact_of, reached }
+import ./model { Model, contact_of }
 import ./moves { Moves }
 import ./notation { add_chip, read_specimen }
 import ./notes { Contact, Trap }

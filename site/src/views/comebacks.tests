@@ -1,11 +1,9 @@
 // Whatever a change has put away stays away when the bench is changed back, and only her own press
 // gives it the focus.
-import json
 import test_tabs { BrowserTab, css, open_tab }
-import ../rules/bench { Bench }
 import ../rules/notation { read_specimen }
 import ../rules/sample { femur }
-import ./hands { move_up, open_menu, record_dissolved }
+import ./hands { move_up, open_menu, record_dissolved, store_bench }
 
 with test_tabs
 
@@ -27,8 +25,6 @@ fn Offer.open(self, tab: BrowserTab) {
 
 fn Offer.is_shown(self, tab: BrowserTab) -> Bool { tab.is_visible(css(@selector)) }
 
-fn replace_bench(tab: BrowserTab, work: Bench) { tab.store(:unsent, "bench", json.encode(work)) }
-
 test "nothing comes back with a fragment that another tab had removed" {
   set_time_limit(120s)
   offer = Offer.all[each(0..Offer.all.size)]
@@ -39,7 +35,7 @@ test "nothing comes back with a fragment that another tab had removed" {
   var lacking = femur()
   lacking.remove_fragment(6)
   for work in [lacking, femur()] {
-    replace_bench(tab, work)
+    store_bench(tab, work)
     expect not offer.is_shown(tab)
   }
 
@@ -75,6 +71,6 @@ test "an open hint follows the notes without taking the focus" {
   expect tab.has_text(css(".suggestion"), "There's no single move")
   expect tab.is_focused(css(".verdict"))
   tab.focus("Find an order")
-  replace_bench(tab, read_specimen("AB|C", "AB BC"))
+  store_bench(tab, read_specimen("AB|C", "AB BC"))
   expect tab.is_visible("Make this move") and tab.is_focused("Find an order")
 }

@@ -7,6 +7,7 @@ import ../rules/bones { handle, puzzle_box }
 import ../rules/manual { Step, steps_of }
 import ../rules/plain_search { has_glue_in_the_way, loses_last_order }
 import ../rules/warnings { Warning, warnings_for }
+import ./hands { store_bench, stored_text }
 
 with test_tabs
 
@@ -35,7 +36,7 @@ fn treacherous_bench(edit rng: Rng, is_tidy: Bool) -> Bench {
 fn check_mark(tab: BrowserTab, work: Bench, at: Size) {
   step = steps_of(work.plan)[at]
   has_lockout = warned(work).any(warning => warning.step == at and warning.problem is :lockout(_))
-  tab.store(:unsent, "bench", json.encode(work))
+  store_bench(tab, work)
   tab.click("Mark glued: step {at + 1}")
   expect tab.count(css("dialog")) == Int(has_lockout or loses_last_order(work, step))
   if tab.count(css("dialog")) > 0 {
@@ -43,13 +44,13 @@ fn check_mark(tab: BrowserTab, work: Bench, at: Size) {
       css("dialog h2"),
       if has_lockout { "shuts out" } else { "no way to finish" },
     )
-    expect tab.stored(:unsent, "bench") == json.encode(work)
+    expect stored_text(tab) == json.encode(work)
     tab.click("It's glued anyway")
   }
 
   var glued = copy work
   glued.mark_glued(step)
-  expect tab.count(css("dialog")) == 0 and tab.stored(:unsent, "bench") == json.encode(glued)
+  expect tab.count(css("dialog")) == 0 and stored_text(tab) == json.encode(glued)
   is_stuck = warned(glued).is_empty() and has_glue_in_the_way(glued.plan, glued.notes)
   expect tab.has_text(css(".findings"), "no way to finish") == is_stuck
   expect tab.count(css(".verdict.sound")) == Int(warned(glued).is_empty() and not is_stuck)

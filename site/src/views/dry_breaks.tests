@@ -1,5 +1,5 @@
 import test_tabs { BrowserTab, css, open_tab }
-import ./hands { choose, drag_above, record_dissolved, rows }
+import ./hands { choose, drag_above, record_dissolved, rows, verdict }
 
 with test_tabs
 
@@ -18,7 +18,7 @@ fn open_with_dry_hip() -> BrowserTab {
 fn expect_hip_in_one_piece(tab: BrowserTab) {
   expect rows(tab) == "Whole Hip A+B+C Shaft D E F H Knee I J K Loose G"
   expect tab.count(css(".step")) == 8
-  expect tab.texts(css(".findings p")) == ["Step 2 shuts out Butterfly wedge (F)."]
+  expect verdict(tab) == ["Step 2 shuts out Butterfly wedge (F)."]
 }
 
 test "a dry break is glued and dissolved by itself, and changes no row, step or warning" {

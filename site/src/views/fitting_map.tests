@@ -1,6 +1,6 @@
 import test_tabs { BrowserTab, css, open_tab }
 import ../rules/notation { read_specimen }
-import ./hands { open_on }
+import ./hands { open_on, stored_text }
 
 with test_tabs
 
@@ -32,14 +32,14 @@ fn diagrams_with_a_break(tab: BrowserTab) -> Size {
 test "after a yes, each step of a chain draws its break" {
   set_time_limit(120s)
   tab = open_on(read_specimen("ABCDEFGH|", "AB BC CD DE EF FG GH", traps: "CAB"))
-  (saved, wording) = (tab.stored(:unsent, "bench"), css(".step :is(p, small)"))
+  (saved, wording) = (stored_text(tab), css(".step :is(p, small)"))
   manual = tab.texts(wording)
   expect diagrams_with_a_break(tab) == 1
   tab.click("Fitting notes")
   notes = tab.texts(css(".notebook"))
   tab.click("Fit the sketch")
   tab.click("Cancel")
-  expect tab.stored(:unsent, "bench") == saved
+  expect stored_text(tab) == saved
 
   fit_it(tab)
   expect meeting(tab) == "Every noted contact meets in the sketch."

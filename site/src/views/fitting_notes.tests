@@ -1,10 +1,9 @@
-import json
 import test_tabs { BrowserTab, css, open_tab }
 import ../rules/fragment { letter }
 import ../rules/manual { steps_of }
 import ../rules/notation { mark, read_specimen }
 import ../rules/sample { femur }
-import ./hands { move_up, rows }
+import ./hands { add_fragment, move_up, remove_fragment, rows, store_bench, stored_text, verdict }
 
 with test_tabs
 
@@ -39,7 +38,7 @@ test "a contact is removed and added for both fragments, and the warnings follow
   tab.type("I touches", "h")
   tab.press("enter")
   expect neighbors(tab, "H") == "EGI"
-  expect tab.count(css(".findings p")) == 1
+  expect verdict(tab).size == 1
 }
 
 test "Undo brings back the order and its warning, and keeps the notes that were made since" {
@@ -49,7 +48,7 @@ test "Undo brings back the order and its warning, and keeps the notes that were 
   tab.type("A touches", "upper")
   tab.press("enter")
   tab.click("Undo")
-  expect tab.texts(css(".findings p"))
+  expect verdict(tab)
     == ["Step 3 shuts out Butterfly wedge (F).", "Step 5 shuts out Outer flake (G)."]
   expect tab.texts(css(".traps .rule")).last() == "G can't go in once E and H are joined."
   expect neighbors(tab, "A") == "BCD"
@@ -75,16 +74,13 @@ test "removing a trap lifts its warning" {
 
 test "a new fragment goes on the tray, and a removed one takes its notes with it" {
   tab = open_notes()
-  tab.click("New fragment")
-  tab.type("Name", "Chip")
-  tab.click("Add")
+  add_fragment(tab, "Chip")
   tab.click("Rename Chip (L)")
   tab.type("Name", "Splinter")
   tab.press("enter")
   expect tab.texts(css("[data-row=L]")) == ["Splinter (L)"]
   tab.type("This fragment", "Butterfly wedge (F)")
-  tab.click("Remove Butterfly wedge (F)")
-  tab.click(css("dialog .danger"))
+  remove_fragment(tab, "Butterfly wedge (F)")
   expect rows(tab) == "Whole Hip A B C Shaft D E H Knee I J K Loose G L"
   expect neighbors(tab, "E") == "DGH" and tab.count(css(".traps li")) == 2
   expect tab.value("This fragment") == ""
@@ -125,7 +121,7 @@ test "a half-written trap is kept while its missing fragment is added" {
   tab.type("is trapped once", "Neck (C)")
   tab.type("is joined to", "Upper shaft (D)")
   tab.type("Why (optional)", "It's undercut.")
-  hands.add_fragment(tab, "Chip")
+  add_fragment(tab, "Chip")
   tab.type("This fragment", "Chip (L)")
   tab.click("Add the note")
   expect tab.texts(css(".traps .rule")).last() == "L can't go in once C and D are joined."
@@ -156,8 +152,8 @@ test "whatever is done meanwhile, a half-written trap loses only a fragment that
     expect trap_form(tab) == "6|4|7|Undercut"
   }
 
-  hands.remove_fragment(tab, "Mid shaft (E)")
-  for name in ["New C", "New E"] { hands.add_fragment(tab, name) }
+  remove_fragment(tab, "Mid shaft (E)")
+  for name in ["New C", "New E"] { add_fragment(tab, name) }
   expect trap_form(tab) == "6||7|Undercut"
 
   // It was about the specimen that's being cleared away.
@@ -170,7 +166,7 @@ test "whatever is done meanwhile, a half-written trap loses only a fragment that
 
 test "a name with accents is found in either case" {
   tab = open_notes()
-  hands.add_fragment(tab, "Épiphyse")
+  add_fragment(tab, "Épiphyse")
   tab.type("A touches", "épi")
   tab.press("enter")
   expect neighbors(tab, "A") == "BCL"
@@ -183,7 +179,7 @@ test "Backspace asks before it removes a contact, and Cancel changes nothing" {
   expect tab.texts(css("dialog h2"))
     == ["Remove the contact between Mid shaft (E) and Lower shaft (H)?"]
   tab.click("Cancel")
-  expect neighbors(tab, "E") == "DFGH" and tab.stored(:unsent, "bench") is none
+  expect neighbors(tab, "E") == "DFGH" and stored_text(tab) is none
   expect tab.is_focused("E touches")
 }
 
@@ -276,7 +272,7 @@ test "however a removal is asked for and dropped, the field says nothing of it, 
       if keeping == :yes_too_late {
         var renamed = femur()
         renamed.title = asking.name
-        tab.store(:unsent, "bench", json.encode(renamed))
+        store_bench(tab, renamed)
       }
 
       // The page behind a question can't be read, but it mustn't say so for a moment afterward.

@@ -1,8 +1,10 @@
-import json
 import test_tabs { BrowserTab, css, open_tab }
 import ../rules/manual { steps_of }
 import ../rules/notation { read_specimen }
-import ./hands { drag_into, find, move_up, open_on, record_dissolved, rows, sample_with }
+import ./hands {
+  drag_into, find, move_up, open_on, record_dissolved, rows, sample_with, store_bench, stored_text,
+  verdict,
+}
 
 with test_tabs
 
@@ -94,8 +96,6 @@ test "a step is headed by the subassembly that its rows are shown in" {
   expect tab.texts(css("#step-6 .section")) == ["Hip end"]
 }
 
-fn verdict(tab: BrowserTab) -> List<Text> { tab.texts(css(".findings p")) }
-
 fn expect_green_with_one_to_add(tab: BrowserTab, name: Str) {
   expect verdict(tab) == ["The order works so far, with 1 fragment still on the tray."]
   expect tab.count(css(".verdict.sound")) == 1
@@ -158,10 +158,10 @@ fn question_on_marking(tab: BrowserTab, number: Int) -> Text? {
 test "a step with no warning asks first if it leaves no way to add the loose fragments" {
   set_time_limit(120s)
   tab = open_on(read_specimen("AB|CD", "AB AC BD", traps: "CAD DBC"))
-  unglued = tab.stored(:unsent, "bench")
+  unglued = stored_text(tab)
   expect question_on_marking(tab, 1) == dead_end_question
   tab.click("Cancel")
-  expect tab.stored(:unsent, "bench") == unglued and tab.count(css(".verdict.sound")) == 1
+  expect stored_text(tab) == unglued and tab.count(css(".verdict.sound")) == 1
 
   expect question_on_marking(tab, 1) == dead_end_question
   tab.click("It's glued anyway")
@@ -193,13 +193,13 @@ test "only the mark that takes away the last working order asks" {
   // Now no order works, whatever is glued.
   work = sample_with("DAC BCD DEF EDF")
   work.mark_glued(steps_of(work.plan)[6])
-  tab.store(:unsent, "bench", json.encode(work))
+  store_bench(tab, work)
   expect question_on_marking(tab, 1) is none
   expect tab.texts(css(".step.glued .breaks")) == ["Along A–B", "Along I–J"]
 }
 
 test "a mark is judged by the newest notes, though this tab hasn't heard of them" {
   tab = open_tab("/")
-  tab.store(:unsent, "bench", json.encode(sample_with("DAC BCD")), is_heard: false)
+  store_bench(tab, sample_with("DAC BCD"), is_heard: false)
   expect question_on_marking(tab, 1) == dead_end_question
 }

@@ -2,20 +2,50 @@
 import json
 import test_tabs { BrowserTab, css, open_tab }
 import ../rules/bench { Bench }
-import ../rules/notation { read_notes }
+import ../rules/fragment { Id }
+import ../rules/notation { add_chip, read_notes }
 import ../rules/sample { femur }
+
+pub const sample_rows = "Whole Hip A B C Shaft D E F H Knee I J K Loose G"
 
 pub fn open_on(work: Bench) -> BrowserTab {
   tab = open_tab("/")
-  tab.store(:unsent, "bench", json.encode(work))
+  store_bench(tab, work)
   tab
 }
+
+// The page takes this for another tab's save, which it misses unless it `is_heard`.
+pub fn store_text(tab: BrowserTab, text: Str, is_heard: Bool = true) {
+  tab.store(:unsent, "bench", text, is_heard: is_heard)
+}
+
+pub fn store_bench(tab: BrowserTab, work: Bench, is_heard: Bool = true) {
+  store_text(tab, json.encode(work), is_heard: is_heard)
+}
+
+pub fn stored_text(tab: BrowserTab) -> Text? { tab.stored(:unsent, "bench") }
 
 pub fn sample_with(traps: Str) -> Bench {
   var work = femur()
   for trap in read_notes("", traps: traps).traps { work.add_trap(trap) }
   work
 }
+
+// The sample with chips L to Z at the bottom of its outline. Each touches the letter before it,
+// unless they're `all_touching` one fragment.
+pub fn chipped_femur(all_touching: Id? = none) -> Bench {
+  var chipped = femur()
+  for id in 11..26 {
+    add_chip(edit chipped, id)
+    chipped.add_contact(all_touching else (id - 1), id)
+    chipped.rearrange(:move(:fragment(id), :tray))
+  }
+
+  chipped
+}
+
+// Returns the sentence for each warning, or else the one that sums up the order.
+pub fn verdict(tab: BrowserTab) -> List<Text> { tab.texts(css(".findings p")) }
 
 // Reads each row of the outline as its letters or its first word, as in "Whole Hip A+B C Loose".
 pub fn rows(tab: BrowserTab) -> Text {

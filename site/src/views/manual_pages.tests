@@ -1,9 +1,6 @@
-import json
 import test_tabs { BrowserTab, css, open_tab }
-import ../rules/bench { Bench }
-import ../rules/notation { add_chip }
 import ../rules/notes { Trap }
-import ../rules/sample { femur }
+import ./hands { chipped_femur, open_on }
 
 with test_tabs
 
@@ -58,24 +55,6 @@ test "a diagram marks each break on both of its sides, and its arrow points at t
   path = tab.attribute(css("#step-3 .arrow"), "d") else panic("there's no arrow")
   xs = path[1..].split('L').list().map(corner => corner.cut(' ').0.to_float() else panic("no x"))
   expect xs[1] < xs[0]
-}
-
-// The sample with chips L to Z at the bottom of its outline, each touching the letter before it.
-fn chipped_femur() -> Bench {
-  var chipped = femur()
-  for id in 11..26 {
-    add_chip(edit chipped, id)
-    chipped.add_contact(id - 1, id)
-    chipped.rearrange(:move(:fragment(id), :tray))
-  }
-
-  chipped
-}
-
-fn open_on(specimen: Bench) -> BrowserTab {
-  tab = open_tab("/")
-  tab.store(:unsent, "bench", json.encode(specimen))
-  tab
 }
 
 test "a late step names the step that makes its large side" {

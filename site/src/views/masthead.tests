@@ -1,5 +1,5 @@
 import test_tabs { css, open_tab }
-import ./hands { drag_into, move_up, rows }
+import ./hands { add_fragment, drag_into, move_up, rows, verdict }
 
 with test_tabs
 
@@ -12,13 +12,11 @@ test "a specimen of one's own is built up from nothing" {
   expect rows(tab) == "Whole Loose" and tab.is_disabled("Undo")
   expect tab.is_visible("There are no steps to check yet.")
   for (id, name) in [("A", "Top"), ("B", "Bottom")] {
-    tab.click("New fragment")
-    tab.type("Name", name)
-    tab.click("Add")
+    add_fragment(tab, name)
     drag_into(tab, id, "bone")
   }
 
-  expect tab.texts(css(".findings p")) == ["Step 1 joins pieces with no shared break."]
+  expect verdict(tab) == ["Step 1 joins pieces with no shared break."]
   tab.type("A touches", "b")
   tab.press("enter")
   expect tab.is_visible("The order works. You've glued 0 of 1 join.")
@@ -52,11 +50,4 @@ test "a bad file, or a change of mind, leaves the bench alone" {
   tab.click("Start over with the sample…")
   tab.click("Cancel")
   expect rows(tab).contains("D F E H")
-}
-
-test "saved work that can't be read is reported" {
-  tab = open_tab("/")
-  tab.store(:unsent, "bench", "not a bench")
-  tab.reload()
-  expect tab.has_text(css(".alert"), "couldn't be read")
 }

@@ -1,11 +1,9 @@
 import test_tabs { BrowserTab, css, open_tab }
 import ../rules/manual { steps_of }
 import ../rules/notation { read_specimen }
-import ./hands { choose, open_on, record_dissolved, rows }
+import ./hands { choose, open_on, record_dissolved, rows, sample_rows, stored_text, verdict }
 
 with test_tabs
-
-const sample_rows = "Whole Hip A B C Shaft D E F H Knee I J K Loose G"
 
 fn make(tab: BrowserTab, name: Str, letters: Str) {
   tab.click("New subassembly")
@@ -13,8 +11,6 @@ fn make(tab: BrowserTab, name: Str, letters: Str) {
   tab.type("Fragments", letters)
   tab.click("Add")
 }
-
-fn findings(tab: BrowserTab) -> List<Text> { tab.texts(css(".finding p")) }
 
 fn instructions(tab: BrowserTab) -> List<Text> { tab.texts(css(".step .instruction")) }
 
@@ -25,10 +21,10 @@ test "the fragments come from the outline and the tray, in the order typed" {
   make(tab, "Middle", "d, f, e, g, h")
   expect rows(tab) == "Whole Hip A B C Shaft Knee I J K Middle D F E G H Loose"
   expect instructions(tab).size == 10
-  expect findings(tab) == ["Step 5 joins pieces with no shared break."]
+  expect verdict(tab) == ["Step 5 joins pieces with no shared break."]
   choose(tab, "group-4", "Move up")
   expect rows(tab) == "Whole Hip A B C Shaft Middle D F E G H Knee I J K Loose"
-  expect findings(tab).is_empty()
+  expect verdict(tab) == ["The order works. You've glued 0 of 10 joins."]
 }
 
 test "one Undo takes a typed subassembly away, and Redo brings it back for good" {
@@ -36,10 +32,10 @@ test "one Undo takes a typed subassembly away, and Redo brings it back for good"
   make(tab, "Wedges", "F+G+E")
   made = "Whole Hip A B C Shaft D H Knee I J K Wedges F G E Loose"
   expect rows(tab) == made and instructions(tab).size == 10
-  expect findings(tab) == ["Step 3 joins pieces with no shared break."]
+  expect verdict(tab) == ["Step 3 joins pieces with no shared break."]
   tab.click("Undo")
   expect rows(tab) == sample_rows and tab.is_disabled("Undo")
-  expect findings(tab) == ["Step 3 shuts out Butterfly wedge (F)."]
+  expect verdict(tab) == ["Step 3 shuts out Butterfly wedge (F)."]
   tab.click("Redo")
   expect rows(tab) == made
   tab.reload()
@@ -51,7 +47,7 @@ test "a list that brings on a lockout isn't refused, and an emptied subassembly 
   make(tab, "Condyles", "KJI")
   expect rows(tab) == "Whole Hip A B C Shaft D E F H Knee Condyles K J I Loose G"
   expect tab.texts(hands.row("group-3")) == ["Knee end"] and instructions(tab).size == 9
-  expect findings(tab)
+  expect verdict(tab)
     == ["Step 3 shuts out Butterfly wedge (F).", "Step 7 shuts out Knee flare (I)."]
 }
 
@@ -82,7 +78,7 @@ test "a refused list stays as typed, changes nothing, and is gone when the dialo
 
   tab.click("Cancel")
   expect rows(tab) == sample_rows and tab.is_disabled("Undo")
-  expect tab.stored(:unsent, "bench") is none
+  expect stored_text(tab) is none
   tab.click("New subassembly")
   expect tab.value("Name") == "" and tab.value("Fragments") == "" and mistakes(tab).is_empty()
 }
@@ -91,7 +87,8 @@ test "two typed subassemblies get around traps at both ends" {
   tab = open_on(read_specimen("|ABCD", "AB BC CD", traps: "ABC DBC"))
   make(tab, "Left", "ba")
   make(tab, "Right", "CD")
-  expect rows(tab) == "Whole Left B A Right C D Loose" and findings(tab).is_empty()
+  expect rows(tab) == "Whole Left B A Right C D Loose"
+  expect verdict(tab) == ["The order works. You've glued 0 of 3 joins."]
   expect instructions(tab) == [
     "Glue Chip (A) to Chip (B).",
     "Glue Chip (D) to Chip (C).",
@@ -160,7 +157,7 @@ test "all 26 letters are taken from a long list, with half of them glued" {
   tab.click("Add")
   expect rows(tab)
     == "Whole Group Group All Z Y X W V U T S R Q P O N A+B+C+D+E+F+G+H+I+J+K+L+M Loose"
-  expect findings(tab).is_empty()
+  expect verdict(tab) == ["The order works. You've glued 12 of 25 joins."]
   tab.click("Undo")
   expect rows(tab) == before
 }

@@ -5,11 +5,11 @@ import ../rules/fragment { Fragment, letter }
 import ../rules/manual { steps_of }
 import ../rules/notation { read_specimen }
 import ../rules/sample { femur }
-import ./hands { find, move_up, open_on, proposed_rows, rows, sample_with }
+import ./hands {
+  find, move_up, open_on, proposed_rows, rows, sample_rows, sample_with, stored_text, verdict,
+}
 
 with test_tabs
-
-const sample_rows = "Whole Hip A B C Shaft D E F H Knee I J K Loose G"
 
 fn accept_order(tab: BrowserTab, steps: Int) {
   tab.click("Accept")
@@ -31,7 +31,7 @@ test "a proposal changes nothing until it's accepted, and one Undo takes it back
   tab.click("Decline")
   expect not tab.is_visible(css(".answer")) and tab.is_focused("Find an order")
   expect rows(tab) == sample_rows and tab.is_disabled("Undo")
-  expect tab.stored(:unsent, "bench") is none
+  expect stored_text(tab) is none
 
   _ = find(tab)
   accept_order(tab, 10)
@@ -40,7 +40,7 @@ test "a proposal changes nothing until it's accepted, and one Undo takes it back
     == ["Your order already works", "It has no warnings, and there's nothing more to place."]
   tab.click("Undo")
   expect rows(tab) == sample_rows and tab.is_disabled("Undo")
-  expect tab.texts(css(".finding p")) == ["Step 3 shuts out Butterfly wedge (F)."]
+  expect verdict(tab) == ["Step 3 shuts out Butterfly wedge (F)."]
   tab.click("Redo")
   expect rows(tab) == solved
 }
@@ -102,9 +102,9 @@ test "only the glued lockout is named, and the other joins stay glued" {
   tab = open_tab("/")
   for number in [1, 7, 3] { tab.click("Mark glued: step {number}") }
   tab.click("It's glued anyway")
-  glued = tab.stored(:unsent, "bench")
+  glued = stored_text(tab)
   expect find(tab) == ["No order works", one_join, "Step 3 holds E to D."]
-  expect tab.stored(:unsent, "bench") == glued
+  expect stored_text(tab) == glued
 
   tab.click("Fitting notes")
   tab.click(css(".answer .link"))

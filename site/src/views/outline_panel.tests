@@ -1,18 +1,16 @@
 import test_tabs { css, open_tab }
-import ./hands { drag_above, drag_into, hold_over, move_up }
+import ./hands { drag_above, drag_into, hold_over, move_up, sample_rows }
 
 with test_tabs
 
-const at_first = "Whole Hip A B C Shaft D E F H Knee I J K Loose G"
-
 test "dragging the wedge above the mid shaft solves the lockout, and Undo brings it back" {
   tab = open_tab("/")
-  expect hands.rows(tab) == at_first and tab.is_disabled("Undo")
+  expect hands.rows(tab) == sample_rows and tab.is_disabled("Undo")
   drag_above(tab, "F", "E")
   expect hands.rows(tab) == "Whole Hip A B C Shaft D F E H Knee I J K Loose G"
   expect tab.count(css(".problem")) == 0
   tab.click("Undo")
-  expect hands.rows(tab) == at_first
+  expect hands.rows(tab) == sample_rows
   expect tab.texts(css(".warned h3")) == ["Step 3"]
   expect tab.texts(css("[data-row=F] .badge")) == ["Shut out by step 3"]
   tab.press("ctrl+shift+z")
@@ -43,7 +41,7 @@ test "a drag that's canceled, or of a top row, changes nothing" {
   tab.pointer_up()
   drag_into(tab, "tray", "group-1")
   drag_into(tab, "bone", "tray")
-  expect hands.rows(tab) == at_first and tab.is_disabled("Undo")
+  expect hands.rows(tab) == sample_rows and tab.is_disabled("Undo")
 }
 
 test "a move by the keys is saved, and another tab's move can't be undone" {
@@ -60,10 +58,10 @@ test "Alt+Shift+Left moves only a row that has a subassembly to leave" {
   tab.click(hands.row("A"))
   tab.press("up")
   tab.press("alt+shift+left")
-  expect hands.rows(tab) == at_first and tab.is_disabled("Undo")
+  expect hands.rows(tab) == sample_rows and tab.is_disabled("Undo")
   tab.click(hands.row("C"))
   for _ in 0..2 { tab.press("alt+shift+left") }
-  expect hands.rows(tab) == at_first and tab.texts(css("#step-2 .section")) == ["Whole bone"]
+  expect hands.rows(tab) == sample_rows and tab.texts(css("#step-2 .section")) == ["Whole bone"]
   tab.click("Undo")
   expect tab.texts(css("#step-2 .section")) == ["Hip end"] and tab.is_disabled("Undo")
 }

@@ -1,7 +1,7 @@
 import json
 import test_tabs { css, open_tab }
 import ../rules/notation { read_specimen }
-import ./hands { choose, rows }
+import ./hands { choose, rows, store_bench, stored_text }
 
 with test_tabs
 
@@ -51,18 +51,18 @@ test "an arrow does what the menu's item does, and nothing if there's no such it
   arrow = ["up", "down", "right", "left"][Int(nudge)]
 
   // It has a first and a last row in the outline, in a subassembly and on the tray.
-  start = json.encode(read_specimen("A(BC)D|EF", ""))
+  start = read_specimen("A(BC)D|EF", "")
   tab = open_tab("/")
   for id in ["A", "B", "C", "D", "E", "F", "group-1"] {
-    tab.store(:unsent, "bench", start)
+    store_bench(tab, start)
     hands.open_menu(tab, id)
     if tab.is_visible(nudge.label) { tab.click(nudge.label) } else { tab.press("escape") }
-    by_menu = tab.stored(:unsent, "bench")
+    by_menu = stored_text(tab)
 
-    tab.store(:unsent, "bench", start)
+    store_bench(tab, start)
     tab.click(hands.row(id))
     tab.press("alt+shift+{arrow}")
-    expect tab.stored(:unsent, "bench") == by_menu
-    expect tab.is_disabled("Undo") == (by_menu == start)
+    expect stored_text(tab) == by_menu
+    expect tab.is_disabled("Undo") == (by_menu == json.encode(start))
   }
 }

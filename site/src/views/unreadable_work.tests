@@ -1,11 +1,11 @@
 import test_tabs { BrowserTab, css, open_tab }
-import ./hands { drag_above, move_up, rows }
+import ./hands { drag_above, move_up, rows, store_text }
 
 with test_tabs
 
-fn open_on(saved: Str) -> BrowserTab {
+fn open_with_unreadable(saved: Str) -> BrowserTab {
   tab = open_tab("/")
-  tab.store(:unsent, "bench", saved)
+  store_text(tab, saved)
   tab.reload()
   tab
 }
@@ -24,7 +24,7 @@ fn say_discard(tab: BrowserTab, which: Str = "the copy") {
 fn warning_count(tab: BrowserTab) -> Int { tab.count(css(".alert"), showing: "couldn't be read") }
 
 test "the warning and its download outlast a change and a reload, until the copy is discarded" {
-  tab = open_on("broken")
+  tab = open_with_unreadable("broken")
   expect tab.has_text(css(".alert"), "here is the sample")
   drag_above(tab, "F", "E")
   expect warning_count(tab) == 1 and not tab.has_text(css(".alert"), "here is the sample")
@@ -38,7 +38,7 @@ test "the warning and its download outlast a change and a reload, until the copy
 
 test "the copy is kept exactly, through a download, a change of mind and another specimen" {
   saved = each("", " \{\"title\": \"Épiphyse 🦴\",\r\n\t")
-  tab = open_on(saved)
+  tab = open_with_unreadable(saved)
   expect downloaded(tab) == saved
   for label in ["Discard the copy…", "Cancel", "Specimen", "Start one of your own…", "Clear it"] {
     tab.click(label)
@@ -49,7 +49,7 @@ test "the copy is kept exactly, through a download, a change of mind and another
 }
 
 test "a copy that's discarded before any change doesn't come back, here or in another tab" {
-  tab = open_on("broken")
+  tab = open_with_unreadable("broken")
   other = open_tab("/")
   expect warning_count(other) == 1
   say_discard(tab)
@@ -64,7 +64,7 @@ test "each copy is offered and discarded by itself, even one that the page used 
   tab = open_tab("/")
   tab.store(:unsent, "bench.unread", "broken 1")
   for number in 2..=12 {
-    tab.store(:unsent, "bench", "broken {number}", is_heard: number % 2 == 1)
+    store_text(tab, "broken {number}", is_heard: number % 2 == 1)
     move_up(tab, if rows(tab).contains("A B") { "B" } else { "A" })
     expect warning_count(tab) == number
   }
@@ -81,7 +81,7 @@ test "each copy is offered and discarded by itself, even one that the page used 
 }
 
 test "discarding a copy that filled the storage saves the work that's on the bench" {
-  tab = open_on("x".repeat(3_000_000))
+  tab = open_with_unreadable("x".repeat(3_000_000))
   move_up(tab, "F")
   expect downloaded(tab).size == 3_000_000
   say_discard(tab)

@@ -1,12 +1,12 @@
 import test_tabs { BrowserTab, css, open_tab }
-import ./hands { choose, rows }
+import ./hands { choose, rows, store_text, stored_text, verdict }
 
 with test_tabs
 
 test "the verdict lists each warning, and leads to its step" {
   tab = open_tab("/")
   choose(tab, "H", "Put on the tray")
-  expect tab.texts(css(".findings p"))
+  expect verdict(tab)
     == ["Step 3 shuts out Butterfly wedge (F).", "Step 8 joins pieces with no shared break."]
   tab.click("Step 8")
   expect tab.is_focused(css("#step-8"))
@@ -59,16 +59,15 @@ fn glue_whole_bone() -> BrowserTab {
 test "the bone isn't called whole once a join has been dissolved from under a later one" {
   tab = glue_whole_bone()
   hands.record_dissolved(tab, 1)
-  expect tab.texts(css(".findings p"))
-    == ["The bone is in one piece, but no glue is recorded along A–B."]
+  expect verdict(tab) == ["The bone is in one piece, but no glue is recorded along A–B."]
   tab.click("Mark glued: A–B")
-  expect tab.texts(css(".findings p")) == ["Every join is glued. The bone is whole again."]
+  expect verdict(tab) == ["Every join is glued. The bone is whole again."]
 }
 
 test "whichever join is dissolved, the manual or the verdict still names each of its breaks" {
   set_time_limit(120s)
   tab = glue_whole_bone()
-  whole = tab.stored(:unsent, "bench") else panic("it was saved")
+  whole = stored_text(tab) else panic("it was saved")
   for number in 1..=10 {
     along = tab.texts(css("#step-{number} .breaks"))[0]
     hands.record_dissolved(tab, number)
@@ -78,7 +77,7 @@ test "whichever join is dissolved, the manual or the verdict still names each of
         or to_do.contains(name.split_text("–").list().reversed().join("–"))
     }
 
-    tab.store(:unsent, "bench", whole)
+    store_text(tab, whole)
     tab.reload()
   }
 }
