@@ -23,7 +23,7 @@ test "the page fits a phone, where a finger can drag a row" {
 }
 
 test "nothing on the page cuts off a letter, however long its name or deep its row" {
-  set_time_limit(120s)
+  set_time_limit(120s)  // It lays out long names and deep rows at two widths.
   (name, depth) = each(("W".repeat(60), 0), ("Wide ".repeat(11) + "wedge", 8), ("Wedge", 25))
 
   // F is shut out, so its row has a badge too.
@@ -56,7 +56,6 @@ test "nothing on the page cuts off a letter, however long its name or deep its r
 }
 
 test "a glued piece's row shows all of its letters, whatever its size" {
-  set_time_limit(120s)
   var chain = read_specimen("ABCDEFGHIJKLMNOPQRSTUVWXYZ|", "")
   tab = open_tab("/")
   for id in 1..26 {
@@ -100,6 +99,6 @@ test "the largest specimen gets all of its steps and a hint, and its last rows c
 }
 
 test "clicking and typing at random breaks nothing" {
-  set_time_limit(120s)
+  set_time_limit(120s)  // The random steps take about a quarter of a minute.
   open_tab("/").run_random_steps(120)
 }

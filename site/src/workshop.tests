@@ -139,7 +139,7 @@ table Question    | clicks: Str                       | yes: Str {
 }
 
 test "no answer touches a specimen that another tab has opened since the question" {
-  set_time_limit(120s)
+  set_time_limit(120s)  // Its runs share the machine, and each has its own browser tab.
   question = Question.all[each(0..Question.all.size)]
   tab = open_tab("/")
   tab.click("Mark glued: step 1")

@@ -19,14 +19,12 @@ fn strip(count: Int, reaches: [Int], edit rng: Rng) -> Bench {
 }
 
 test "every contact of a chain or a strip meets, however it's lettered" {
-  set_time_limit(120s)
   var rng = random.new(each(1, 2))
   work = fitted(strip(each(2, 8, 14, 26), each([1][..], [1, 2][..]), edit rng))
   expect flaws(work) == (0, 0)
 }
 
 test "the sample is put back together from letters that were dropped anywhere" {
-  set_time_limit(120s)
   var work = femur(), rng = random.new(each(1, 2, 3))
   var places = places_of(work)
   rng.shuffle(edit places)
@@ -48,12 +46,10 @@ test "one new contact doesn't turn her sketch around" {
 }
 
 test "of five fragments that all touch, only two don't meet" {
-  set_time_limit(120s)
   expect unmet_count(fitted(read_specimen("ABCDE|", "AB AC AD AE BC BD BE CD CE DE"))) == 1
 }
 
 test "whatever the notes, the letters can still be dragged, and the bench can be read back" {
-  set_time_limit(120s)
   var rng = random.new(1)
   (count, touching) = each((3, 1.0), (9, 0.4), (26, 0.1), (26, 1.0))
   work = tangle(edit rng, count, touching, 0)

@@ -26,7 +26,7 @@ fn Offer.open(self, tab: BrowserTab) {
 fn Offer.is_shown(self, tab: BrowserTab) -> Bool { tab.is_visible(css(@selector)) }
 
 test "nothing comes back with a fragment that another tab had removed" {
-  set_time_limit(120s)
+  set_time_limit(120s)  // Its runs share the machine, and each has its own browser tab.
   offer = Offer.all[each(0..Offer.all.size)]
   tab = open_tab("/")
   offer.open(tab)
@@ -44,7 +44,7 @@ test "nothing comes back with a fragment that another tab had removed" {
 }
 
 test "no hint or answer comes back after a change and its opposite" {
-  set_time_limit(120s)
+  set_time_limit(120s)  // It makes six changes, and takes each one back.
   tab = open_tab("/")
   for offer in [Offer.hint, :answer] {
     offer.open(tab)
@@ -65,7 +65,6 @@ test "no hint or answer comes back after a change and its opposite" {
 }
 
 test "an open hint follows the notes without taking the focus" {
-  set_time_limit(120s)
   tab = hands.open_on(read_specimen("AB|C", "AB"))
   tab.click("Hint")
   expect tab.has_text(css(".suggestion"), "There's no single move")

@@ -57,7 +57,7 @@ fn check_mark(tab: BrowserTab, work: Bench, at: Size) {
 }
 
 test "a mark asks once, just when it has a lockout or loses the last order" {
-  set_time_limit(120s)
+  set_time_limit(120s)  // It searches for eight rare benches, and marks each ready step.
   var rng = random.new(1)
   tab = open_tab("/")
   for round in 0..8 {

@@ -63,7 +63,7 @@ test "a break isn't dry once its fragments have come apart" {
 }
 
 test "a contact that's noted late is dry, on the tray too, until it's removed" {
-  set_time_limit(120s)
+  set_time_limit(120s)  // It drags, glues and draws the notes twice.
   tab = open_tab("/")
   drag_above(tab, "F", "E")
   for number in 3..=5 { tab.click("Mark glued: step {number}") }

@@ -30,7 +30,7 @@ fn diagrams_with_a_break(tab: BrowserTab) -> Size {
 }
 
 test "after a yes, each step of a chain draws its break" {
-  set_time_limit(120s)
+  set_time_limit(120s)  // A fit is a search of two seconds or so.
   tab = open_on(read_specimen("ABCDEFGH|", "AB BC CD DE EF FG GH", traps: "CAB"))
   (saved, wording) = (stored_text(tab), css(".step :is(p, small)"))
   manual = tab.texts(wording)
@@ -55,7 +55,7 @@ test "after a yes, each step of a chain draws its break" {
 }
 
 test "five fragments that all touch can't be drawn flat, and the map says so" {
-  set_time_limit(120s)
+  set_time_limit(120s)  // It fits twice, and a fit takes two seconds or so.
   tab = open_on(read_specimen("ABCDEFGH|", "AB BC CD DE EF FG GH"))
   tab.click("Fitting notes")
   fit_it(tab)

@@ -135,7 +135,7 @@ fn trap_form(tab: BrowserTab) -> Text {
 }
 
 test "whatever is done meanwhile, a half-written trap loses only a fragment that has gone" {
-  set_time_limit(120s)
+  set_time_limit(120s)  // It takes some thirty steps with the notes showing.
   tab = open_notes()
   tab.type("This fragment", "Outer flake (G)")
   tab.type("is trapped once", "Mid shaft (E)")
@@ -191,7 +191,6 @@ fn ask_to_remove(tab: BrowserTab, one: Str, other: Str) -> List<Text> {
 const still_holds = "Their break is recorded as glued, and will hold until its join is dissolved. Undo won't bring the contact back."
 
 test "removing a glued contact says that its glue goes on holding" {
-  set_time_limit(120s)
   tab = open_tab("/")
   for number in 1..=2 { tab.click("Mark glued: step {number}") }
   tab.click("Fitting notes")
@@ -204,7 +203,7 @@ test "removing a glued contact says that its glue goes on holding" {
 }
 
 test "from either end, the question speaks of glue just when the manual shows that break as glued" {
-  set_time_limit(120s)
+  set_time_limit(120s)  // It asks about every contact twice.
 
   // B–A is dissolved and dry, A–D is glued afterward, E+F is on the tray, and D–E has no glue.
   var work = read_specimen("(BACD)(EF)|", "AB AC BC CD DE EF")
@@ -237,7 +236,6 @@ fn removals(tab: BrowserTab) -> List<Text> {
 }
 
 test "a contact that's kept isn't said to be removed" {
-  set_time_limit(120s)
   tab = open_notes()
   tab.press_in("A touches", "backspace")
   tab.click("Cancel")
@@ -253,7 +251,7 @@ type Asking = backspace | cross | key_on_chip
 type Keeping = cancel | escape | yes_too_late
 
 test "however a removal is asked for and dropped, the field says nothing of it, and still works" {
-  set_time_limit(120s)
+  set_time_limit(120s)  // It tries nine pairs, and checks after every frame.
   tab = open_notes()
   for asking in Asking.all {
     for keeping in Keeping.all {

@@ -112,7 +112,6 @@ fn open_cleaned_ring() -> BrowserTab {
 }
 
 test "cleaning a break doesn't shut out a fragment that stays in its place" {
-  set_time_limit(120s)
   tab = open_cleaned_ring()
   expect tab.texts(css(".dry-breaks strong")) == ["A–B"]
   expect_green_with_one_to_add(tab, "Chip (E)")
@@ -125,7 +124,6 @@ test "cleaning a break doesn't shut out a fragment that stays in its place" {
 }
 
 test "a fragment that comes free of a cleaned break is shut out" {
-  set_time_limit(120s)
   tab = open_cleaned_ring()
   record_dissolved(tab, 2)
   expect rows(tab) == "Whole A B+C D Loose E"
@@ -156,7 +154,6 @@ fn question_on_marking(tab: BrowserTab, number: Int) -> Text? {
 }
 
 test "a step with no warning asks first if it leaves no way to add the loose fragments" {
-  set_time_limit(120s)
   tab = open_on(read_specimen("AB|CD", "AB AC BD", traps: "CAD DBC"))
   unglued = stored_text(tab)
   expect question_on_marking(tab, 1) == dead_end_question
@@ -181,7 +178,6 @@ test "a step with no warning asks first if it leaves no way to add the loose fra
 }
 
 test "only the mark that takes away the last working order asks" {
-  set_time_limit(120s)
   var work = sample_with("DAC BCD")
   tab = open_on(work)
   expect question_on_marking(tab, 7) is none

@@ -1,4 +1,7 @@
 // What the page tests do and read again and again.
+//
+// A run of a test gets 30 seconds. One that takes more than two or three here asks for 120, so that
+// it still passes on a slow or busy machine. Stet takes that only as a literal in the test itself.
 import json
 import test_tabs { BrowserTab, css, open_tab }
 import ../rules/bench { Bench }

@@ -66,7 +66,7 @@ test "it adds a subassembly where two ends have to be glued before they meet" {
 }
 
 test "any change withdraws the answer, and undoing it doesn't bring that back" {
-  set_time_limit(120s)
+  set_time_limit(120s)  // Two tabs are redrawn after each change.
   (tab, other) = (open_tab("/"), open_tab("/"))
   for changer in [tab, other] {
     _ = find(tab)
@@ -89,7 +89,7 @@ test "there's nothing to ask about on an empty bench" {
 }
 
 test "it says that it doesn't know when a large tangle is too much for it" {
-  set_time_limit(120s)
+  set_time_limit(120s)  // The search has to use up all of its effort.
   var rng = random.new(4)
   tab = open_on(tangle(edit rng, 26, 0.12 + rng.float() * 0.2, rng.between(9, 60)))
   expect find(tab)[0] == "It doesn't know whether an order works"
@@ -202,7 +202,6 @@ fn strip_of_wedges(more_traps: Str) -> Bench {
 }
 
 test "it lifts eight lockouts from the whole alphabet" {
-  set_time_limit(120s)
   tab = open_on(strip_of_wedges(""))
   expect tab.count(css(".finding")) == 8
   _ = find(tab)
@@ -210,7 +209,6 @@ test "it lifts eight lockouts from the whole alphabet" {
 }
 
 test "it finds the three traps that conflict in the whole alphabet" {
-  set_time_limit(120s)
   expect find(open_on(strip_of_wedges("MNO NMO")))[1..] == [
     conflict,
     "O can't go in once M and N are joined.",
@@ -220,7 +218,6 @@ test "it finds the three traps that conflict in the whole alphabet" {
 }
 
 test "a proposal fits a phone, and cuts off no letter" {
-  set_time_limit(120s)
   var named = femur()
   named.set_fragment(6, Fragment { name: "W".repeat(60), spot: named.fragments[6].spot })
   named.set_fragment(5, Fragment { name: "W".repeat(60), spot: named.fragments[5].spot })

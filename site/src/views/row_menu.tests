@@ -46,7 +46,7 @@ test "a subassembly needs a name, and one that's abandoned leaves nothing behind
 }
 
 test "an arrow does what the menu's item does, and nothing if there's no such item" {
-  set_time_limit(120s)
+  set_time_limit(120s)  // Each run moves seven rows in two ways.
   nudge = Nudge.all[each(0..Nudge.all.size)]
   arrow = ["up", "down", "right", "left"][Int(nudge)]
 

@@ -60,7 +60,7 @@ test "a copy that's discarded before any change doesn't come back, here or in an
 }
 
 test "each copy is offered and discarded by itself, even one that the page used to hide" {
-  set_time_limit(120s)
+  set_time_limit(120s)  // It makes twelve copies, and downloads them all.
   tab = open_tab("/")
   tab.store(:unsent, "bench.unread", "broken 1")
   for number in 2..=12 {

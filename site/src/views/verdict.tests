@@ -65,7 +65,7 @@ test "the bone isn't called whole once a join has been dissolved from under a la
 }
 
 test "whichever join is dissolved, the manual or the verdict still names each of its breaks" {
-  set_time_limit(120s)
+  set_time_limit(120s)  // It reloads the page for each of ten joins.
   tab = glue_whole_bone()
   whole = stored_text(tab) else panic("it was saved")
   for number in 1..=10 {
