@@ -45,9 +45,7 @@ test "Redo keeps the notes, fragments and glue as they've been changed since" {
   choose(tab, "G", "Add to the outline")
   tab.click("Undo")
   tab.click("Mark glued: step 1")
-  tab.click("Fitting notes")
-  tab.click("Remove: F can't go in once D and E are joined.")
-  tab.click("Remove")
+  hands.remove_trap(tab, "F can't go in once D and E are joined.")
   hands.add_fragment(tab, "Chip")
   tab.type("A touches", "l")
   tab.press("enter")

@@ -3,7 +3,9 @@ import ../rules/fragment { letter }
 import ../rules/manual { steps_of }
 import ../rules/notation { mark, read_specimen }
 import ../rules/sample { femur }
-import ./hands { add_fragment, move_up, remove_fragment, rows, store_bench, stored_text, verdict }
+import ./hands {
+  add_fragment, move_up, remove_fragment, remove_trap, rows, store_bench, stored_text, verdict,
+}
 
 with test_tabs
 
@@ -67,8 +69,7 @@ test "a trap that's unfinished, impossible or already noted is refused" {
 
 test "removing a trap lifts its warning" {
   tab = open_notes()
-  tab.click("Remove: F can't go in once D and E are joined.")
-  tab.click("Remove")
+  remove_trap(tab, "F can't go in once D and E are joined.")
   expect tab.count(css(".traps li")) == 2 and tab.is_visible(css(".verdict.sound"))
 }
 

@@ -2,8 +2,8 @@ import test_tabs { BrowserTab, css, open_tab }
 import ../rules/manual { steps_of }
 import ../rules/notation { read_specimen }
 import ./hands {
-  drag_into, find, move_up, open_on, record_dissolved, rows, sample_with, store_bench, stored_text,
-  verdict,
+  choose, drag_into, find, move_up, open_on, proposed_rows, record_dissolved, remove_trap, rows,
+  sample_with, store_bench, stored_text, verdict,
 }
 
 with test_tabs
@@ -148,13 +148,18 @@ test "a lockout that was glued anyway ends while its fragment is glued in" {
 const dead_end_question = "This glue leaves no way to finish"
 const dead_end_verdict = "The glue leaves no way to finish the bone."
 
+// Step 1 has no warning, but neither C nor D can be added after it.
+fn open_before_dead_end() -> BrowserTab {
+  open_on(read_specimen("AB|CD", "AB AC BD", traps: "CAD DBC"))
+}
+
 fn question_on_marking(tab: BrowserTab, number: Int) -> Text? {
   tab.click("Mark glued: step {number}")
   tab.texts(css("dialog h2")).first()
 }
 
 test "a step with no warning asks first if it leaves no way to add the loose fragments" {
-  tab = open_on(read_specimen("AB|CD", "AB AC BD", traps: "CAD DBC"))
+  tab = open_before_dead_end()
   unglued = stored_text(tab)
   expect question_on_marking(tab, 1) == dead_end_question
   tab.click("Cancel")
@@ -198,4 +203,65 @@ test "a mark is judged by the newest notes, though this tab hasn't heard of them
   tab = open_tab("/")
   store_bench(tab, sample_with("DAC BCD"), is_heard: false)
   expect question_on_marking(tab, 1) == dead_end_question
+}
+
+test "a step that shuts out two fragments shows both everywhere, and asks about them once" {
+  tab = open_on(read_specimen("AB|CD", "AB AC AD BC BD", traps: "CAB DAB"))
+  expect verdict(tab) == ["Step 1 shuts out Chip (C).", "Step 1 shuts out Chip (D)."]
+  for id in ["C", "D"] {
+    expect tab.texts(css("[data-row={id}] .badge")) == ["Shut out by step 1"]
+  }
+
+  expect tab.texts(css("#step-1 .shut-out text")) == ["C", "D"]
+  expect tab.texts(css(".dry-run .shut-out")) == ["C", "D"]
+  expect question_on_marking(tab, 1) == "This shuts out Chip (C) and Chip (D)"
+  tab.click("It's glued anyway")
+  expect tab.count(css("dialog")) == 0 and rows(tab) == "Whole A+B Loose C D"
+}
+
+test "removing a trap ends a dead end, and the glue stays" {
+  tab = open_before_dead_end()
+  expect question_on_marking(tab, 1) == dead_end_question
+  tab.click("It's glued anyway")
+  expect verdict(tab) == [dead_end_verdict]
+  remove_trap(tab, "C can't go in once A and D are joined.")
+  expect verdict(tab) == ["The order works so far, with 2 fragments still on the tray."]
+  expect tab.count(css(".verdict.sound")) == 1
+  expect find(tab)[0] == "Proposed order" and proposed_rows(tab) == "Whole A+B D C Loose"
+}
+
+test "a yes to a dead end glues nothing if another tab has moved a row meanwhile" {
+  (tab, other) = (open_before_dead_end(), open_tab("/"))
+  expect question_on_marking(tab, 1) == dead_end_question
+  move_up(other, "B")
+  tab.click("It's glued anyway")
+  expect tab.count(css(".step.glued")) == 0 and rows(tab) == "Whole B A Loose C D"
+  expect tab.has_text(css(".toast"), "Another tab has changed the bench")
+}
+
+test "an order works again once she has glued past traps that conflict" {
+  tab = open_on(sample_with("DEF EDF"))
+  expect question_on_marking(tab, 3) == "This shuts out Butterfly wedge (F)"
+  tab.click("It's glued anyway")
+  expect question_on_marking(tab, 4) is none
+  expect_green_with_one_to_add(tab, "Outer flake (G)")
+  expect find(tab) == [
+    "Proposed order",
+    "It has 10 steps and no warnings.",
+    "It takes Outer flake (G) from the tray.",
+    "It keeps Hip end, Shaft and Knee end.",
+  ]
+}
+
+test "Undo brings back the subassemblies that a piece lost by going to the tray" {
+  tab = open_tab("/")
+  move_up(tab, "F")
+  for number in 1..=6 { tab.click("Mark glued: step {number}") }
+  choose(tab, "A", "Put on the tray")
+  on_tray = List<Text>.filled(6, "Loose tray")
+  expect tab.texts(css(".step .section")) == List<Text>.filled(2, "Knee end") + on_tray
+  expect tab.texts(css(".glued .section")) == on_tray
+  tab.click("Undo")
+  record_dissolved(tab, 6)
+  expect rows(tab) == "Whole Hip A+B+C Shaft D+E+F+H Knee I J K Loose G"
 }

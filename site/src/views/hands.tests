@@ -119,3 +119,9 @@ pub fn remove_fragment(tab: BrowserTab, name: Str) {
   tab.click("Remove {name}")
   tab.click(css("dialog .danger"))
 }
+
+pub fn remove_trap(tab: BrowserTab, rule: Str) {
+  tab.click("Fitting notes")
+  tab.click("Remove: {rule}")
+  tab.click("Remove")
+}

@@ -1,7 +1,7 @@
 import json
 import test_tabs { css, open_tab }
 import ../rules/notation { read_specimen }
-import ./hands { choose, rows, store_bench, stored_text }
+import ./hands { choose, rows, sample_rows, store_bench, stored_text }
 
 with test_tabs
 
@@ -30,6 +30,19 @@ test "a subassembly is made around a row, renamed and ungrouped" {
   expect tab.count(css(".warned")) == 0
   choose(tab, "group-4", "Ungroup")
   expect tab.texts(css(".warned h3")) == ["Step 3"]
+}
+
+test "a loose row's new subassembly goes at the bottom of the outline, as one move" {
+  tab = open_tab("/")
+  choose(tab, "G", "Put in a new subassembly…")
+  tab.type("Name", "Flake")
+  tab.click("Add")
+  expect rows(tab) == "Whole Hip A B C Shaft D E F H Knee I J K Flake G Loose"
+  expect tab.texts(css("#step-10 .instruction"))
+    == ["Glue Outer flake (G) to the piece from step 9."]
+  expect tab.texts(css("#step-10 .breaks")) == ["Along E–G, F–G, H–G"]
+  tab.click("Undo")
+  expect rows(tab) == sample_rows and tab.is_disabled("Undo")
 }
 
 test "a subassembly needs a name, and one that's abandoned leaves nothing behind" {

@@ -1,5 +1,5 @@
 import test_tabs { BrowserTab, css, open_tab }
-import ./hands { choose, rows, store_text, stored_text, verdict }
+import ./hands { choose, remove_trap, rows, store_text, stored_text, verdict }
 
 with test_tabs
 
@@ -107,4 +107,12 @@ test "Undo doesn't bring back a hint, and keeps the focus" {
   expect not has_hint(tab)
   tab.click("Hint")
   expect has_hint(tab) and tab.is_focused("Make this move")
+}
+
+test "an open hint moves on to the tray once the lockout's trap is removed" {
+  tab = open_tab("/")
+  tab.click("Hint")
+  expect tab.texts(css(".suggestion p")) == ["Move Butterfly wedge (F) just above Mid shaft (E)."]
+  remove_trap(tab, "F can't go in once D and E are joined.")
+  expect tab.texts(css(".suggestion p")) == ["Move Outer flake (G) to the bottom of the outline."]
 }
