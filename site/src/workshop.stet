@@ -14,7 +14,7 @@ import ./rules/manual { Step, steps_of }
 import ./rules/moves { Moves }
 import ./rules/notes { Contact, Trap }
 import ./rules/sample { femur }
-import ./rules/warnings { warnings_for }
+import ./rules/warnings { warnings_of }
 
 var history = Moves()
 
@@ -29,7 +29,7 @@ live saved = storage.slot(
 pub live work = @saved.value
 pub live is_stand_in = @saved.found is none
 pub live steps = steps_of(@work.plan)
-pub live alerts = warnings_for(@steps, @work.notes, @work.plan.glue)
+pub live warnings = warnings_of(@work.plan, @work.notes)
 pub live drawing = Sketch(@work.fragments)
 pub live can_undo = @history.can_undo()
 pub live can_redo = @history.can_redo()

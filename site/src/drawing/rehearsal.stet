@@ -8,8 +8,8 @@ import ./sketch { Sketch }
 const middle_of_bone = Point { x: 500.0, y: 150.0 }
 
 // A dry run can't get past a step that goes wrong, unless that's already glued.
-pub fn last_stage(steps: [Step], alerts: [Warning]) -> Int {
-  stop = alerts.first_where(warning => steps[warning.step].join is none) else return steps.size
+pub fn last_stage(steps: [Step], warnings: [Warning]) -> Int {
+  stop = warnings.first_where(warning => steps[warning.step].join is none) else return steps.size
   stop.step + 1
 }
 

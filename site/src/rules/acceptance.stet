@@ -2,13 +2,12 @@
 // here to be proved.
 import ./bench { Bench }
 import ./finder { find_order }
-import ./manual { steps_of }
-import ./warnings { warnings_for }
+import ./warnings { warnings_of }
 
 // Returns none if nothing is proposed. Like any bench, the result has every fragment exactly once.
 pub fn after_accepting(start: Bench) -> Bench? {
   claim if result is some(work) {
-    warnings_for(steps_of(work.plan), work.notes, work.plan.glue).is_empty()
+    warnings_of(work.plan, work.notes).is_empty()
       and identical(work.plan.glue, start.plan.glue)
       and identical(work.notes, start.notes)
       and identical(work.fragments, start.fragments)

@@ -4,24 +4,20 @@ import ./manual { steps_of }
 import ./notes { Notes }
 import ./outline { Mark }
 import ./plan { Plan }
-import ./warnings { warnings_for }
+import ./warnings { warnings_of }
 
 pub data Advice { row: Mark, before: Mark }
 
 // A plan is better if it has fewer warnings, or else fewer fragments on the tray.
 fn trouble(current: Plan, fitted: Notes) -> (Int, Int) {
-  (
-    warnings_for(steps_of(current), fitted, current.glue).size,
-    current.outline.loose_fragments().size,
-  )
+  (warnings_of(current, fitted).size, current.outline.loose_fragments().size)
 }
 
 // The fragments that the first warning is about, with the likeliest to be misplaced first. If no
 // move can lift a warning, they're the loose ones.
 fn suspects(current: Plan, fitted: Notes) -> List<Id> {
   steps = steps_of(current)
-  open = warnings_for(steps, fitted, current.glue)
-    .first_where(warning => steps[warning.step].join is none)
+  open = warnings_of(current, fitted).first_where(warning => steps[warning.step].join is none)
   first = open else return current.outline.loose_fragments()
   match first.problem {
     :lockout(trap) => trap.fragments()[..]

@@ -10,11 +10,7 @@ import ./notes { Notes, Trap }
 import ./outline { GroupId, Outline, fragments_in, span_in }
 import ./plain_search { has_working_order, in_outline, linked_to, to_be_placed }
 import ./plan { Plan }
-import ./warnings { warnings_for }
-
-fn works(current: Plan, fitted: Notes) -> Bool {
-  warnings_for(steps_of(current), fitted, current.glue).is_empty()
-}
+import ./warnings { warnings_of }
 
 fn seen_in(current: Plan, group: GroupId) -> List<Id> {
   fragments_in(span_in(current.as_seen(), group)).sorted()
@@ -22,7 +18,7 @@ fn seen_in(current: Plan, group: GroupId) -> List<Id> {
 
 fn check_proposal(work: Bench, order: Outline) {
   (before, after) = (work.plan, Plan { outline: order, glue: work.plan.glue })
-  expect works(after, work.notes) and order.fragments().sorted() == work.ids()
+  expect warnings_of(after, work.notes).is_empty() and order.fragments().sorted() == work.ids()
   expect in_outline(after).sorted() == to_be_placed(before, work.notes)
 
   kept = before.outline.groups().filter(group => order.groups().has(group))
@@ -42,7 +38,7 @@ fn check_proposal(work: Bench, order: Outline) {
     expect order.groups().count(other => order.name_of(other) == order.name_of(group)) == 1
     var ungrouped = copy after
     ungrouped.outline.ungroup(group)
-    expect not works(ungrouped, work.notes)
+    expect not warnings_of(ungrouped, work.notes).is_empty()
   }
 }
 
@@ -102,7 +98,7 @@ fn check_in_passing(work: Bench, answer: Answer) {
 fn check_answer(work: Bench) {
   answer = find_order(work)
   check_in_passing(work, answer)
-  is_done = works(work.plan, work.notes)
+  is_done = warnings_of(work.plan, work.notes).is_empty()
     and in_outline(work.plan).sorted() == to_be_placed(work.plan, work.notes)
   expect (answer == :already_works) == is_done
   if answer is :proposal(order) {

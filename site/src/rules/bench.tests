@@ -1,18 +1,16 @@
 import ./fragment { Spot }
 import ./notation { mark, read_join, read_outline, read_specimen, written, written_steps }
 import ./sample { femur }
-import ./warnings { warnings_for }
+import ./warnings { warnings_of }
 
 fn Bench.glue_step(edit self, number: Int) { @mark_glued(steps_of(@plan)[number - 1]) }
 
 test "the sample starts with one lockout, which one move solves" {
   var sample = femur()
   expect written(sample.plan.rows()) == "(ABC)(DEFH)(IJK)|G"
-  expect warnings_for(steps_of(sample.plan), sample.notes, sample.plan.glue)
-      .map(found => found.step + 1)
-    == [3]
+  expect warnings_of(sample.plan, sample.notes).map(found => found.step + 1) == [3]
   sample.rearrange(:move(mark("F"), mark("E")))
-  expect warnings_for(steps_of(sample.plan), sample.notes, sample.plan.glue).is_empty()
+  expect warnings_of(sample.plan, sample.notes).is_empty()
 }
 
 test "a step isn't glued early, twice or without a shared break" {

@@ -10,7 +10,7 @@ import ./outline { Outline }
 import ./plan { Plan }
 import ./puzzle { Puzzle }
 import ./search { Effort, Search }
-import ./warnings { open_traps, sides_touch, warnings_for }
+import ./warnings { check_steps, open_traps, sides_touch, warnings_of }
 
 const most_always_answered = 12
 
@@ -31,16 +31,10 @@ pub type Answer =
 pub fn find_order(work: Bench) -> Answer {
   claim if result is :proposal(order) {
     order.has_same_fragments(work.plan.outline)
-      and warnings_for(
-        steps_of(Plan { outline: order, glue: work.plan.glue }),
-        work.notes,
-        work.plan.glue,
-      ).is_empty()
+      and warnings_of(Plan { outline: order, glue: work.plan.glue }, work.notes).is_empty()
   }
 
-  claim if result is :already_works {
-    warnings_for(steps_of(work.plan), work.notes, work.plan.glue).is_empty()
-  }
+  claim if result is :already_works { warnings_of(work.plan, work.notes).is_empty() }
 
   var effort = effort_for(work, most_effort)
   answer_for(work.plan, work.notes, edit effort) catch _ { :gave_up }
@@ -74,14 +68,14 @@ fn effort_for(work: Bench, most: Int) -> Effort {
 
 fn answer_for(current: Plan, fitted: Notes, edit effort: Effort) -> Answer {
   puzzle = Puzzle(current, fitted)
-  if has_no_warnings(current, fitted) and has_all(puzzle.in_outline, puzzle.to_place()) {
+  if warnings_of(current, fitted).is_empty() and has_all(puzzle.in_outline, puzzle.to_place()) {
     return :already_works
   }
 
   if some_order_works(current, fitted, edit effort) {
     order = lay_out(current, puzzle, edit effort)
     if not order.lists_the_same(current.outline)
-        or not has_no_warnings(Plan { outline: order, glue: current.glue }, fitted) {
+        or not warnings_of(Plan { outline: order, glue: current.glue }, fitted).is_empty() {
       panic("the search and the manual disagree")
     }
 
@@ -110,16 +104,12 @@ pub fn is_stranded(work: Bench, id: Id) -> Bool {
   not has(Puzzle(Plan { outline: work.plan.outline }, work.notes).to_place(), id)
 }
 
-fn has_no_warnings(current: Plan, fitted: Notes) -> Bool {
-  warnings_for(steps_of(current), fitted, current.glue).is_empty()
-}
-
 fn some_order_works(current: Plan, fitted: Notes, edit effort: Effort) -> Bool {
   effort.spend(1000 + 10 * fitted.traps.size + 200 * current.glue.joins.size)
 
   // No order lifts the warning of a step that's glued, even on the tray.
   glued = steps_of(current).filter(step => step.join is not none)
-  if not warnings_for(glued, fitted, current.glue).is_empty() { return false }
+  if not check_steps(glued, fitted, current.glue).is_empty() { return false }
 
   var search = Search(Puzzle(current, fitted))
   search.can_build(search.puzzle.to_place(), edit effort)

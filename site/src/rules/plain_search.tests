@@ -7,7 +7,7 @@ import ./model { reached }
 import ./notes { Notes }
 import ./outline { fragments_in }
 import ./plan { Plan }
-import ./warnings { warnings_for }
+import ./warnings { check_steps }
 
 pub fn in_outline(current: Plan) -> List<Id> {
   current.outline.fragments().filter(id => not current.outline.loose_fragments().has(id))
@@ -34,7 +34,7 @@ pub fn has_working_order(current: Plan, fitted: Notes, kept: [List<Id>] = []) ->
   glued = steps_of(current).filter(step => step.join is not none)
   placed = to_be_placed(current, fitted)
   pieces = fragments_in(current.rows()).filter(id => placed.has(id)).map(id => current.piece(id))
-  warnings_for(glued, fitted, current.glue).is_empty()
+  check_steps(glued, fitted, current.glue).is_empty()
     and can_be_built(pieces, fitted, kept: kept, loose: current.outline.loose_fragments())
 }
 

@@ -14,7 +14,7 @@ import ./outline { GroupId, Outline, fragments_in }
 import ./plan { Plan }
 import ./sample { femur }
 import ./typed_list { read_letters }
-import ./warnings { Warning, warnings_for }
+import ./warnings { Warning, warnings_of }
 import ./wording
 
 type Move = move(u8, u8) | wrap(u8) | add_group | rename(u8) | ungroup(u8)
@@ -187,11 +187,11 @@ fn State.mark_glued(edit self, step: Step) {
 
 fn State.glue_dry_break(edit self, contact: Contact) {
   (rows, steps) = (@work.plan.rows(), steps_of(@work.plan))
-  warned = warnings_for(steps, @work.notes, @work.plan.glue)
+  warned = warnings_of(@work.plan, @work.notes)
   @work.glue_dry_break(contact)
   @plain.glue_dry_break(contact)
   expect @work.plan.rows() == rows and steps_of(@work.plan) == steps
-  expect warnings_for(steps, @work.notes, @work.plan.glue) == warned
+  expect warnings_of(@work.plan, @work.notes) == warned
 }
 
 fn lacks(steps: [Step], step: Step) -> Bool {
@@ -357,7 +357,7 @@ fn State.follow_manual(self) {
     }
   }
 
-  expect warnings_for(steps, @work.notes, @work.plan.glue) == trouble
+  expect warnings_of(@work.plan, @work.notes) == trouble
 
   // A glued step is blamed for just the fragments that are shut out of a piece as it is now.
   for trap in @plain.traps {

@@ -2,12 +2,12 @@
 // are glued. The page never runs this file, which is only here to be proved.
 import ./bench { Bench }
 import ./fragment { Id }
-import ./glue { Bond, Glue }
+import ./glue { Glue }
 import ./manual { Sides, Step, called_for, lying_between, sides_at, steps_of, still_to_glue, top }
 import ./notes { Notes, Trap }
 import ./outline { Mark, opening }
 import ./plan { Plan, members_agree }
-import ./warnings { has_shared_break, is_in_place, leaves_out, warnings_for }
+import ./warnings { has_shared_break, is_in_place, leaves_out, warnings_of }
 
 part proofs/soundness
 
@@ -25,9 +25,7 @@ spec fn shuts_nothing_out(used: Glue, fitted: Notes) -> Bool {
 pub proof fn lockouts_match_the_glue(plan: Plan, fitted: Notes, trap: Trap) {
   require plan.is_valid() and fitted.traps.has(trap)
 
-  spec is_reported = any warning in warnings_for(steps_of(plan), fitted, plan.glue) {
-    warning.problem == :lockout(trap)
-  }
+  spec is_reported = any warning in warnings_of(plan, fitted) { warning.problem == :lockout(trap) }
 
   claim if is_shut_out(plan.glue, trap) { is_reported }
   claim if plan.glue.holds(trap.piece, trap.first) and plan.glue.holds(trap.piece, trap.second) {
@@ -37,8 +35,7 @@ pub proof fn lockouts_match_the_glue(plan: Plan, fitted: Notes, trap: Trap) {
   if is_shut_out(plan.glue, trap) {
     some_step_is_to_blame(plan, trap)
     if steps_of(plan).find_where(step => leaves_out(step, trap)) is some(step) {
-      prove warnings_for(steps_of(plan), fitted, plan.glue)
-        .has(warnings.Warning { step, problem: :lockout(trap) })
+      prove warnings_of(plan, fitted).has(warnings.Warning { step, problem: :lockout(trap) })
     }
   }
 }
@@ -72,8 +69,8 @@ pub fn after_gluing(start: Bench, step: Step) -> Bench {
 pub fn after_gluing_in_any_order(start: Bench, choices: [Step]) -> Bench {
   proved require start.plan.is_valid()
   proved require steps_of(start.plan) returns _
-  proved require warnings_for(steps_of(start.plan), start.notes, start.plan.glue) returns _
-  proved require warnings_for(steps_of(start.plan), start.notes, start.plan.glue).is_empty()
+  proved require warnings_of(start.plan, start.notes) returns _
+  proved require warnings_of(start.plan, start.notes).is_empty()
   claim shuts_nothing_out(result.plan.glue, start.notes)
 
   // There's always a step to glue, until all that's above the tray is one piece.

@@ -9,7 +9,7 @@ test "the solved sample is glued whole in any order, with no warning on the way"
   for pick in picks {
     ready = steps_of(work.plan).filter(step => step.is_ready(work.plan.glue))
     work = after_gluing_in_any_order(work, [ready[Int(pick) % ready.size]])
-    expect warnings_for(steps_of(work.plan), work.notes, work.plan.glue).is_empty()
+    expect warnings_of(work.plan, work.notes).is_empty()
   }
 
   expect work.plan.glue.is_one_piece(work.ids())

@@ -1,7 +1,8 @@
 // Checks the steps of a manual against the fitting notes.
 import ./glue { Glue }
-import ./manual { Step }
+import ./manual { Step, steps_of }
 import ./notes { Notes, Trap }
+import ./plan { Plan }
 
 pub type Problem = lockout(Trap) | no_shared_break
 
@@ -103,7 +104,13 @@ fn missing_breaks(steps: [Step], notes: Notes) -> List<Warning> {
   found
 }
 
-pub fn warnings_for(steps: [Step], notes: Notes, glue: Glue) -> List<Warning> {
+// The warnings on a plan's manual, in the order of its steps.
+pub fn warnings_of(plan: Plan, notes: Notes) -> List<Warning> {
+  check_steps(steps_of(plan), notes, plan.glue)
+}
+
+// Use `warnings_of`, unless these are only some of a manual's steps.
+pub fn check_steps(steps: [Step], notes: Notes, glue: Glue) -> List<Warning> {
   claim every warning: Warning {
     result.has(warning) == is_deserved(warning, steps, notes, glue)
   }
@@ -123,10 +130,10 @@ pub fn comes_too_late(step: Step, trap: Trap) -> Bool {
 // Someone who follows the manual, and stops at its first warning, never shuts a piece out.
 pub proof fn warns_in_time(steps: [Step], notes: Notes, glue: Glue, done: Size, trap: Trap) {
   require done < steps.size and notes.traps.has(trap) and not is_in_place(trap, glue)
-  require every warning in warnings_for(steps, notes, glue) { warning.step > done }
+  require every warning in check_steps(steps, notes, glue) { warning.step > done }
   claim not leaves_out(steps[done], trap)
 
   if closing_step(steps, trap) is some(step) {
-    prove warnings_for(steps, notes, glue).has(Warning { step, problem: :lockout(trap) })
+    prove check_steps(steps, notes, glue).has(Warning { step, problem: :lockout(trap) })
   }
 }

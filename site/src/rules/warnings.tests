@@ -1,12 +1,11 @@
 import ./fragment { letter }
-import ./manual { steps_of }
 import ./notation { read_notes, read_plan }
 
 // B is a wedge between A and C, and D lies along all three. E touches only D.
 fn warned(text: Str, joins: [Str] = []) -> List<Text> {
   fitted = read_notes("AB BC AC AD BD CD DE", traps: "BAC")
   current = read_plan(text, joins: joins)
-  warnings_for(steps_of(current), fitted, current.glue).map(warning => match warning.problem {
+  warnings_of(current, fitted).map(warning => match warning.problem {
     :lockout(trap) => "{warning.step + 1} shuts out {letter(trap.piece)}"
     :no_shared_break => "{warning.step + 1} has no break"
   })

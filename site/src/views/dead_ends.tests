@@ -6,14 +6,10 @@ import ../rules/bench { Bench }
 import ../rules/bones { handle, puzzle_box }
 import ../rules/manual { Step, steps_of }
 import ../rules/plain_search { has_glue_in_the_way, loses_last_order }
-import ../rules/warnings { Warning, warnings_for }
+import ../rules/warnings { warnings_of }
 import ./hands { store_bench, stored_text }
 
 with test_tabs
-
-fn warned(work: Bench) -> List<Warning> {
-  warnings_for(steps_of(work.plan), work.notes, work.plan.glue)
-}
 
 fn can_mark(work: Bench, step: Step) -> Bool {
   step.is_ready(work.plan.glue) and not step.breaks(work.notes).is_empty()
@@ -24,9 +20,10 @@ fn treacherous_bench(edit rng: Rng, is_tidy: Bool) -> Bench {
   loop {
     var work = puzzle_box(edit rng, rng.between(5, 8))
     handle(edit rng, edit work, 3, rng.below(6))
-    if warned(work).is_empty() != is_tidy { continue }
+    warnings = warnings_of(work.plan, work.notes)
+    if warnings.is_empty() != is_tidy { continue }
     for at, step in steps_of(work.plan) {
-      if loses_last_order(work, step) and not warned(work).any(warning => warning.step == at) {
+      if loses_last_order(work, step) and not warnings.any(warning => warning.step == at) {
         return work
       }
     }
@@ -35,7 +32,8 @@ fn treacherous_bench(edit rng: Rng, is_tidy: Bool) -> Bench {
 
 fn check_mark(tab: BrowserTab, work: Bench, at: Size) {
   step = steps_of(work.plan)[at]
-  has_lockout = warned(work).any(warning => warning.step == at and warning.problem is :lockout(_))
+  has_lockout = warnings_of(work.plan, work.notes)
+    .any(warning => warning.step == at and warning.problem is :lockout(_))
   store_bench(tab, work)
   tab.click("Mark glued: step {at + 1}")
   expect tab.count(css("dialog")) == Int(has_lockout or loses_last_order(work, step))
@@ -51,9 +49,10 @@ fn check_mark(tab: BrowserTab, work: Bench, at: Size) {
   var glued = copy work
   glued.mark_glued(step)
   expect tab.count(css("dialog")) == 0 and stored_text(tab) == json.encode(glued)
-  is_stuck = warned(glued).is_empty() and has_glue_in_the_way(glued.plan, glued.notes)
+  has_no_warnings = warnings_of(glued.plan, glued.notes).is_empty()
+  is_stuck = has_no_warnings and has_glue_in_the_way(glued.plan, glued.notes)
   expect tab.has_text(css(".findings"), "no way to finish") == is_stuck
-  expect tab.count(css(".verdict.sound")) == Int(warned(glued).is_empty() and not is_stuck)
+  expect tab.count(css(".verdict.sound")) == Int(has_no_warnings and not is_stuck)
 }
 
 test "a mark asks once, just when it has a lockout or loses the last order" {

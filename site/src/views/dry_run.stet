@@ -11,7 +11,7 @@ const time_per_step = 1100ms
 
 var wanted_stage = 0
 
-live end = last_stage(workshop.steps, workshop.alerts)
+live end = last_stage(workshop.steps, workshop.warnings)
 live stage = min(@wanted_stage, @end)
 live done = steps_done(workshop.steps, @stage)
 live glued_breaks = workshop.work.plan.glue.joins.flat_map(join => join.bonds)
@@ -46,7 +46,7 @@ fn caption() -> Text {
   }
 
   step = workshop.steps[@stage - 1]
-  if workshop.alerts.first_where(found => found.step == @stage - 1) is some(warning) {
+  if workshop.warnings.first_where(found => found.step == @stage - 1) is some(warning) {
     return "Stop! Step {@stage} {wording.complaint(workshop.work, step, warning.problem)}."
   }
 
@@ -93,7 +93,7 @@ view LaidOut(id: Id) {
     class="laid-out"
     class.loose={workshop.work.plan.outline.loose_fragments().has(id)}
     class.added={@stage > 0 and workshop.steps[@stage - 1].added.has(id)}
-    class.shut-out={workshop.alerts.any(
+    class.shut-out={workshop.warnings.any(
       found => found.problem is :lockout(trap) and trap.piece == id
     )}
     style.translate="{shift.x}px {shift.y}px"

@@ -23,7 +23,7 @@ pub view ManualPages() {
 
 view StepCard(at: Size, step: Step) {
   live problems =
-    workshop.alerts.filter(warning => warning.step == at).map(warning => warning.problem)
+    workshop.warnings.filter(warning => warning.step == at).map(warning => warning.problem)
   live shut_out = workshop.work.ids().filter(id => {
     @problems.any(problem => problem is :lockout(trap) and trap.piece == id)
   })
@@ -65,7 +65,7 @@ view StepCard(at: Size, step: Step) {
 }
 
 view Latecomers(step: Step) {
-  for at, warning in workshop.alerts key at {
+  for at, warning in workshop.warnings key at {
     if warning.problem is :lockout(trap) and comes_too_late(step, trap) {
       <p class="too-late">
         "{letter(trap.piece)} won't go in here, because of step {warning.step + 1}."

@@ -81,7 +81,7 @@ pub view OrderAnswer(on.show: Text) {
       :traps_conflict(traps) => <ConflictingTraps traps={traps}/>
       :glue_in_the_way(joins) => <JoinsToDissolve joins={joins} on.show={on.show(value)}/>
     }
-    if answer is :traps_conflict(_) | :glue_in_the_way(_) and workshop.alerts.is_empty() {
+    if answer is :traps_conflict(_) | :glue_in_the_way(_) and workshop.warnings.is_empty() {
       <p>
         "Your order has no warnings so far, but it leaves no way to add all that's linked to it."
       </p>

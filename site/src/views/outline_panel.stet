@@ -114,7 +114,7 @@ view RowText(row: tree_view.Row) {
 
 view PieceText(id: Id, label: Str) {
   live piece = workshop.work.plan.piece(id)
-  live lockout = workshop.alerts.first_where(warning => {
+  live lockout = workshop.warnings.first_where(warning => {
     warning.problem is :lockout(trap) and @piece.has(trap.piece)
   })
 

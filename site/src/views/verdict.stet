@@ -13,12 +13,12 @@ live glued_count = workshop.steps.count(step => step.join is not none)
 
 // With no warnings, all that's in the outline can be glued. So only loose fragments can be stuck.
 live is_dead_end =
-  workshop.alerts.is_empty() and @loose_count > 0 and has_glue_in_the_way(workshop.work)
+  workshop.warnings.is_empty() and @loose_count > 0 and has_glue_in_the_way(workshop.work)
 
 // `on.show` is given the index of a step that the person wants to see.
 pub view Verdict(on.show: Size) {
   var hint_for: Plan? = none
-  live is_sound = workshop.alerts.is_empty() and not @is_dead_end
+  live is_sound = workshop.warnings.is_empty() and not @is_dead_end
 
   // A hint is put away as soon as the plan changes, and doesn't come back if that's undone.
   task withdraw_hint {
@@ -30,7 +30,7 @@ pub view Verdict(on.show: Size) {
   <section class="verdict" class.sound={@is_sound} aria-label="Verdict" tabindex="-1">
     <Icon name={if @is_sound { icons.circle_check } else { icons.triangle_alert }}/>
     <div class="findings" role="status">
-      for at, warning in workshop.alerts key at {
+      for at, warning in workshop.warnings key at {
         <div class="finding"><Finding warning={warning} on.show={on.show(warning.step)}/></div>
       }
       if @is_dead_end {

@@ -211,12 +211,12 @@ proof fn takes_whole_pieces(plan: Plan, step: Step, one: Id, other: Id) {
 }
 
 proof fn starts_sound(plan: Plan, fitted: Notes) {
-  require plan.is_valid() and warnings_for(steps_of(plan), fitted, plan.glue).is_empty()
+  require plan.is_valid() and warnings_of(plan, fitted).is_empty()
   claim is_sound(plan, fitted)
 
   steps = steps_of(plan)
   prove every at in 0..steps.size { steps[at].join is not none or is_safe(steps[at], fitted) } by {
-    prove not warnings_for(steps, fitted, plan.glue)
+    prove not warnings_of(plan, fitted)
       .has(warnings.Warning { step: at, problem: :no_shared_break })
     prove every trap in fitted.traps {
       steps[at].join is not none or not leaves_out(steps[at], trap)
