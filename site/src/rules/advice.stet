@@ -9,15 +9,15 @@ import ./warnings { warnings_of }
 pub data Advice { row: Mark, before: Mark }
 
 // A plan is better if it has fewer warnings, or else fewer fragments on the tray.
-fn trouble(current: Plan, fitted: Notes) -> (Int, Int) {
-  (warnings_of(current, fitted).size, current.outline.loose_fragments().size)
+fn trouble(current: Plan, notes: Notes) -> (Int, Int) {
+  (warnings_of(current, notes).size, current.outline.loose_fragments().size)
 }
 
 // The fragments that the first warning is about, with the likeliest to be misplaced first. If no
 // move can lift a warning, they're the loose ones.
-fn suspects(current: Plan, fitted: Notes) -> List<Id> {
+fn suspects(current: Plan, notes: Notes) -> List<Id> {
   steps = steps_of(current)
-  open = warnings_of(current, fitted).first_where(warning => steps[warning.step].join is none)
+  open = warnings_of(current, notes).first_where(warning => steps[warning.step].join is none)
   first = open else return current.outline.loose_fragments()
   match first.problem {
     :lockout(trap) => trap.fragments()[..]
@@ -34,23 +34,23 @@ fn holds(current: Plan, row: Mark, member: Id) -> Bool {
 }
 
 // Finds a move that helps, if there is one. It never sends a piece to the tray.
-pub fn advise(current: Plan, fitted: Notes) -> Advice? {
-  likely = suspects(current, fitted)
-  if best_move(current, fitted, likely) is some(found) { return found }
-  best_move(current, fitted, current.outline.fragments().filter(id => not likely.has(id)))
+pub fn advise(current: Plan, notes: Notes) -> Advice? {
+  likely = suspects(current, notes)
+  if best_move(current, notes, likely) is some(found) { return found }
+  best_move(current, notes, current.outline.fragments().filter(id => not likely.has(id)))
 }
 
 // Of the moves of `wanted` that help most, this picks the shortest one of the first that's listed.
-fn best_move(current: Plan, fitted: Notes, wanted: [Id]) -> Advice? {
+fn best_move(current: Plan, notes: Notes, wanted: [Id]) -> Advice? {
   rows = current.rows()
   var best: Advice? = none
-  var to_beat = (trouble(current, fitted), 0, 0)
+  var to_beat = (trouble(current, notes), 0, 0)
   for from, row in rows {
     rank = wanted.find_where(id => holds(current, row, id)) else continue
     for to, before in rows {
       var tried = copy current
       tried.move(row, before)
-      score = (trouble(tried, fitted), Int(rank), (from - to).abs())
+      score = (trouble(tried, notes), Int(rank), (from - to).abs())
       if score < to_beat {
         best = Advice { row, before }
         to_beat = score

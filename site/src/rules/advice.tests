@@ -22,7 +22,7 @@ test "there's no advice for a sound plan, or where no move helps" {
 }
 
 test "there's advice just when some move helps, and it's such a move" (moves: [(u8, u8); 4]) {
-  fitted = read_notes("AB BC AC CD DE EF", traps: "BAC")
+  notes = read_notes("AB BC AC CD DE EF", traps: "BAC")
   var current = read_plan("(ABC)D(EF)|")
   for (from, to) in moves {
     rows = current.rows()
@@ -34,11 +34,11 @@ test "there's advice just when some move helps, and it's such a move" (moves: [(
     for before in current.rows()[..=current.outline.tray()] {
       var tried = copy current
       tried.move(row, before)
-      if trouble(tried, fitted) < trouble(current, fitted) { helpful.push(Advice { row, before }) }
+      if trouble(tried, notes) < trouble(current, notes) { helpful.push(Advice { row, before }) }
     }
   }
 
-  match advise(current, fitted) {
+  match advise(current, notes) {
     some(found) => expect helpful.has(found)
     none => expect helpful.is_empty()
   }

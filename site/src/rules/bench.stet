@@ -65,9 +65,9 @@ pub fn Bench.new(title: Str) -> Bench {
 
 pub fn Bench.ids(self) -> List<Id> { @fragments.keys().sorted() }
 
-spec fn are_all_known(fitted: Notes, fragments: Map<Id, Fragment>) -> Bool {
-  fitted.contacts.all(contact => fragments.has(contact.first) and fragments.has(contact.second))
-    and fitted.traps.all(trap => is_known(trap, fragments))
+spec fn are_all_known(notes: Notes, fragments: Map<Id, Fragment>) -> Bool {
+  notes.contacts.all(contact => fragments.has(contact.first) and fragments.has(contact.second))
+    and notes.traps.all(trap => is_known(trap, fragments))
 }
 
 fn is_known(trap: Trap, fragments: Map<Id, Fragment>) -> Bool {

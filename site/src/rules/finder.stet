@@ -66,16 +66,16 @@ fn effort_for(work: Bench, most: Int) -> Effort {
   Effort(if work.fragments.size <= most_always_answered { none } else { most })
 }
 
-fn answer_for(current: Plan, fitted: Notes, edit effort: Effort) -> Answer {
-  puzzle = Puzzle(current, fitted)
-  if warnings_of(current, fitted).is_empty() and has_all(puzzle.in_outline, puzzle.to_place()) {
+fn answer_for(current: Plan, notes: Notes, edit effort: Effort) -> Answer {
+  puzzle = Puzzle(current, notes)
+  if warnings_of(current, notes).is_empty() and has_all(puzzle.in_outline, puzzle.to_place()) {
     return :already_works
   }
 
-  if some_order_works(current, fitted, edit effort) {
+  if some_order_works(current, notes, edit effort) {
     order = lay_out(current, puzzle, edit effort)
     if not order.lists_the_same(current.outline)
-        or not warnings_of(Plan { outline: order, glue: current.glue }, fitted).is_empty() {
+        or not warnings_of(Plan { outline: order, glue: current.glue }, notes).is_empty() {
       panic("the search and the manual disagree")
     }
 
@@ -83,20 +83,20 @@ fn answer_for(current: Plan, fitted: Notes, edit effort: Effort) -> Answer {
   }
 
   unglued = Plan { outline: current.outline }
-  sets = Puzzle(unglued, fitted).sets_in_outline()
+  sets = Puzzle(unglued, notes).sets_in_outline()
   if sets.size > 1 { return :unlinked(sets) }
 
-  if not some_order_works(unglued, fitted, edit effort) {
-    return :traps_conflict(whittled(fitted.traps, traps => {
-      not some_order_works(unglued, Notes { contacts: fitted.contacts, traps }, edit effort)
+  if not some_order_works(unglued, notes, edit effort) {
+    return :traps_conflict(whittled(notes.traps, traps => {
+      not some_order_works(unglued, Notes { contacts: notes.contacts, traps }, edit effort)
     }))
   }
 
   enough = whittled(joins_in_manual(current), joins => {
-    some_order_works(freed_of(current, joins), fitted, edit effort)
+    some_order_works(freed_of(current, joins), notes, edit effort)
   })
 
-  :glue_in_the_way(needed_among(enough, current, fitted, edit effort) else panic("all are enough"))
+  :glue_in_the_way(needed_among(enough, current, notes, edit effort) else panic("all are enough"))
 }
 
 // Whether this fragment would be left on the tray, for want of a contact, if nothing were glued.
@@ -104,14 +104,14 @@ pub fn is_stranded(work: Bench, id: Id) -> Bool {
   not has(Puzzle(Plan { outline: work.plan.outline }, work.notes).to_place(), id)
 }
 
-fn some_order_works(current: Plan, fitted: Notes, edit effort: Effort) -> Bool {
-  effort.spend(1000 + 10 * fitted.traps.size + 200 * current.glue.joins.size)
+fn some_order_works(current: Plan, notes: Notes, edit effort: Effort) -> Bool {
+  effort.spend(1000 + 10 * notes.traps.size + 200 * current.glue.joins.size)
 
   // No order lifts the warning of a step that's glued, even on the tray.
   glued = steps_of(current).filter(step => step.join is not none)
-  if not check_steps(glued, fitted, current.glue).is_empty() { return false }
+  if not check_steps(glued, notes, current.glue).is_empty() { return false }
 
-  var search = Search(Puzzle(current, fitted))
+  var search = Search(Puzzle(current, notes))
   search.can_build(search.puzzle.to_place(), edit effort)
 }
 
@@ -130,46 +130,46 @@ fn freed_of(current: Plan, joins: [Join]) -> Plan {
 // Two joins can each hold the other's trapped fragment in place, so that both can stay though
 // neither can alone. This spares each join that some choice among the later ones lets it spare, and
 // returns the rest. It returns none if no choice lets an order work.
-fn needed_among(joins: [Join], current: Plan, fitted: Notes, edit effort: Effort) -> List<Join>? {
+fn needed_among(joins: [Join], current: Plan, notes: Notes, edit effort: Effort) -> List<Join>? {
   if joins.is_empty() {
-    return if some_order_works(current, fitted, edit effort) { some([]) } else { none }
+    return if some_order_works(current, notes, edit effort) { some([]) } else { none }
   }
 
   var going = joins.filter(join => {
     least = freed_of(current, joins.filter(other => other != join))
-    not might_work(current, least, fitted, edit effort)
+    not might_work(current, least, notes, edit effort)
   })
 
   if going.is_empty() {
-    if needed_among(joins[1..], current, fitted, edit effort) is some(needed) { return needed }
+    if needed_among(joins[1..], current, notes, edit effort) is some(needed) { return needed }
     going.push(joins[0])
   }
 
   undecided = joins.filter(join => not going.has(join))
-  needed = try needed_among(undecided, freed_of(current, going), fitted, edit effort)
+  needed = try needed_among(undecided, freed_of(current, going), notes, edit effort)
   joins.filter(join => going.has(join) or needed.has(join))
 }
 
 // Returns false only if no order works with any glue from that of `least` up to that of `most`.
-fn might_work(most: Plan, least: Plan, fitted: Notes, edit effort: Effort) -> Bool {
+fn might_work(most: Plan, least: Plan, notes: Notes, edit effort: Effort) -> Bool {
   effort.spend(1000)
 
   // Dissolving other joins gives no shared break to a whole join that lacks one.
   staying = most.glue.joins.filter(join => least.glue.joins.has(join))
   for step in steps_of(most) {
-    if step.join is some(join) and staying.has(join) and not sides_touch(step, fitted) {
+    if step.join is some(join) and staying.has(join) and not sides_touch(step, notes) {
       return false
     }
   }
 
   // At best, the other glue stands in for a contact, and holds a trapped fragment in place.
-  var hopeful = Notes { contacts: fitted.contacts, traps: open_traps(fitted, most.glue) }
+  var hopeful = Notes { contacts: notes.contacts, traps: open_traps(notes, most.glue) }
   for bond in most.glue.joins.flat_map(join => join.bonds) {
     hopeful.set_touching(bond.base, bond.added, true)
   }
 
   // That's no guide if it changes which pieces have to be placed.
-  Puzzle(least, hopeful).to_place() != Puzzle(least, fitted).to_place()
+  Puzzle(least, hopeful).to_place() != Puzzle(least, notes).to_place()
     or some_order_works(least, hopeful, edit effort)
 }
 

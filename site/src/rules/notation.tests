@@ -95,8 +95,8 @@ pub fn read_specimen(text: Str, contacts: Str, traps: Str = "") -> Bench {
     }
   }
 
-  fitted = read_notes(contacts, traps: traps)
-  for contact in fitted.contacts { work.add_contact(contact.first, contact.second) }
-  for trap in fitted.traps { work.add_trap(trap) }
+  notes = read_notes(contacts, traps: traps)
+  for contact in notes.contacts { work.add_contact(contact.first, contact.second) }
+  for trap in notes.traps { work.add_trap(trap) }
   work
 }

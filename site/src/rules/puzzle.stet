@@ -16,7 +16,7 @@ pub type Puzzle {
   needs: List<Bits>,
 }
 
-pub fn Puzzle.new(current: Plan, fitted: Notes) -> Puzzle {
+pub fn Puzzle.new(current: Plan, notes: Notes) -> Puzzle {
   rows = current.rows()
   tray = rows.find(:tray) else panic("an outline has a tray")
   var puzzle = Puzzle {
@@ -33,13 +33,13 @@ pub fn Puzzle.new(current: Plan, fitted: Notes) -> Puzzle {
     for id in members(puzzle.contents[first]) { piece_of[id] = first }
   }
 
-  for contact in fitted.contacts {
+  for contact in notes.contacts {
     (one, other) = (piece_of[contact.first], piece_of[contact.second])
     puzzle.neighbors[one] |= only(other)
     puzzle.neighbors[other] |= only(one)
   }
 
-  for trap in fitted.traps {
+  for trap in notes.traps {
     puzzle.add_need(piece_of[trap.first], piece_of[trap.second], only(piece_of[trap.piece]))
   }
 

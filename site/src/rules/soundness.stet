@@ -16,16 +16,16 @@ spec fn is_shut_out(used: Glue, trap: Trap) -> Bool {
   used.holds(trap.first, trap.second) and not used.holds(trap.first, trap.piece)
 }
 
-spec fn shuts_nothing_out(used: Glue, fitted: Notes) -> Bool {
-  every trap in fitted.traps { not is_shut_out(used, trap) }
+spec fn shuts_nothing_out(used: Glue, notes: Notes) -> Bool {
+  every trap in notes.traps { not is_shut_out(used, trap) }
 }
 
 // Whatever the outline, and in whatever order the glue went on or came off, the warnings agree with
 // the pieces that she has in her hands.
-pub proof fn lockouts_match_the_glue(plan: Plan, fitted: Notes, trap: Trap) {
-  require plan.is_valid() and fitted.traps.has(trap)
+pub proof fn lockouts_match_the_glue(plan: Plan, notes: Notes, trap: Trap) {
+  require plan.is_valid() and notes.traps.has(trap)
 
-  spec is_reported = any warning in warnings_of(plan, fitted) { warning.problem == :lockout(trap) }
+  spec is_reported = any warning in warnings_of(plan, notes) { warning.problem == :lockout(trap) }
 
   claim if is_shut_out(plan.glue, trap) { is_reported }
   claim if plan.glue.holds(trap.piece, trap.first) and plan.glue.holds(trap.piece, trap.second) {
@@ -35,7 +35,7 @@ pub proof fn lockouts_match_the_glue(plan: Plan, fitted: Notes, trap: Trap) {
   if is_shut_out(plan.glue, trap) {
     some_step_is_to_blame(plan, trap)
     if steps_of(plan).find_where(step => leaves_out(step, trap)) is some(step) {
-      prove warnings_of(plan, fitted).has(warnings.Warning { step, problem: :lockout(trap) })
+      prove warnings_of(plan, notes).has(warnings.Warning { step, problem: :lockout(trap) })
     }
   }
 }

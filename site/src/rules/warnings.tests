@@ -3,9 +3,9 @@ import ./notation { read_notes, read_plan }
 
 // B is a wedge between A and C, and D lies along all three. E touches only D.
 fn warned(text: Str, joins: [Str] = []) -> List<Text> {
-  fitted = read_notes("AB BC AC AD BD CD DE", traps: "BAC")
+  notes = read_notes("AB BC AC AD BD CD DE", traps: "BAC")
   current = read_plan(text, joins: joins)
-  warnings_of(current, fitted).map(warning => match warning.problem {
+  warnings_of(current, notes).map(warning => match warning.problem {
     :lockout(trap) => "{warning.step + 1} shuts out {letter(trap.piece)}"
     :no_shared_break => "{warning.step + 1} has no break"
   })

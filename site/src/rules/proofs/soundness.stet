@@ -161,15 +161,15 @@ proof fn steps_nest(marks: [Mark], earlier: Int, later: Int) {
   if from <= earlier < middle { openings_nest(marks, earlier + 1, middle) }
 }
 
-spec fn is_safe(step: Step, fitted: Notes) -> Bool {
-  has_shared_break(step, fitted) and every trap in fitted.traps { not leaves_out(step, trap) }
+spec fn is_safe(step: Step, notes: Notes) -> Bool {
+  has_shared_break(step, notes) and every trap in notes.traps { not leaves_out(step, trap) }
 }
 
 // What stays true while the steps are glued.
-spec fn is_sound(plan: Plan, fitted: Notes) -> Bool {
+spec fn is_sound(plan: Plan, notes: Notes) -> Bool {
   plan.is_valid()
-    and shuts_nothing_out(plan.glue, fitted)
-    and every step in steps_of(plan) { step.join is not none or is_safe(step, fitted) }
+    and shuts_nothing_out(plan.glue, notes)
+    and every step in steps_of(plan) { step.join is not none or is_safe(step, notes) }
 }
 
 spec fn is_stuck_to(plan: Plan, mark: Mark, id: Id) -> Bool {
@@ -210,27 +210,26 @@ proof fn takes_whole_pieces(plan: Plan, step: Step, one: Id, other: Id) {
   if step.has(one) { places_are_pieces(plan, one) }
 }
 
-proof fn starts_sound(plan: Plan, fitted: Notes) {
-  require plan.is_valid() and warnings_of(plan, fitted).is_empty()
-  claim is_sound(plan, fitted)
+proof fn starts_sound(plan: Plan, notes: Notes) {
+  require plan.is_valid() and warnings_of(plan, notes).is_empty()
+  claim is_sound(plan, notes)
 
   steps = steps_of(plan)
-  prove every at in 0..steps.size { steps[at].join is not none or is_safe(steps[at], fitted) } by {
-    prove not warnings_of(plan, fitted)
-      .has(warnings.Warning { step: at, problem: :no_shared_break })
-    prove every trap in fitted.traps {
+  prove every at in 0..steps.size { steps[at].join is not none or is_safe(steps[at], notes) } by {
+    prove not warnings_of(plan, notes).has(warnings.Warning { step: at, problem: :no_shared_break })
+    prove every trap in notes.traps {
       steps[at].join is not none or not leaves_out(steps[at], trap)
     } by {
       if not is_in_place(trap, plan.glue) {
-        warnings.warns_in_time(steps, fitted, plan.glue, at, trap)
+        warnings.warns_in_time(steps, notes, plan.glue, at, trap)
       } else if steps[at].join is none {
         takes_whole_pieces(plan, steps[at], trap.first, trap.piece)
       }
     }
   }
 
-  prove every trap in fitted.traps { not is_shut_out(plan.glue, trap) } by {
-    lockouts_match_the_glue(plan, fitted, trap)
+  prove every trap in notes.traps { not is_shut_out(plan.glue, trap) } by {
+    lockouts_match_the_glue(plan, notes, trap)
   }
 }
 
@@ -341,30 +340,30 @@ proof fn gluing_adds_no_step(before: Plan, after: Plan, glued: Step, step: Step)
   some_step_ends_at(before, at, step.base[0], step.added[0])
 }
 
-proof fn same_sides_are_as_safe(one: Step, other: Step, fitted: Notes) {
-  require have_same_sides(one, other) and is_safe(one, fitted)
-  claim is_safe(other, fitted)
+proof fn same_sides_are_as_safe(one: Step, other: Step, notes: Notes) {
+  require have_same_sides(one, other) and is_safe(one, notes)
+  claim is_safe(other, notes)
 
   prove every id: Id {
     (one.base + one.added).has(id) == (other.base + other.added).has(id)
   }
 }
 
-proof fn stays_sound(before: Plan, after: Plan, glued: Step, fitted: Notes) {
-  require is_glued_from(after, before, glued) and is_sound(before, fitted)
-  claim is_sound(after, fitted)
+proof fn stays_sound(before: Plan, after: Plan, glued: Step, notes: Notes) {
+  require is_glued_from(after, before, glued) and is_sound(before, notes)
+  claim is_sound(after, notes)
   claim every id: Id { place(after, id) <= place(before, id) } by {
     ready_sides_are_pieces(before, glued)
     added_side_moves_up(before, after, glued, id)
   }
 
   gluing_merges_sides(before, after, glued)
-  prove is_safe(glued, fitted)
-  prove every step in steps_of(after) { step.join is not none or is_safe(step, fitted) } by {
+  prove is_safe(glued, notes)
+  prove every step in steps_of(after) { step.join is not none or is_safe(step, notes) } by {
     gluing_adds_no_step(before, after, glued, step)
     if steps_of(before).first_where(it => it.join is none and have_same_sides(it, step))
         is some(earlier) {
-      same_sides_are_as_safe(earlier, step, fitted)
+      same_sides_are_as_safe(earlier, step, notes)
     }
   }
 }
