@@ -14,7 +14,7 @@ import ./rules/manual { Step, steps_of }
 import ./rules/moves { Moves }
 import ./rules/notes { Contact, Trap }
 import ./rules/sample { femur }
-import ./rules/warnings { warnings_of }
+import ./rules/warnings { shut_out_by, warnings_of }
 
 var history = Moves()
 
@@ -30,6 +30,7 @@ pub live work = @saved.value
 pub live is_stand_in = @saved.found is none
 pub live steps = steps_of(@work.plan)
 pub live warnings = warnings_of(@work.plan, @work.notes)
+pub live shut_out = shut_out_by(@warnings)
 pub live drawing = Sketch(@work.fragments)
 pub live can_undo = @history.can_undo()
 pub live can_redo = @history.can_redo()

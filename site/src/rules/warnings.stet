@@ -1,4 +1,5 @@
 // Checks the steps of a manual against the fitting notes.
+import ./fragment { Id }
 import ./glue { Glue }
 import ./manual { Step, steps_of }
 import ./notes { Notes, Trap }
@@ -119,6 +120,17 @@ pub fn check_steps(steps: [Step], notes: Notes, glue: Glue) -> List<Warning> {
 
   found = lockouts(steps, open_traps(notes, glue)) + missing_breaks(steps, notes)
   found.sorted_by(warning => warning.step)
+}
+
+// Each fragment that these warnings say is shut out, with the step of the first that says so.
+pub fn shut_out_by(warnings: [Warning]) -> Map<Id, Size> {
+  var blamed = Map<Id, Size>()
+  for warning in warnings {
+    :lockout(trap) = warning.problem else continue
+    if not blamed.has(trap.piece) { blamed[trap.piece] = warning.step }
+  }
+
+  blamed
 }
 
 // Whether this is the step that brings a trapped piece to a gap that has already closed.

@@ -36,3 +36,10 @@ test "each part of a join that has come apart can shut a piece out" {
   // D+A was glued to E+C, and then the joins inside both sides were dissolved.
   expect warned("DEBAC|", joins: ["DE AC"]) == ["3 shuts out B"]
 }
+
+test "a fragment that's shut out twice goes by the earlier step" {
+  // Step 2 has no shared break, which shuts nothing out.
+  notes = read_notes("AB CD", traps: "ECD FCD EAB")
+  blamed = shut_out_by(warnings_of(read_plan("ABCD|EF"), notes))
+  expect blamed.map((id, at) => "{letter(id)}{at + 1}") == ["E1", "F3"]
+}

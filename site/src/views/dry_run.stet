@@ -93,9 +93,7 @@ view LaidOut(id: Id) {
     class="laid-out"
     class.loose={workshop.work.plan.outline.loose_fragments().has(id)}
     class.added={@stage > 0 and workshop.steps[@stage - 1].added.has(id)}
-    class.shut-out={workshop.warnings.any(
-      found => found.problem is :lockout(trap) and trap.piece == id
-    )}
+    class.shut-out={workshop.shut_out.has(id)}
     style.translate="{shift.x}px {shift.y}px"
   >
     <Shard id={id} scale={1.55}/>

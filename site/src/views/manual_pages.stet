@@ -2,7 +2,7 @@
 import icons { Icon }
 import ../rules/fragment { letter }
 import ../rules/manual { Step }
-import ../rules/warnings { comes_too_late }
+import ../rules/warnings { comes_too_late, shut_out_by }
 import ../rules/wording
 import ../workshop
 import ./dry_breaks { DryBreaks }
@@ -22,11 +22,9 @@ pub view ManualPages() {
 }
 
 view StepCard(at: Size, step: Step) {
-  live problems =
-    workshop.warnings.filter(warning => warning.step == at).map(warning => warning.problem)
-  live shut_out = workshop.work.ids().filter(id => {
-    @problems.any(problem => problem is :lockout(trap) and trap.piece == id)
-  })
+  live warnings = workshop.warnings.filter(warning => warning.step == at)
+  live problems = @warnings.map(warning => warning.problem)
+  live shut_out = shut_out_by(@warnings).keys().sorted()
 
   <li
     id="step-{at + 1}"

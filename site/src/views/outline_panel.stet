@@ -114,14 +114,12 @@ view RowText(row: tree_view.Row) {
 
 view PieceText(id: Id, label: Str) {
   live piece = workshop.work.plan.piece(id)
-  live lockout = workshop.warnings.first_where(warning => {
-    warning.problem is :lockout(trap) and @piece.has(trap.piece)
-  })
+  live shut_out_at = @piece.filter_map(member => workshop.shut_out.get(member)).min()
 
   <PieceName id={id} label={label}/>
-  if @lockout is some(warning) {
+  if @shut_out_at is some(at) {
     <span class="badge danger">
-      <span>"Shut out"<span class="wide-only">" by step {warning.step + 1}"</span></span>
+      <span>"Shut out"<span class="wide-only">" by step {at + 1}"</span></span>
     </span>
   }
 }
