@@ -7,7 +7,7 @@ import ./drawing/fit { fitted }
 import ./drawing/sketch { Sketch }
 import ./drawing/spots { roomiest_spot }
 import ./rules/bench { Bench, Rearrangement }
-import ./rules/finder
+import ./rules/dead_ends
 import ./rules/fragment { Fragment, Id, Spot }
 import ./rules/glue { Join }
 import ./rules/manual { Step, steps_of }
@@ -128,7 +128,7 @@ pub fn rearrange(change: Rearrangement) {
 // A mark goes on the newest saved bench, so that's the one to judge it by.
 pub fn loses_last_order(step: Step) -> Bool {
   @saved.read_again()
-  finder.loses_last_order(@work, step)
+  dead_ends.loses_last_order(@work, step)
 }
 
 pub fn mark_glued(step: Step) { @saved.change(it => it.mark_glued(step)) }

@@ -2,6 +2,7 @@
 import random
 import ./bench { Bench }
 import ./bones { bone, glue_pairs, handle, puzzle_box, tangle }
+import ./dead_ends
 import ./finder { Answer, find_order }
 import ./fragment { Id }
 import ./glue { Join }
@@ -82,9 +83,9 @@ fn check_reason(work: Bench, answer: Answer) {
 
 // The two checks that come with every move or mark.
 fn check_in_passing(work: Bench, answer: Answer) {
-  expect finder.has_glue_in_the_way(work) == (answer is :glue_in_the_way(_))
+  expect dead_ends.has_glue_in_the_way(work) == (answer is :glue_in_the_way(_))
   for step in steps_of(work.plan).filter(step => step.is_ready(work.plan.glue)) {
-    expect finder.loses_last_order(work, step) == plain_search.loses_last_order(work, step)
+    expect dead_ends.loses_last_order(work, step) == plain_search.loses_last_order(work, step)
   }
 
   // Marking a dry break asks nothing.
@@ -149,8 +150,8 @@ test "it doesn't give up on a real bone of any size" (seed: u32) {
 
 test "a check in passing raises no false alarm about a large bone" (seed: u32) {
   work = large_bone(seed)
-  expect not finder.has_glue_in_the_way(work) or find_order(work) is :glue_in_the_way(_)
-  for step in steps_of(work.plan).filter(step => finder.loses_last_order(work, step)) {
+  expect not dead_ends.has_glue_in_the_way(work) or find_order(work) is :glue_in_the_way(_)
+  for step in steps_of(work.plan).filter(step => dead_ends.loses_last_order(work, step)) {
     var glued = copy work
     glued.mark_glued(step)
     expect find_order(work) is :already_works | :proposal(_)

@@ -1,24 +1,20 @@
 // Finds an order that works, or the reason why there's none.
 import ./bench { Bench }
 import ./bits { has, has_all }
+import ./feasibility { effort_for, setup_price, some_order_works }
 import ./fragment { Id }
 import ./glue { Join }
 import ./layout { lay_out }
-import ./manual { Step, steps_of }
+import ./manual { steps_of }
 import ./notes { Notes, Trap }
 import ./outline { Outline }
 import ./plan { Plan }
 import ./puzzle { Puzzle }
-import ./search { Effort, Search }
-import ./warnings { check_steps, open_traps, sides_touch, warnings_of }
-
-const most_always_answered = 12
+import ./search { Effort }
+import ./warnings { open_traps, sides_touch, warnings_of }
 
 // This takes about two seconds in a browser.
 const most_effort = 2_000_000
-
-// A check that comes with every move or mark gets about a twentieth of a second.
-const most_effort_in_passing = 50_000
 
 pub type Answer =
   | already_works
@@ -40,32 +36,6 @@ pub fn find_order(work: Bench) -> Answer {
   answer_for(work.plan, work.notes, edit effort) catch _ { :gave_up }
 }
 
-// Whether an order works now, and none would with this step glued. It's false if the search gives
-// up.
-pub fn loses_last_order(work: Bench, step: Step) -> Bool {
-  var glued = copy work
-  glued.mark_glued(step)
-  works_only_before(work, work.plan, glued.plan)
-}
-
-// Whether `find_order` would name joins to dissolve. It's false if the search gives up.
-pub fn has_glue_in_the_way(work: Bench) -> Bool {
-  works_only_before(work, Plan { outline: work.plan.outline }, work.plan)
-}
-
-fn works_only_before(work: Bench, before: Plan, after: Plan) -> Bool {
-  if before.glue == after.glue { return false }
-  var effort = effort_for(work, most_effort_in_passing)
-  (not some_order_works(after, work.notes, edit effort)
-      and some_order_works(before, work.notes, edit effort)) catch _ {
-    false
-  }
-}
-
-fn effort_for(work: Bench, most: Int) -> Effort {
-  Effort(if work.fragments.size <= most_always_answered { none } else { most })
-}
-
 fn answer_for(current: Plan, notes: Notes, edit effort: Effort) -> Answer {
   puzzle = Puzzle(current, notes)
   if warnings_of(current, notes).is_empty() and has_all(puzzle.in_outline, puzzle.to_place()) {
@@ -82,7 +52,7 @@ fn answer_for(current: Plan, notes: Notes, edit effort: Effort) -> Answer {
     return :proposal(order)
   }
 
-  unglued = Plan { outline: current.outline }
+  unglued = current.without_glue()
   sets = Puzzle(unglued, notes).sets_in_outline()
   if sets.size > 1 { return :unlinked(sets) }
 
@@ -101,18 +71,7 @@ fn answer_for(current: Plan, notes: Notes, edit effort: Effort) -> Answer {
 
 // Whether this fragment would be left on the tray, for want of a contact, if nothing were glued.
 pub fn is_stranded(work: Bench, id: Id) -> Bool {
-  not has(Puzzle(Plan { outline: work.plan.outline }, work.notes).to_place(), id)
-}
-
-fn some_order_works(current: Plan, notes: Notes, edit effort: Effort) -> Bool {
-  effort.spend(1000 + 10 * notes.traps.size + 200 * current.glue.joins.size)
-
-  // No order lifts the warning of a step that's glued, even on the tray.
-  glued = steps_of(current).filter(step => step.join is not none)
-  if not check_steps(glued, notes, current.glue).is_empty() { return false }
-
-  var search = Search(Puzzle(current, notes))
-  search.can_build(search.puzzle.to_place(), edit effort)
+  not has(Puzzle(work.plan.without_glue(), work.notes).to_place(), id)
 }
 
 // Each of these has its own Dissolve button.
@@ -152,7 +111,8 @@ fn needed_among(joins: [Join], current: Plan, notes: Notes, edit effort: Effort)
 
 // Returns false only if no order works with any glue from that of `least` up to that of `most`.
 fn might_work(most: Plan, least: Plan, notes: Notes, edit effort: Effort) -> Bool {
-  effort.spend(1000)
+  // This is often settled without a search, but it has a manual to work out even then.
+  effort.spend(setup_price)
 
   // Dissolving other joins gives no shared break to a whole join that lacks one.
   staying = most.glue.joins.filter(join => least.glue.joins.has(join))

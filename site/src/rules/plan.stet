@@ -22,6 +22,8 @@ pub spec fn Plan.is_valid(self) -> Bool {
   }
 }
 
+pub fn Plan.without_glue(self) -> Plan { Plan { outline: @outline, glue: Glue { joins: [] } } }
+
 pub fn Plan.piece(self, id: Id) -> List<Id> { @glue.stuck_to(id, @outline.fragments()) }
 
 // A subassembly is used up once it has been glued into something larger.

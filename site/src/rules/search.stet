@@ -11,7 +11,9 @@ import ./puzzle { Puzzle }
 pub data GaveUp {}
 
 // This is shared by all the searches for one answer. It counts work and not time, so a bench gets
-// the same answer on any computer.
+// the same answer on any computer. One unit is one question to `might_join`, and a browser gets
+// through about a million a second. A change to any price changes which large benches it gives up
+// on.
 pub type Effort { spent: Int = 0, limit: Int? }
 
 pub fn Effort.new(limit: Int?) -> Effort { Effort { limit } }
@@ -83,6 +85,7 @@ fn Search.might_divide(edit self, whole: Bits, room: Bits, edit effort: Effort) 
 }
 
 fn Search.has_stuck_knot(edit self, pieces: Bits, room: Bits, edit effort: Effort) -> Bool {
+  // Passing over a knot is one test of bits, so it takes many to cost as much as a question.
   effort.spend(@knots.size / 16)
   inside = @knots.filter(knot => has_all(pieces, knot))
   inside.any(knot => not @might_join(knot, room, edit effort))
@@ -98,6 +101,7 @@ fn Search.divide(
   chosen: Division,
   edit effort: Effort,
 ) -> Division? {
+  // Unlike most questions, this is never looked up. It finds the needs and the room of both sides.
   effort.spend(4)
   base = @puzzle.with_needs(chosen.base, settled: settled.base)
   added = @puzzle.with_needs(chosen.added, settled: settled.added)

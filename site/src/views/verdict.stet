@@ -1,7 +1,7 @@
 // Sums up the plan in a line or two, and offers a hint or a whole order.
 import icons { Icon }
 import ../rules/advice { advise }
-import ../rules/finder { has_glue_in_the_way }
+import ../rules/dead_ends { has_glue_in_the_way }
 import ../rules/plan { Plan }
 import ../rules/warnings { Warning }
 import ../rules/wording
