@@ -19,10 +19,9 @@ pub fn read_bench(text: Str) -> Bench? {
 }
 
 fn mentioned(work: Bench) -> List<Id> {
-  bonds = work.plan.glue.joins.flat_map(join => join.bonds)
   work.notes.contacts.flat_map(contact => [contact.first, contact.second])
     + work.notes.traps.flat_map(trap => trap.fragments())
-    + bonds.flat_map(bond => [bond.base, bond.added])
+    + work.plan.glue.bonds().flat_map(bond => [bond.base, bond.added])
 }
 
 // Each join brought separate pieces together, or else glued one break that was dry.

@@ -76,7 +76,7 @@ fn check_reason(work: Bench, answer: Answer) {
     expect shorter_lists(joins).all(fewer => not works_without(work, fewer))
     expect joins.all(join => {
       steps_of(work.plan).any(step => step.join == join)
-        or join.bonds is [bond] and work.plan.glue.late_bonds().has(bond)
+        or join.bonds.size == 1 and work.plan.glue.late_joins().has(join)
     })
   }
 }

@@ -100,9 +100,9 @@ test "a dry break's glue gets a step once nothing older holds it, even with its 
   (order, whole, parted) = each(("ABC|", "AB=C", "A=B AB+C"), ("BAC|", "BA=C", "B=A BA+C"))
   var work = glued_again(order)
   work.remove_contact(0, 1)
-  expect written_steps(steps_of(work.plan)) == whole and work.plan.glue.late_bonds().size == 1
+  expect written_steps(steps_of(work.plan)) == whole and work.plan.glue.late_joins().size == 1
   work.dissolve(work.plan.glue.joins[0])
-  expect written_steps(steps_of(work.plan)) == parted and work.plan.glue.late_bonds().is_empty()
+  expect written_steps(steps_of(work.plan)) == parted and work.plan.glue.late_joins().is_empty()
 }
 
 test "a dry break's glue stops an undo once it's on a step that the move brought in" {

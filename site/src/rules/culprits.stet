@@ -31,8 +31,7 @@ pub fn joins_to_dissolve(current: Plan, notes: Notes, edit effort: Effort) -> Li
 
 // Each of these has its own Dissolve button.
 fn joins_in_manual(current: Plan) -> List<Join> {
-  steps_of(current).filter_map(step => step.join)
-    + current.glue.late_bonds().map(bond => Join { bonds: [bond] })
+  steps_of(current).filter_map(step => step.join) + current.glue.late_joins()
 }
 
 fn freed_of(current: Plan, joins: [Join]) -> Plan {
@@ -79,9 +78,7 @@ fn might_work(most: Plan, least: Plan, notes: Notes, edit effort: Effort) -> Boo
 
   // At best, the other glue stands in for a contact, and holds a trapped fragment in place.
   var hopeful = Notes { contacts: notes.contacts, traps: open_traps(notes, most.glue) }
-  for bond in most.glue.joins.flat_map(join => join.bonds) {
-    hopeful.set_touching(bond.base, bond.added, true)
-  }
+  for bond in most.glue.bonds() { hopeful.set_touching(bond.base, bond.added, true) }
 
   // That's no guide if it changes which pieces have to be placed.
   Puzzle(least, hopeful).to_place() != Puzzle(least, notes).to_place()

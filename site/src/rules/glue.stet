@@ -2,6 +2,7 @@
 // rearranges it can make or break one.
 import json { Json }
 import ./fragment { Id, max_fragments }
+import ./notes { Contact }
 
 // A glued break, between a fragment that was already in place and one that was added to it.
 pub data Bond { base: Id, added: Id }
@@ -10,6 +11,17 @@ pub Bond is Json
 // The breaks that were glued in one step, or a dry break that was glued by itself.
 pub data Join { bonds: List<Bond> } where bonds.size > 0
 pub Join is Json
+
+// The first break that it glues, which for a late join is the only one.
+pub fn Join.contact(self) -> Contact {
+  Bond { base, added } = @bonds[0]
+  Contact { first: min(base, added), second: max(base, added) }
+}
+
+// The fragments that its glue is on: those that were in place, and then those that were added.
+pub fn Join.sides(self) -> (List<Id>, List<Id>) {
+  (@bonds.map(bond => bond.base), @bonds.map(bond => bond.added))
+}
 
 // Returns the part of this join that holds these fragments, if any of it does. A join falls into
 // parts if those that held each of its sides together are dissolved.
@@ -29,6 +41,8 @@ fn join_of(take bonds: List<Bond>) -> Join? {
 // The oldest join comes first.
 pub data Glue { joins: List<Join> = [] }
 pub Glue is Json
+
+pub fn Glue.bonds(self) -> List<Bond> { @joins.flat_map(join => join.bonds) }
 
 // Whether each fragment could go in the box that's given for it, without breaking any glue.
 pub spec fn Glue.can_pack(self, boxes: [Int]) -> Bool {
@@ -111,9 +125,13 @@ pub spec fn is_glued_late(bond: Bond, joins: [Join]) -> Bool {
   }
 }
 
-// These bring nothing together, so they have no step in the manual.
-pub fn Glue.late_bonds(self) -> List<Bond> {
-  claim every bond: Bond { result.has(bond) == is_glued_late(bond, @joins) }
+// These bring nothing together, so they have no step in the manual. Each is a single break, since
+// that's how it's listed and dissolved.
+pub fn Glue.late_joins(self) -> List<Join> {
+  claim every join in result { join.bonds.size == 1 }
+  claim every bond: Bond {
+    (any join in result { join.bonds[0] == bond }) == is_glued_late(bond, @joins)
+  }
 
   var late = List<Bond>()
   for at, join in @joins {
@@ -121,7 +139,7 @@ pub fn Glue.late_bonds(self) -> List<Bond> {
     late.extend(join.bonds.filter(bond => numbers[bond.base] == numbers[bond.added]))
   }
 
-  late
+  late.map(bond => Join { bonds: [bond] })
 }
 
 // A part of a join counts too.

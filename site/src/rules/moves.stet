@@ -40,7 +40,7 @@ fn Moves.snapshot(self, work: Bench) -> Snapshot {
 fn Moves.left_of(self, then: Snapshot) -> Bench {
   gone = @removed[then.removed_by_then..]
   var work = copy then.work
-  for bond in then.work.plan.glue.joins.flat_map(join => join.bonds) {
+  for bond in then.work.plan.glue.bonds() {
     if gone.has(bond.base) or gone.has(bond.added) { work.dissolve(Join { bonds: [bond] }) }
   }
 

@@ -311,8 +311,8 @@ fn State.compare(self) {
     if step.join is some(join) { expect step == @plain.glued_step(join) }
   }
 
-  shown =
-    steps.filter_map(step => step.join).flat_map(join => join.bonds) + @work.plan.glue.late_bonds()
+  joins = steps.filter_map(step => step.join) + @work.plan.glue.late_joins()
+  shown = joins.flat_map(join => join.bonds)
   expect shown.size == @plain.bonds().size and Set.of(shown) == Set.of(@plain.bonds())
   expect steps.all(step => not step.base.any(id => step.added.has(id)))
 

@@ -1,5 +1,4 @@
 // The breaks inside a piece that no step has: those that are dry, and those glued by themselves.
-import ../rules/glue { Bond }
 import ../rules/notes { Contact }
 import ../rules/wording { contact_name, fragment_name }
 import ../workshop
@@ -7,11 +6,7 @@ import ./glue_controls { DissolveBreakButton, GlueBreakButton }
 import ./shard { Thumbnail }
 
 live dry = workshop.work.dry_breaks()
-live late = workshop.work.plan.glue.late_bonds()
-
-pub fn contact_along(bond: Bond) -> Contact {
-  Contact { first: min(bond.base, bond.added), second: max(bond.base, bond.added) }
-}
+live late = workshop.work.plan.glue.late_joins()
 
 pub view DryBreaks() {
   if @dry.is_empty() and @late.is_empty() { return }
@@ -33,11 +28,8 @@ pub view DryBreaks() {
       <section class="late-joins">
         <h3>"Glued afterward"</h3>
         <ul>
-          for bond in @late key (bond.base, bond.added) {
-            contact = contact_along(bond)
-            <BreakRow contact={contact}>
-              <DissolveBreakButton bond={bond} name={contact_name(contact)}/>
-            </BreakRow>
+          for join in @late key join.sides() {
+            <BreakRow contact={join.contact()}><DissolveBreakButton join={join}/></BreakRow>
           }
         </ul>
       </section>

@@ -38,6 +38,7 @@ test "a dry break is glued and dissolved by itself, and changes no row, step or 
   }
 
   tab.click("Dissolve: A–B")
+  expect tab.is_visible("It holds B to A. Every other join stays glued.")
   tab.click("Cancel")
   expect glued_names(tab) == ["A–B"]
   tab.click("Dissolve: A–B")

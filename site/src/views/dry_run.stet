@@ -14,7 +14,7 @@ var wanted_stage = 0
 live end = last_stage(workshop.steps, workshop.warnings)
 live stage = min(@wanted_stage, @end)
 live done = steps_done(workshop.steps, @stage)
-live glued_breaks = workshop.work.plan.glue.joins.flat_map(join => join.bonds)
+live glued_breaks = workshop.work.plan.glue.bonds()
 
 action play() {
   restart if running

@@ -2,7 +2,7 @@
 import icons { Icon }
 import widgets/toasts
 import ../rules/fragment { Id, letters }
-import ../rules/glue { Bond, Join }
+import ../rules/glue { Join }
 import ../rules/manual { Step, prerequisites }
 import ../rules/notes { Contact }
 import ../rules/wording { contact_name, fragment_name }
@@ -87,11 +87,13 @@ pub view GlueBreakButton(contact: Contact) {
   </button>
 }
 
-pub view DissolveBreakButton(bond: Bond, name: Str) {
+pub view DissolveBreakButton(join: Join) {
+  (base, added) = join.sides()
+
   <button
     class="small ghost"
-    aria-label="Dissolve: {name}"
-    on.click={_ = await dissolve(Join { bonds: [bond] }, [bond.base], [bond.added])}
+    aria-label="Dissolve: {contact_name(join.contact())}"
+    on.click={_ = await dissolve(join, base, added)}
   >
     <Icon name={icons.flask_conical}/>"Dissolve"
   </button>

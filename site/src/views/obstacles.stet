@@ -5,7 +5,6 @@ import ../rules/glue { Join }
 import ../rules/notes { Trap }
 import ../rules/wording { contact_name, trap_rule }
 import ../workshop
-import ./dry_breaks { contact_along }
 
 pub view SeparateSets(sets: [List<Id>]) {
   <p>
@@ -55,7 +54,7 @@ pub view JoinsToDissolve(joins: [Join], on.show: Text) {
           <button class="link" on.click={on.show("step-{at + 1}")}>"Step {at + 1}"</button>
           " holds {letters(step.added)} to {letters(step.base)}."
         } else {
-          contact = contact_along(join.bonds[0])
+          contact = join.contact()
           <button class="link" on.click={on.show("break-{contact.first}-{contact.second}")}>
             {contact_name(contact)}
           </button>
