@@ -11,6 +11,7 @@ import ./views/manual_pages { ManualPages }
 import ./views/masthead { Masthead }
 import ./views/order_finder { OrderAnswer }
 import ./views/outline_panel { OutlinePanel }
+import ./views/places { Place }
 import ./views/trap_notes
 import ./views/unreadable_work { UnreadableWork }
 import ./views/verdict { Verdict }
@@ -84,9 +85,9 @@ table Tab | title: Str {
 
 var current_tab = Tab.manual
 
-fn show_in_manual(id: Str) {
+fn show_in_manual(place: Place) {
   @current_tab = :manual
-  Window.focus(id)
+  Window.focus(place.id())
 }
 
 fn show_first_job() {
@@ -119,7 +120,7 @@ view Page() {
     <UnreadableWork/>
     <main class="workbench">
       <div class="stack review" tabindex="-1">
-        <Verdict on.show={show_in_manual("step-{value + 1}")}/>
+        <Verdict on.show={show_in_manual(value)}/>
         <OrderAnswer on.show={show_in_manual(value)}/>
       </div>
       <OutlinePanel/>

@@ -3,6 +3,7 @@ import ../rules/notes { Contact }
 import ../rules/wording { contact_name, fragment_name }
 import ../workshop
 import ./glue_controls { DissolveBreakButton, GlueBreakButton }
+import ./places { Place }
 import ./shard { Thumbnail }
 
 live dry = workshop.work.dry_breaks()
@@ -40,7 +41,7 @@ pub view DryBreaks() {
 view BreakRow(contact: Contact, children: view()) {
   pair = [contact.first, contact.second]
 
-  <li id="break-{contact.first}-{contact.second}" tabindex="-1">
+  <li id={Place.inner_break(contact).id()} tabindex="-1">
     <Thumbnail ids={pair}/>
     <strong>{contact_name(contact)}</strong>
     <span>{pair.map(id => fragment_name(workshop.work, id)).join(" and ")}</span>

@@ -7,6 +7,7 @@ import ../rules/wording
 import ../workshop
 import ./dry_breaks { DryBreaks }
 import ./glue_controls { GlueControls }
+import ./places { Place }
 import ./step_diagram { StepDiagram }
 
 pub view ManualPages() {
@@ -27,7 +28,7 @@ view StepCard(at: Size, step: Step) {
   live shut_out = shut_out_by(@warnings).keys().sorted()
 
   <li
-    id="step-{at + 1}"
+    id={Place.step(at).id()}
     class="step"
     class.warned={not @problems.is_empty()}
     class.glued={step.join is not none}

@@ -5,6 +5,7 @@ import ../rules/glue { Join }
 import ../rules/notes { Trap }
 import ../rules/wording { contact_name, trap_rule }
 import ../workshop
+import ./places { Place }
 
 pub view SeparateSets(sets: [List<Id>]) {
   <p>
@@ -39,8 +40,8 @@ pub view ConflictingTraps(traps: [Trap]) {
   </ul>
 }
 
-// `on.show` is given the id of a join's place in the manual.
-pub view JoinsToDissolve(joins: [Join], on.show: Text) {
+// `on.show` is given a join's place in the manual.
+pub view JoinsToDissolve(joins: [Join], on.show: Place) {
   these = if joins.size == 1 { "this join" } else { "all of these joins" }
 
   <p>
@@ -51,11 +52,11 @@ pub view JoinsToDissolve(joins: [Join], on.show: Text) {
       <li>
         if workshop.steps.find_where(step => step.join == join) is some(at) {
           step = workshop.steps[at]
-          <button class="link" on.click={on.show("step-{at + 1}")}>"Step {at + 1}"</button>
+          <button class="link" on.click={on.show(:step(at))}>"Step {at + 1}"</button>
           " holds {letters(step.added)} to {letters(step.base)}."
         } else {
           contact = join.contact()
-          <button class="link" on.click={on.show("break-{contact.first}-{contact.second}")}>
+          <button class="link" on.click={on.show(:inner_break(contact))}>
             {contact_name(contact)}
           </button>
           " was glued afterward."

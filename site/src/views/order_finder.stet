@@ -6,6 +6,7 @@ import ../rules/outline { Outline }
 import ../rules/wording
 import ../workshop
 import ./obstacles { ConflictingTraps, JoinsToDissolve, SeparateSets }
+import ./places { Place }
 import ./proposed_order { ProposedOrder }
 
 data Asked { about: Bench, answer: Answer }
@@ -52,8 +53,8 @@ table heading(answer: Answer) -> Str {
   else           => "No order works"
 }
 
-// `on.show` is given the id of a place in the manual that the person wants to see.
-pub view OrderAnswer(on.show: Text) {
+// `on.show` is given a place in the manual that the person wants to see.
+pub view OrderAnswer(on.show: Place) {
   Asked { about, answer } = @asked else return
 
   if about != workshop.work { return }

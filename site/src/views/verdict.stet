@@ -7,6 +7,7 @@ import ../rules/warnings { Warning }
 import ../rules/wording
 import ../workshop
 import ./order_finder { FindOrderButton }
+import ./places { Place }
 
 live loose_count = workshop.work.plan.outline.loose_fragments().size
 live glued_count = workshop.steps.count(step => step.join is not none)
@@ -15,8 +16,8 @@ live glued_count = workshop.steps.count(step => step.join is not none)
 live is_dead_end =
   workshop.warnings.is_empty() and @loose_count > 0 and has_glue_in_the_way(workshop.work)
 
-// `on.show` is given the index of a step that the person wants to see.
-pub view Verdict(on.show: Size) {
+// `on.show` is given a place in the manual that the person wants to see.
+pub view Verdict(on.show: Place) {
   var hint_for: Plan? = none
   live is_sound = workshop.warnings.is_empty() and not @is_dead_end
 
@@ -31,7 +32,9 @@ pub view Verdict(on.show: Size) {
     <Icon name={if @is_sound { icons.circle_check } else { icons.triangle_alert }}/>
     <div class="findings" role="status">
       for at, warning in workshop.warnings key at {
-        <div class="finding"><Finding warning={warning} on.show={on.show(warning.step)}/></div>
+        <div class="finding">
+          <Finding warning={warning} on.show={on.show(:step(warning.step))}/>
+        </div>
       }
       if @is_dead_end {
         <div class="finding">
