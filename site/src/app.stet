@@ -3,6 +3,7 @@ import widgets/shortcuts
 import widgets/tabs
 import widgets/toasts
 import widgets/tooltips
+import ./unreadable_copies
 import ./views/dry_run { DryRun, rewind }
 import ./views/fitting_notes { FittingNotes }
 import ./views/fragment_table
@@ -31,7 +32,7 @@ claim never uses Storage.set except [
   workshop.add_trap,
   workshop.remove_trap,
   workshop.remove_fragment,
-  workshop.discard_unreadable,
+  unreadable_copies.discard,
 ]
 
 // The glue and the notes are changed only from their own controls.
@@ -44,7 +45,7 @@ claim never uses workshop.remove_contact except [fragment_table.remove_contact]
 claim never uses workshop.add_trap except [trap_notes.TrapForm]
 claim never uses workshop.remove_trap except [trap_notes.remove]
 claim never uses workshop.remove_fragment except [fragment_table.remove]
-claim never uses workshop.discard_unreadable except [unreadable_work.discard]
+claim never uses unreadable_copies.discard except [unreadable_work.discard]
 
 // No specimen, join, contact, trap, fragment or unreadable work goes until the person has said yes.
 claim before workshop.start_on(_) { dialog.confirm returned true }
@@ -52,7 +53,7 @@ claim before workshop.dissolve(_) { dialog.confirm returned true }
 claim before workshop.remove_contact(_, _) { dialog.confirm returned true }
 claim before workshop.remove_trap(_) { dialog.confirm returned true }
 claim before workshop.remove_fragment(_) { dialog.confirm returned true }
-claim before workshop.discard_unreadable(_) { dialog.confirm returned true }
+claim before unreadable_copies.discard(_) { dialog.confirm returned true }
 
 // Nor does one go without a check that the bench is still the one that was asked about.
 claim before workshop.start_on(_) { workshop.check_unchanged returned true }
@@ -60,7 +61,7 @@ claim before workshop.dissolve(_) { workshop.check_unchanged returned true }
 claim before workshop.remove_contact(_, _) { workshop.check_unchanged returned true }
 claim before workshop.remove_trap(_) { workshop.check_unchanged returned true }
 claim before workshop.remove_fragment(_) { workshop.check_unchanged returned true }
-claim before workshop.discard_unreadable(_) { workshop.check_unchanged returned true }
+claim before unreadable_copies.discard(_) { workshop.check_unchanged returned true }
 
 // No step is marked without a yes, unless it has passed the check for losing the last order.
 claim before workshop.mark_glued(step) {

@@ -16,10 +16,12 @@ import ./rules/notes { Contact, Trap }
 import ./rules/sample { femur }
 import ./rules/warnings { shut_out_by, warnings_of }
 
+pub const bench_key = "bench"
+
 var history = Moves()
 
 live saved = storage.slot(
-  "bench",
+  bench_key,
   femur(),
   from_text: read_bench,
   area: :unsent,
@@ -34,41 +36,6 @@ pub live shut_out = shut_out_by(@warnings)
 pub live drawing = Sketch(@work.fragments)
 pub live can_undo = @history.can_undo()
 pub live can_redo = @history.can_redo()
-
-// Each saved text that couldn't be read, and hasn't been discarded.
-pub var unreadable: List<Text> = find_unreadable()
-
-live other_tabs = storage.watch("bench", on.outside_change: @unreadable = find_unreadable())
-
-// A save can come upon such a text, if this tab missed the write.
-task look_after_saving {
-  restart on @work
-
-  @unreadable = find_unreadable()
-}
-
-// Before the slot saves over a text that it can't read, it copies that to "bench.unread", or else
-// to "bench.unread.2" and so on.
-fn unreadable_keys() -> List<Text> {
-  var keys =
-    Storage.keys(:unsent).filter(key => key.starts_with("bench.unread")).sorted_by(key => key.size)
-  if Storage.get(:unsent, "bench") is some(text) and read_bench(text) is none { keys.push("bench") }
-  keys
-}
-
-fn find_unreadable() -> List<Text> {
-  Set.of(unreadable_keys().filter_map(key => Storage.get(:unsent, key))).keys()
-}
-
-pub fn discard_unreadable(text: Str) {
-  shown = copy @work
-  keys = unreadable_keys().filter(key => Storage.get(:unsent, key) == text)
-  for key in keys { _ = Storage.set(:unsent, key, none) }
-
-  // There may have been no room to save the bench beside that text.
-  if keys.has("bench") { @saved.set(shown) }
-  @unreadable = find_unreadable()
-}
 
 // An answer counts only for the bench that it was asked about. If that has changed, this says so.
 pub fn check_unchanged(asked_about: Bench) -> Bool {
@@ -98,6 +65,10 @@ pub fn start_on(other: Bench) {
   @history = Moves()
   @saved.set(other)
 }
+
+// Saves the bench that was showing, once an unreadable text has been cleared from its place. The
+// claims in app.stet let nothing but `unreadable_copies.discard` call this.
+pub fn put_back(shown: Bench) { @saved.set(shown) }
 
 // Saves any change that isn't about the glue or the notes. It's made to the newest saved bench, so
 // it can't wipe out what another tab has just done.

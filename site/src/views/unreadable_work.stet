@@ -1,6 +1,7 @@
 // A warning for each copy of saved work that couldn't be read, which may be the only one there is.
 import browser
 import icons { Icon }
+import ../unreadable_copies
 import ../workshop
 
 fn download(text: Str) { Files.download(File([text], "unreadable-gluing-order.json")) }
@@ -12,15 +13,15 @@ fn discard(text: Text) {
     accept: "Discard",
     is_destructive: true,
   ) {
-    workshop.discard_unreadable(text)
+    unreadable_copies.discard(text)
   }
 }
 
 pub view UnreadableWork() {
   outcome = if workshop.is_stand_in { ", so here is the sample" } else { "" }
 
-  for at, text in workshop.unreadable key at {
-    which = if workshop.unreadable.size == 1 { "the copy" } else { "copy {at + 1}" }
+  for at, text in unreadable_copies.texts key at {
+    which = if unreadable_copies.texts.size == 1 { "the copy" } else { "copy {at + 1}" }
     <div class="alert warning unreadable">
       <p>
         "Some work that this browser had saved couldn't be read{outcome}. It's kept until you discard it."
