@@ -80,8 +80,12 @@ fn save<E>(make_change: pure fn(edit Bench) fails E) {
   })
 }
 
+// This and `keeps_glue_and_notes` do nothing as the page runs. They make each caller of `save`
+// prove that its change keeps the glue and the notes, which the claims in app.stet rely on. They're
+// functions because Stet lets neither `proof_only` nor a proof's step name `it` in that closure.
 fn remembered(now: Bench) -> ProofOnly<Bench> { proof_only(now) }
 
+// The body is empty, since the `proved require` is all that it's for.
 fn keeps_glue_and_notes(was: ProofOnly<Bench>, now: Bench) {
   proved require identical(now.plan.glue, was.plan.glue) and identical(now.notes, was.notes)
 }
@@ -89,10 +93,13 @@ fn keeps_glue_and_notes(was: ProofOnly<Bench>, now: Bench) {
 pub fn set_title(title: Text) { save(it => it.title = copy title) }
 
 pub fn rearrange(change: Rearrangement) {
-  var changed = copy @work
-  changed.rearrange(change)
-  if changed.plan == @work.plan { return }
+  // It's tried on a copy first, since a move that goes nowhere mustn't be saved or cost her a Redo.
+  var tried = copy @work
+  tried.rearrange(change)
+  if tried.plan == @work.plan { return }
   @history.record(@work)
+
+  // Saving that copy could wipe out another tab's work, so it's made again on the newest bench.
   save(it => it.rearrange(change))
 }
 

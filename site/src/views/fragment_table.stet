@@ -43,6 +43,8 @@ pub view FragmentTable() {
   ]
   live table = data_table.table(@entries, entry => letter(entry.id), @columns, is_paged: false)
 
+  // The markup hides the dialog once its fragment has gone. This forgets it too, or it would open
+  // again as soon as another tab gave a fragment that letter.
   task stop_renaming_removed {
     run while @renaming is some(id) and not workshop.work.fragments.has(id)
 

@@ -32,6 +32,8 @@ pub view OutlinePanel() {
   var is_adding = false
   live tree = tree_view.tree(@content)
 
+  // The markup hides a menu whose row has gone. This forgets it too, or it would open again if
+  // another tab brought the row back.
   task close_orphaned_menu {
     run while @menu is some((row, _)) and find_row(@rows, row.id) is none
 
