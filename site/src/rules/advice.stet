@@ -25,7 +25,8 @@ fn suspects(current: Plan, notes: Notes) -> List<Id> {
   }
 }
 
-fn holds(current: Plan, row: Mark, member: Id) -> Bool {
+// Whether the fragment is in this row's piece or subassembly.
+fn row_contains(current: Plan, row: Mark, member: Id) -> Bool {
   match row {
     :fragment(id) => current.piece(id).has(member)
     :start(group) => current.outline.contents(group).has(member)
@@ -46,7 +47,7 @@ fn best_move(current: Plan, notes: Notes, wanted: [Id]) -> Advice? {
   var best: Advice? = none
   var to_beat = (trouble(current, notes), 0, 0)
   for from, row in rows {
-    rank = wanted.find_where(id => holds(current, row, id)) else continue
+    rank = wanted.find_where(id => row_contains(current, row, id)) else continue
     for to, before in rows {
       var tried = copy current
       tried.move(row, before)
