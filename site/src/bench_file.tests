@@ -23,7 +23,7 @@ test "a subassembly can be added to a file that uses the highest number for one"
     .replace(`"start":3`, `"start":1099511627776`)
     .replace(`"end":3`, `"end":1099511627776`)
   var work = read_bench(text) else panic("it's a sound file")
-  work.rearrange(:add_group("Chips"))
+  work.rearrange(:gather("Chips", []))
   expect work.plan.outline.groups().size == 4
 }
 

@@ -48,7 +48,6 @@ pub Bench is Json
 pub type Rearrangement =
   | move(row: Mark, before: Mark?)
   | wrap(row: Mark, name: Text)
-  | add_group(name: Text)
   | gather(name: Text, ids: List<Id>)
   | rename(group: GroupId, name: Text)
   | ungroup(GroupId)
@@ -183,7 +182,6 @@ pub fn Bench.rearrange(edit self, change: Rearrangement) {
   claim match change {
     :move(row, before) => @plan.has_moved(row, before, old @plan)
     :wrap(_, _) => true  // Where a wrapped row ends up is only tested.
-    :add_group(name) => any group: GroupId { @plan.outline.has_added(group, name, earlier) }
     :gather(name, ids) => any group: GroupId { @plan.has_gathered(group, name, ids, old @plan) }
     :rename(group, name) =>
       @plan.outline.marks == earlier.marks and @plan.outline.name_of(group) == name
@@ -196,7 +194,6 @@ pub fn Bench.rearrange(edit self, change: Rearrangement) {
   match change {
     :move(row, before) => @plan.move(row, before)
     :wrap(row, name) => @plan.wrap(row, name)
-    :add_group(name) => _ = @plan.outline.add_group(name)
     :gather(name, ids) => _ = @plan.gather(name, ids)
     :rename(group, name) => @plan.outline.rename(group, name)
     :ungroup(group) => @plan.outline.ungroup(group)

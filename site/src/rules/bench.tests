@@ -71,7 +71,7 @@ test "each part of a join that has come apart has its own step, and is dissolved
 
 test "a join that came apart before a move doesn't stop its undo" {
   var square = come_apart()
-  square.rearrange(:add_group("Spare"))
+  square.rearrange(:gather("Spare", []))
   square.glue_step(3)
   expect square.restore_order(come_apart()) succeeds
 }

@@ -82,7 +82,7 @@ pub fn glue_pairs(edit rng: Rng, edit work: Bench, tries: Int) {
 
 // Moves rows about, puts some in subassemblies, and then glues and dissolves, heedless of warnings.
 pub fn handle(edit rng: Rng, edit work: Bench, groups: Int, jobs: Int) {
-  for _ in 0..groups { work.rearrange(:add_group("Subassembly {rng.below(4)}")) }
+  for _ in 0..groups { work.rearrange(:gather("Subassembly {rng.below(4)}", [])) }
   for row in work.plan.rows() {
     rows = work.plan.rows()
     tray = rows.find(:tray) else panic("an outline has a tray")

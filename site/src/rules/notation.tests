@@ -86,7 +86,7 @@ pub fn read_specimen(text: Str, contacts: Str, traps: Str = "") -> Bench {
     match row {
       :fragment(_) => work.rearrange(:move(row, bottom))
       :start(group) => {
-        work.rearrange(:add_group("Group"))
+        work.rearrange(:gather("Group", []))
         work.rearrange(:move(row, bottom))
         open.push(:end(group))
       }

@@ -44,12 +44,6 @@ pub fn femur() -> Bench {
   femur.add_trap(trap("BAC", "A spur hooks under the neck."))
   femur.add_trap(trap("IJK", "Its tongue is gripped between the condyles."))
 
-  for at, (name, letters) in subassemblies {
-    femur.rearrange(:add_group(name))
-    for letter in letters.bytes {
-      femur.rearrange(:move(:fragment(id_of(letter)), :end(at + 1)))
-    }
-  }
-
+  for (name, letters) in subassemblies { femur.rearrange(:gather(name, letters.bytes.map(id_of))) }
   femur
 }

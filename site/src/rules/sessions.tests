@@ -91,7 +91,7 @@ fn State.rearrange(edit self, chosen: Move) {
       @plain.wrap(row, "Wrapped {number}")
     }
     :add_group => {
-      @work.rearrange(:add_group("Added"))
+      @work.rearrange(:gather("Added", []))
       _ = @plain.add_group("Added")
     }
     :rename(number) => {
