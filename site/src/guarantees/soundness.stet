@@ -1,13 +1,15 @@
 // An order with no warnings builds one piece without a lockout, in whichever order its ready steps
 // are glued. The page never runs this file, which is only here to be proved.
-import ./bench { Bench }
-import ./fragment { Id }
-import ./glue { Glue }
-import ./manual { Sides, Step, called_for, lying_between, sides_at, steps_of, still_to_glue, top }
-import ./notes { Notes, Trap }
-import ./outline { Mark, opening }
-import ./plan { Plan, members_agree }
-import ./warnings { has_shared_break, is_in_place, leaves_out, warnings_of }
+import ../rules/bench { Bench }
+import ../rules/fragment { Id }
+import ../rules/glue { Glue }
+import ../rules/manual {
+  Sides, Step, called_for, lying_between, sides_at, steps_of, still_to_glue, top,
+}
+import ../rules/notes { Notes, Trap }
+import ../rules/outline { Mark, opening }
+import ../rules/plan { Plan, members_agree }
+import ../rules/warnings { has_shared_break, is_in_place, leaves_out, warnings_of }
 
 part proofs/soundness
 

@@ -1,8 +1,8 @@
 // What typing a subassembly's letters does to the bench. The page never runs this file, which is
 // only here to be proved.
-import ./bench { Bench }
-import ./fragment { Id }
-import ./typed_list { read_letters }
+import ../rules/bench { Bench }
+import ../rules/fragment { Id }
+import ../rules/typed_list { read_letters }
 
 // A list that's accepted carries off no fragment that she didn't type, and leaves none behind.
 pub proof fn carries_just_what_was_typed(work: Bench, text: Str, id: Id) {

@@ -1,8 +1,8 @@
 // What accepting a proposed order does to the bench. The page never runs this file, which is only
 // here to be proved.
-import ./bench { Bench }
-import ./finder { find_order }
-import ./warnings { warnings_of }
+import ../rules/bench { Bench }
+import ../rules/finder { find_order }
+import ../rules/warnings { warnings_of }
 
 // Returns none if nothing is proposed. Like any bench, the result has every fragment exactly once.
 pub fn after_accepting(start: Bench) -> Bench? {

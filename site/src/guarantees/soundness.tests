@@ -1,5 +1,5 @@
-import ./notation { mark }
-import ./sample { femur }
+import ../rules/notation { mark }
+import ../rules/sample { femur }
 
 // This shows that a real order meets the conditions of the proof.
 test "the solved sample is glued whole in any order, with no warning on the way" (picks: [u8; 10]) {
