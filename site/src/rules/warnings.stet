@@ -107,6 +107,10 @@ fn missing_breaks(steps: [Step], notes: Notes) -> List<Warning> {
 
 // The warnings on a plan's manual, in the order of its steps.
 pub fn warnings_of(plan: Plan, notes: Notes) -> List<Warning> {
+  claim every warning: Warning {
+    result.has(warning) == is_deserved(warning, steps_of(plan), notes, plan.glue)
+  }
+
   check_steps(steps_of(plan), notes, plan.glue)
 }
 
