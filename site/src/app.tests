@@ -3,9 +3,25 @@ import ./rules/fragment { Fragment }
 import ./rules/manual { steps_of }
 import ./rules/notation { read_specimen }
 import ./rules/sample { femur }
-import ./views/hands { chipped_femur, drag_above, open_on, row, rows, store_bench }
+import ./views/hands { chipped_femur, choose, drag_above, open_on, row, rows, store_bench, verdict }
 
 with test_tabs
+
+test "README.md's example goes from the sample's lockout to the whole bone" {
+  set_time_limit(120s)  // It plays a whole dry run, and then glues ten steps.
+  tab = open_tab("/")
+  expect verdict(tab) == ["Step 3 shuts out Butterfly wedge (F)."]
+  drag_above(tab, "F", "E")
+  expect verdict(tab) == ["The order works so far, with 1 fragment still on the tray."]
+  expect tab.is_visible(css(".verdict.sound"))
+  choose(tab, "G", "Add to the outline")
+  expect verdict(tab) == ["The order works. You've glued 0 of 10 joins."]
+  tab.click("Dry run")
+  wait(20s)
+  expect tab.value("Steps tried") == "10"
+  for number in 1..=10 { tab.click("Mark glued: step {number}") }
+  expect verdict(tab) == ["Every join is glued. The bone is whole again."]
+}
 
 test "the page fits a phone, where a finger can drag a row" {
   tab = open_blank_tab()
