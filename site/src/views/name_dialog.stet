@@ -18,8 +18,9 @@ pub view NameDialog(title: Str, current: Str, accept: Str, on.name: Text, on.clo
   />
 }
 
-// Asks for a name, with any other fields below it. It stays open after `on.name`, so that its caller
-// can refuse those. `on.close` comes instead if it's canceled, or another tab has changed the bench.
+// Asks for a name, with any other fields below it. It stays open after `on.name`, so that its
+// caller can refuse those. `on.close` comes instead if it's canceled, or another tab has changed
+// the bench.
 pub view NameForm(
   title: Str,
   current: Str,
